@@ -1,0 +1,3 @@
+# The Sound of a Leak
+
+A terminal game about guiding beavers that build wherever they hear running water.

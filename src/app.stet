@@ -1,0 +1,16 @@
+// The state of the interface, and what the player can do to it. It knows nothing about the screen.
+import ./grid { Cell, Direction }
+import ./levels { Level }
+import ./valley { Valley }
+
+pub data App { level: Level, valley: Valley, cursor: Cell }
+
+pub fn App.new(level: Level) -> App {
+  valley = level.valley()
+  App { level, cursor: valley.entrance, valley }
+}
+
+// The cursor stops at the valley's edge.
+pub fn App.move_cursor(edit self, direction: Direction, cells: Int) {
+  for _ in 0..cells { @cursor = grid.step(@cursor, direction) else return }
+}

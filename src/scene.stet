@@ -1,0 +1,43 @@
+// The picture of the valley. Everything that matters has a glyph of its own, so that the game can
+// be played without color.
+import extra/tui { Frame, Style }
+import ./app { App }
+import ./grid { Cell, cell_count }
+import ./paint { Tile, rgb, tile_width }
+import ./valley { Valley }
+
+const black = rgb(0, 0, 0)
+const white = rgb(255, 255, 255)
+
+pub fn draw(edit frame: Frame, app: App) {
+  for cell in 0..cell_count {
+    tile = land(app.valley, cell)
+    style = if cell == app.cursor { cursor_style } else { tile.style() }
+    frame.put(grid.column(cell) * tile_width, grid.row(cell), tile.glyph, style)
+  }
+}
+
+const cursor_style = Style {
+  color: rgb(255, 232, 90).color(),
+  background: black.color(),
+  bold: true,
+  reverse: true,
+}
+
+fn land(valley: Valley, cell: Cell) -> Tile {
+  // Higher ground is paler and drier.
+  height = valley.ground[cell]
+  grass = rgb(62, 118, 58).toward(rgb(168, 164, 96), height / 5)
+  (glyph, paper) = match valley.terrain[cell] {
+    :bed | :riffle => ("..", rgb(112, 98, 72))
+    :meadow => (texture(cell, ["  ", "  ", " '", "  ", ", ", "  ", "  "]), grass)
+    :slope => (texture(cell, [" .", "  ", "` ", "  "]), grass.toward(rgb(104, 88, 56), 45))
+    :crag => (texture(cell, ["/\\", "^ ", " ^"]), rgb(104, 102, 98).toward(white, height / 40))
+    :lane => ("==", rgb(200, 178, 130))
+  }
+
+  Tile { glyph, ink: paper.toward(black, 25), paper }
+}
+
+// Picks one of the glyphs, with no pattern that the eye can follow from cell to cell.
+fn texture(cell: Cell, glyphs: [Str]) -> Text { glyphs[cell * cell * 31 % 1009 % glyphs.size] }
