@@ -2,12 +2,13 @@
 import ./grid { Cell, Direction }
 import ./levels { Level }
 import ./valley { Valley }
+import ./water { Water }
 
-pub data App { level: Level, valley: Valley, cursor: Cell }
+pub data App { level: Level, valley: Valley, water: Water, cursor: Cell }
 
 pub fn App.new(level: Level) -> App {
   valley = level.valley()
-  App { level, cursor: valley.entrance, valley }
+  App { level, cursor: valley.entrance, water: Water.settle(valley.ground, valley.springs), valley }
 }
 
 // The cursor stops at the valley's edge.

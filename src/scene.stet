@@ -5,13 +5,14 @@ import ./app { App }
 import ./grid { Cell, cell_count }
 import ./paint { Tile, rgb, tile_width }
 import ./valley { Valley }
+import ./water { Water }
 
 const black = rgb(0, 0, 0)
 const white = rgb(255, 255, 255)
 
 pub fn draw(edit frame: Frame, app: App) {
   for cell in 0..cell_count {
-    tile = land(app.valley, cell)
+    tile = with_water(land(app.valley, cell), app.water, cell)
     style = if cell == app.cursor { cursor_style } else { tile.style() }
     frame.put(grid.column(cell) * tile_width, grid.row(cell), tile.glyph, style)
   }
@@ -37,6 +38,29 @@ fn land(valley: Valley, cell: Cell) -> Tile {
   }
 
   Tile { glyph, ink: paper.toward(black, 25), paper }
+}
+
+const shallows = rgb(86, 160, 196)
+const deeps = rgb(18, 58, 132)
+
+fn with_water(ground: Tile, water: Water, cell: Cell) -> Tile {
+  match water.cells[cell] {
+    :dry => ground
+    :marsh => Tile {
+      glyph: texture(cell, ["\",", ",\"", "\"'"]),
+      ink: rgb(168, 208, 112),
+      paper: ground.paper.toward(rgb(48, 120, 104), 60),
+    }
+    :stream(_) => Tile {
+      glyph: "~~",
+      ink: rgb(190, 226, 244),
+      paper: ground.paper.toward(shallows, 75),
+    }
+    :pond(depth) => {
+      paper = shallows.toward(deeps, depth * 3 / 2)
+      Tile { glyph: "--", ink: paper.toward(white, 12), paper }
+    }
+  }
 }
 
 // Picks one of the glyphs, with no pattern that the eye can follow from cell to cell.

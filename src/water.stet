@@ -1,0 +1,82 @@
+// Where the water lies once it has settled: the stream, and the ponds that it fills on its way.
+import ./drainage { Drainage, Heights }
+import ./grid { Cell, cell_count }
+
+pub type Wetness =
+  | dry
+  | marsh  // Land beside a pond, and barely above it.
+  | stream(Run)
+  | pond(depth: Int)
+
+pub data Run {
+  // How many springs feed it.
+  flow: Int,
+  // How far it falls to the next cell.
+  fall: Int,
+  // The greatest depth of the pond that spills here, if one does.
+  head: Int?,
+}
+
+const marsh_height = 10
+
+pub type Water { pub readonly drainage: Drainage, pub readonly cells: [Wetness; cell_count] }
+
+pub fn Water.settle(sills: Heights, springs: [Cell]) -> Water {
+  var water = Water { drainage: drainage.drain(sills), cells: [:dry; cell_count] }
+  for spring in springs { water.pour(sills, spring) }
+  for cell in 0..cell_count {
+    if water.cells[cell] is :dry and water.is_soaked(cell, sills[cell]) {
+      water.cells[cell] = :marsh
+    }
+  }
+
+  water
+}
+
+fn Water.pour(edit self, sills: Heights, spring: Cell) {
+  var head: Int? = none
+  for cell in @drainage.course(spring) {
+    if @surface(cell) > sills[cell] {
+      if head is none { head = @fill_pond(sills, cell) }
+    } else {
+      fall = @drainage.outflow[cell].map(next => @surface(cell) - @surface(next)) else 0
+      @cells[cell] = :stream(match @cells[cell] {
+        :stream(joined) => Run { flow: joined.flow + 1, fall, head: joined.head else head }
+        else => Run { flow: 1, fall, head }
+      })
+
+      head = none
+    }
+  }
+}
+
+// Fills the hollow that `inlet` is in, and returns its greatest depth.
+fn Water.fill_pond(edit self, sills: Heights, inlet: Cell) -> Int {
+  var deepest = 0, is_filled = [false; cell_count], waiting: List<Cell> = [inlet]
+  while waiting.pop() is some(cell) {
+    depth = @surface(cell) - sills[cell]
+    if depth > 0 and not is_filled[cell] {
+      is_filled[cell] = true
+      @cells[cell] = :pond(depth)
+      deepest = max(deepest, depth)
+      waiting.extend(grid.neighbors(cell))
+    }
+  }
+
+  deepest
+}
+
+fn Water.is_soaked(self, cell: Cell, sill: Int) -> Bool {
+  grid.neighbors(cell).any(next => @is_pond(next) and sill - @surface(next) <= marsh_height)
+}
+
+// The height of the water on a wet cell.
+pub fn Water.surface(self, cell: Cell) -> Int { @drainage.brim[cell] }
+
+pub fn Water.is_pond(self, cell: Cell) -> Bool { @cells[cell] is :pond(_) }
+pub fn Water.is_wet(self, cell: Cell) -> Bool { @cells[cell] is :pond(_) | :stream(_) }
+
+// A running stream is too thin to count.
+pub fn Water.depth(self, cell: Cell) -> Int {
+  if @cells[cell] is :pond(depth) { depth } else { 0 }
+}
