@@ -1,14 +1,13 @@
 // The state of the interface, and what the player can do to it. It knows nothing about the screen.
 import ./grid { Cell, Direction }
 import ./levels { Level }
-import ./valley { Valley }
-import ./water { Water }
+import ./world { World }
 
-pub data App { level: Level, valley: Valley, water: Water, cursor: Cell }
+pub data App { level: Level, world: World, cursor: Cell }
 
 pub fn App.new(level: Level) -> App {
-  valley = level.valley()
-  App { level, cursor: valley.entrance, water: Water.settle(valley.ground, valley.springs), valley }
+  world = World.new(level.valley())
+  App { level, cursor: world.valley.entrance, world }
 }
 
 // The cursor stops at the valley's edge.

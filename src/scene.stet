@@ -3,16 +3,17 @@
 import extra/tui { Frame, Style }
 import ./app { App }
 import ./grid { Cell, cell_count }
-import ./paint { Tile, rgb, tile_width }
+import ./paint { Rgb, Tile, rgb, tile_width }
 import ./valley { Valley }
 import ./water { Water }
+import ./world { Tree, World }
 
 const black = rgb(0, 0, 0)
 const white = rgb(255, 255, 255)
 
 pub fn draw(edit frame: Frame, app: App) {
   for cell in 0..cell_count {
-    tile = with_water(land(app.valley, cell), app.water, cell)
+    tile = tile_at(app.world, cell)
     style = if cell == app.cursor { cursor_style } else { tile.style() }
     frame.put(grid.column(cell) * tile_width, grid.row(cell), tile.glyph, style)
   }
@@ -24,6 +25,36 @@ const cursor_style = Style {
   bold: true,
   reverse: true,
 }
+
+fn tile_at(world: World, cell: Cell) -> Tile {
+  below = with_water(land(world.valley, cell), world.water, cell)
+  if cell == world.valley.lodge {
+    Tile { glyph: "◢◣", ink: rgb(226, 170, 104), paper: rgb(70, 44, 24) }
+  } else if world.timber.dams[cell] > 0 {
+    dam(below, world, cell)
+  } else if world.trees[cell] is some(tree) {
+    Tile { ..below, glyph: tree_glyph(tree, world.timber.standing[cell]), ink: leaves(tree) }
+  } else {
+    below
+  }
+}
+
+fn dam(below: Tile, world: World, cell: Cell) -> Tile {
+  wood = rgb(132, 92, 52).toward(rgb(84, 52, 28), world.timber.dams[cell] * 12)
+  match world.water.cells[cell] {
+    :pond(_) => Tile { ..below, glyph: "xx", ink: below.paper.toward(wood, 70) }
+    :stream(_) => Tile { glyph: "##", ink: rgb(190, 226, 244), paper: wood }
+    :dry | :marsh => Tile { glyph: "##", ink: rgb(214, 176, 118), paper: wood }
+  }
+}
+
+table tree_glyph(tree: Tree, sticks: Int) -> Str {
+  :aspen | 0     => "▴ "
+  :aspen | 1..=4 => "♣ "
+  :aspen | _     => "♣♣"
+}
+
+table leaves(tree: Tree) -> Rgb { :aspen => rgb(244, 204, 72) }
 
 fn land(valley: Valley, cell: Cell) -> Tile {
   // Higher ground is paler and drier.

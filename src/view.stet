@@ -34,8 +34,8 @@ fn draw_centered(edit frame: Frame, app: App) {
   scene.draw(edit picture, app)
   screen.put_frame(0, 2, picture)
 
-  terrain = app.valley.terrain[app.cursor]
-  screen.put(1, 20, "{terrain.title}, {app.valley.ground[app.cursor]} cm up", Style {})
+  terrain = app.world.valley.terrain[app.cursor]
+  screen.put(1, 20, "{terrain.title}, {app.world.valley.ground[app.cursor]} cm up", Style {})
 
   left = max(frame.columns - screen_columns, 0) / 2
   frame.put_frame(left, max(frame.rows - screen_rows, 0) / 2, screen)

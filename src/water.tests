@@ -1,15 +1,8 @@
 import random
+import ./fixtures
 import ./grid { at }
 
-// A straight stream along row 9 that falls 4 cm a cell, between banks that rise 20 cm a cell.
-fn trough() -> Heights {
-  var sills = [0; cell_count]
-  for cell, _ in copy sills {
-    sills[cell] = (39 - grid.column(cell)) * 4 + (grid.row(cell) - 9).abs() * 20
-  }
-
-  sills
-}
+fn trough() -> Heights { fixtures.trough().ground }
 
 const spring = at(0, 9)
 

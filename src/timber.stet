@@ -1,0 +1,72 @@
+// Where every stick is. Only this module can move one.
+import ./grid { Cell, cell_count }
+
+pub const family_size = 4
+
+// A member of the beaver family.
+pub type Carrier = Int where 0 <= it < family_size
+
+pub type Timber {
+  // The sticks that are still on each cell's tree.
+  pub readonly standing: List<Size> = List.filled(cell_count, 0),
+  pub readonly dams: List<Size> = List.filled(cell_count, 0),
+  pub readonly loads: List<Size> = List.filled(family_size, 0),
+  // How many sticks have ever been cut from a tree.
+  pub readonly felled: Size = 0,
+} where standing.size == cell_count and dams.size == cell_count and loads.size == family_size
+  // Every stick in a dam or in a beaver's jaws came off a tree, and none that came off is lost.
+  claim @dams.sum() + @loads.sum() == @felled
+
+// One count changes by this much, and the others stay as they were.
+spec fn is_changed_by(before: [Size], after: [Size], at: Int, change: Int) -> Bool {
+  before.size == after.size and every i in 0..after.size {
+    after[i] == before[i] + if i == at { change } else { 0 }
+  }
+}
+
+pub fn Timber.new() -> Timber {
+  claim result.felled == 0 and result.standing.sum() == 0
+
+  Timber {}
+}
+
+pub fn Timber.is_loaded(self, carrier: Carrier) -> Bool { @loads[carrier] > 0 }
+
+pub fn Timber.grow(edit self, tree: Cell, sticks: Size) {
+  claim is_changed_by(old @standing, @standing, tree, sticks)
+  claim @dams == old @dams and @loads == old @loads
+
+  @standing[tree] += sticks
+}
+
+pub fn Timber.cut(edit self, carrier: Carrier, tree: Cell) {
+  require @standing[tree] > 0
+
+  claim is_changed_by(old @standing, @standing, tree, -1)
+  claim is_changed_by(old @loads, @loads, carrier, 1)
+  claim @dams == old @dams
+
+  @standing[tree] -= 1
+  @loads[carrier] += 1
+  @felled += 1
+}
+
+pub fn Timber.lay(edit self, carrier: Carrier, dam: Cell) {
+  require @loads[carrier] > 0
+
+  claim is_changed_by(old @dams, @dams, dam, 1)
+  claim is_changed_by(old @loads, @loads, carrier, -1)
+  claim @standing == old @standing
+
+  @loads[carrier] -= 1
+  @dams[dam] += 1
+}
+
+test "a stick goes from a tree, by a beaver, to a dam" {
+  var timber = Timber.new()
+  timber.grow(7, 2)
+  timber.cut(1, 7)
+  expect timber.standing[7] == 1 and timber.is_loaded(1) and not timber.is_loaded(0)
+  timber.lay(1, 9)
+  expect timber.dams[9] == 1 and not timber.is_loaded(1) and timber.felled == 1
+}

@@ -1,0 +1,50 @@
+// The valley as it stands now. Whatever changes a dam settles the water again at once.
+import ./drainage { Heights }
+import ./grid { Cell, cell_count }
+import ./timber { Carrier, Timber }
+import ./valley { Valley }
+import ./water { Water }
+
+// How far one stick, with its mud, raises a dam.
+pub const stick_height = 10
+
+const aspen_sticks = 8
+
+pub type Tree = aspen
+
+pub type World {
+  pub readonly valley: Valley,
+  pub readonly timber: Timber,
+  pub readonly trees: [Tree?; cell_count],
+  pub readonly water: Water,
+}
+
+pub fn World.new(take valley: Valley) -> World {
+  var timber = Timber.new(), trees: [Tree?; cell_count] = [none; cell_count]
+  for cell in valley.aspens {
+    trees[cell] = :aspen
+    timber.grow(cell, aspen_sticks)
+  }
+
+  World { water: Water.settle(valley.ground, valley.springs), valley, timber, trees }
+}
+
+// The top of the dam on a cell, or else the ground.
+pub fn World.crest(self, cell: Cell) -> Int {
+  @valley.ground[cell] + @timber.dams[cell] * stick_height
+}
+
+fn World.sills(self) -> Heights {
+  var sills = [0; cell_count]
+  for cell in 0..cell_count { sills[cell] = @crest(cell) }
+  sills
+}
+
+fn World.settle(edit self) { @water = Water.settle(@sills(), @valley.springs) }
+
+pub fn World.cut_stick(edit self, carrier: Carrier, tree: Cell) { @timber.cut(carrier, tree) }
+
+pub fn World.lay_stick(edit self, carrier: Carrier, leak: Cell) {
+  @timber.lay(carrier, leak)
+  @settle()
+}
