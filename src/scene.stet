@@ -11,9 +11,10 @@ import ./world { Tree, World }
 const black = rgb(0, 0, 0)
 const white = rgb(255, 255, 255)
 
-pub fn draw(edit frame: Frame, app: App) {
+// `beat` counts up with time, and only animates.
+pub fn draw(edit frame: Frame, app: App, beat: Int) {
   for cell in 0..cell_count {
-    tile = tile_at(app.world, cell)
+    tile = with_sound(tile_at(app.world, cell), app.world, cell, beat)
     style = if cell == app.cursor { cursor_style } else { tile.style() }
     frame.put(grid.column(cell) * tile_width, grid.row(cell), tile.glyph, style)
   }
@@ -30,6 +31,8 @@ fn tile_at(world: World, cell: Cell) -> Tile {
   below = with_water(land(world.valley, cell), world.water, cell)
   if cell == world.valley.lodge {
     Tile { glyph: "◢◣", ink: rgb(226, 170, 104), paper: rgb(70, 44, 24) }
+  } else if world.stones[cell] > 0 {
+    Tile { ..below, glyph: stone_glyph(world.stones[cell]), ink: white }
   } else if world.timber.dams[cell] > 0 {
     dam(below, world, cell)
   } else if world.trees[cell] is some(tree) {
@@ -39,6 +42,24 @@ fn tile_at(world: World, cell: Cell) -> Tile {
   }
 }
 
+const foam = rgb(236, 250, 255)
+
+// A ring spreads from the loudest leak as far as it can be heard, and every leak froths.
+fn with_sound(below: Tile, world: World, cell: Cell, beat: Int) -> Tile {
+  loudness = world.loudness(cell)
+  if loudness > 0 {
+    glyph = if world.stones[cell] > 0 { below.glyph } else { ["*≈", "≈*"][beat / 2 % 2] }
+    return Tile { glyph, ink: rgb(16, 60, 110), paper: shallows.toward(foam, 30 + loudness * 8) }
+  }
+
+  loudest = world.leaks.max_by(leak => leak.loudness) else return below
+  radius = beat % ring_period
+  if grid.distance(loudest.cell, cell) != radius or not loudest.is_heard_at(cell) { return below }
+  Tile { ..below, paper: below.paper.toward(foam, max(20 - radius, 6)) }
+}
+
+const ring_period = 32
+
 fn dam(below: Tile, world: World, cell: Cell) -> Tile {
   wood = rgb(132, 92, 52).toward(rgb(84, 52, 28), world.timber.dams[cell] * 12)
   match world.water.cells[cell] {
@@ -46,6 +67,13 @@ fn dam(below: Tile, world: World, cell: Cell) -> Tile {
     :stream(_) => Tile { glyph: "##", ink: rgb(190, 226, 244), paper: wood }
     :dry | :marsh => Tile { glyph: "##", ink: rgb(214, 176, 118), paper: wood }
   }
+}
+
+table stone_glyph(stones: Int) -> Str {
+  1    => "o "
+  2    => "oo"
+  3    => "8o"
+  else => "88"
 }
 
 table tree_glyph(tree: Tree, sticks: Int) -> Str {

@@ -1,12 +1,15 @@
 // How the screen is laid out, and what each key does.
 import extra/term_ui as ui
-import extra/tui { Frame, Style }
+import extra/tui { Frame }
 import ./app { App }
 import ./grid { Direction }
+import ./panels
 import ./scene
 
 const screen_columns = 80
 const screen_rows = 24
+
+const beat_time = 120ms
 
 // How many cells the cursor moves with Shift.
 const stride = 5
@@ -18,24 +21,24 @@ pub fn show(edit app: App) {
     if columns < screen_columns or rows < screen_rows {
       ui.text("The valley needs a terminal of {screen_columns} by {screen_rows}. q quits.")
     } else {
-      ui.canvas((edit frame) => draw_centered(edit frame, app))
+      _ = ui.every("animate", beat_time)
+      beat = ui.elapsed().ms() / beat_time.ms()
+      ui.canvas((edit frame) => draw_centered(edit frame, app, beat))
       handle_cursor_keys(edit app)
+      handle_tool_keys(edit app)
     }
   })
 
   if ui.is_pressed(:char('q')) { ui.quit() }
 }
 
-fn draw_centered(edit frame: Frame, app: App) {
+fn draw_centered(edit frame: Frame, app: App, beat: Int) {
   var screen = Frame.new((screen_columns, screen_rows))
-  screen.put(1, 0, app.level.title, Style { bold: true })
+  panels.draw(edit screen, app)
 
   var picture = Frame.new((screen_columns, grid.height))
-  scene.draw(edit picture, app)
-  screen.put_frame(0, 2, picture)
-
-  terrain = app.world.valley.terrain[app.cursor]
-  screen.put(1, 20, "{terrain.title}, {app.world.valley.ground[app.cursor]} cm up", Style {})
+  scene.draw(edit picture, app, beat)
+  screen.put_frame(0, panels.header_rows, picture)
 
   left = max(frame.columns - screen_columns, 0) / 2
   frame.put_frame(left, max(frame.rows - screen_rows, 0) / 2, screen)
@@ -56,4 +59,11 @@ fn handle_cursor_keys(edit app: App) {
       app.move_cursor(direction, stride)
     }
   }
+
+  if ui.is_pressed(:tab) { app.visit_next_leak() }
+}
+
+fn handle_tool_keys(edit app: App) {
+  if ui.is_pressed(:char('s')) { app.use_tool(:stone) }
+  if ui.is_pressed(:char('x')) { app.use_tool(:lift) }
 }

@@ -15,7 +15,7 @@ fn Player.press(edit self, keys: Str) -> Text {
 test "the screen shows the valley and what's under the cursor" {
   var player = Player.new()
   screen = player.press("")
-  expect screen.contains("Aspen Bottom") and screen.contains("Stream bed")
+  expect screen.contains("Aspen Bottom") and screen.contains("Lodge entrance")
   expect player.press("j").contains("Meadow")
 }
 
@@ -32,4 +32,19 @@ test "a small terminal is told so, and q still quits" {
   expect player.press("").contains("80 by 24")
   _ = player.press("q")
   expect player.session.has_quit()
+}
+
+test "s drops a stone, x picks it up, and a refusal says why" {
+  var player = Player.new()
+  expect player.press("s").contains("Leave the lane and the lodge clear.")
+  screen = player.press("ls")
+  expect screen.contains("loudness 4") and screen.contains("s stone×4")
+  expect not screen.contains("Leave the lane")
+  expect player.press("x").contains("s stone×5")
+}
+
+test "Tab goes through the leaks, loudest first" {
+  var player = Player.new()
+  expect player.press("lsJ\t").contains("loudness 4")
+  expect player.press("\t").contains("loudness 3")
 }

@@ -1,6 +1,9 @@
 // The valley as it stands now. Whatever changes a dam settles the water again at once.
+part tools
+
 import ./drainage { Heights }
 import ./grid { Cell, cell_count }
+import ./sound { Leak }
 import ./timber { Carrier, Timber }
 import ./valley { Valley }
 import ./water { Water }
@@ -16,7 +19,9 @@ pub type World {
   pub readonly valley: Valley,
   pub readonly timber: Timber,
   pub readonly trees: [Tree?; cell_count],
+  pub readonly stones: List<Size> = List.filled(cell_count, 0),
   pub readonly water: Water,
+  pub readonly leaks: List<Leak> = [],
 }
 
 pub fn World.new(take valley: Valley) -> World {
@@ -26,7 +31,9 @@ pub fn World.new(take valley: Valley) -> World {
     timber.grow(cell, aspen_sticks)
   }
 
-  World { water: Water.settle(valley.ground, valley.springs), valley, timber, trees }
+  var world = World { water: Water.settle(valley.ground, valley.springs), valley, timber, trees }
+  world.listen()
+  world
 }
 
 // The top of the dam on a cell, or else the ground.
@@ -40,7 +47,20 @@ fn World.sills(self) -> Heights {
   sills
 }
 
-fn World.settle(edit self) { @water = Water.settle(@sills(), @valley.springs) }
+fn World.settle(edit self) {
+  @water = Water.settle(@sills(), @valley.springs)
+  @listen()
+}
+
+pub fn World.loudness(self, cell: Cell) -> Int { sound.loudness(@water.cells[cell], @stones[cell]) }
+
+fn World.listen(edit self) {
+  @leaks.clear()
+  for cell in 0..cell_count {
+    loudness = @loudness(cell)
+    if loudness > 0 { @leaks.push(Leak { cell, loudness }) }
+  }
+}
 
 pub fn World.cut_stick(edit self, carrier: Carrier, tree: Cell) { @timber.cut(carrier, tree) }
 

@@ -8,3 +8,20 @@ test "sticks laid in the stream back it up" {
   pile(edit world, at(20, 9), 2)
   expect world.water.depth(at(19, 9)) == 16 and world.timber.standing[at(0, 0)] == 6
 }
+
+test "a stone makes a quiet stream into a leak, until it's picked up" {
+  var world = World.new(trough())
+  expect world.leaks.is_empty()
+  world.use_tool(:stone, at(20, 9))
+  expect world.leaks == [Leak { cell: at(20, 9), loudness: 4 }] and world.stones_in_hand() == 4
+  world.use_tool(:lift, at(20, 9))
+  expect world.leaks.is_empty() and world.stones_in_hand() == 5
+}
+
+test "stones run out, and can't be left on the lane or at the lodge" {
+  var world = World.new(trough())
+  expect world.use_tool(:stone, each(at(3, 12), at(18, 8), at(18, 9))) fails :in_the_way
+  expect world.use_tool(:lift, at(20, 9)) fails :nothing_to_lift
+  for _ in 0..5 { world.use_tool(:stone, at(20, 9)) }
+  expect world.use_tool(:stone, at(21, 9)) fails :no_stones
+}

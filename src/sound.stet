@@ -1,0 +1,61 @@
+// How loud running water is, and which leak a beaver answers.
+import ./grid { Cell, cell_count }
+import ./water { Wetness }
+
+pub data Leak { cell: Cell, loudness: Int }
+
+// A gentler fall than this glides by in silence.
+const fall_per_loudness = 6
+
+// A pond's spill is louder than a riffle, and grows with the pond, so a dam that's begun is kept
+// up.
+const spill_loudness = 4
+const head_per_loudness = 10
+
+const stone_loudness = 4
+
+// How many cells a sound carries for each unit of loudness.
+const carry = 4
+
+// Only running water makes a noise, and where two springs have met it makes a little more.
+pub fn loudness(wetness: Wetness, stones: Size) -> Int {
+  :stream(run) = wetness else return 0
+  spill = run.head.map(head => spill_loudness + head / head_per_loudness) else 0
+  noise = max(run.fall / fall_per_loudness, spill) + stones * stone_loudness
+  if noise > 0 { noise + run.flow - 1 } else { 0 }
+}
+
+pub fn Leak.earshot(self) -> Int { @loudness * carry }
+
+pub fn Leak.is_heard_at(self, ear: Cell) -> Bool { grid.distance(@cell, ear) <= @earshot() }
+
+// What it takes to get to each cell, or none where that's out of reach.
+pub type Efforts = [Int?; cell_count]
+
+// Of leaks that are equally loud, it picks the easiest to get to.
+pub fn loudest(leaks: [Leak], ear: Cell, efforts: Efforts) -> Leak? {
+  claim (result is none) == every leak in leaks { not is_answerable(leak, ear, efforts) }
+  claim if result is some(chosen) { leaks.has(chosen) and is_answerable(chosen, ear, efforts) }
+  claim if result is some(chosen) {
+    every leak in leaks {
+      if is_answerable(leak, ear, efforts) { leak.loudness <= chosen.loudness }
+    }
+  }
+
+  var best: (Leak, Int)? = none
+  for leak in leaks {
+    effort = efforts[leak.cell] else continue
+    if not leak.is_heard_at(ear) { continue }
+    if best is some((rival, rival_effort)) {
+      if (leak.loudness, rival_effort) <= (rival.loudness, effort) { continue }
+    }
+
+    best = (leak, effort)
+  }
+
+  best.map(((leak, _)) => leak)
+}
+
+spec fn is_answerable(leak: Leak, ear: Cell, efforts: Efforts) -> Bool {
+  grid.distance(leak.cell, ear) <= 4 * leak.loudness and efforts[leak.cell] is not none
+}
