@@ -15,6 +15,9 @@ pub fn trough(aspens: [Cell] = []) -> Valley {
   Valley { terrain, ground, springs: [at(0, 9)], aspens, lodge: at(18, 8), entrance: at(18, 9) }
 }
 
+// Aspens that are too far from the stream for the beavers to use.
+pub const grove = [at(0, 0), at(1, 0), at(2, 0), at(3, 0), at(4, 0), at(5, 0)]
+
 // Does the first beaver's work for it, with sticks from the first trees that have any.
 pub fn pile(edit world: World, cell: Cell, sticks: Int) {
   for _ in 0..sticks {

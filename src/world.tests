@@ -1,7 +1,5 @@
-import ./fixtures { pile, trough }
+import ./fixtures { grove, pile, trough }
 import ./grid { at }
-
-const grove = [at(0, 0), at(1, 0), at(2, 0), at(3, 0), at(4, 0), at(5, 0)]
 
 test "sticks laid in the stream back it up" {
   var world = World.new(trough(grove))
