@@ -22,7 +22,7 @@ pub const grove = [at(0, 0), at(1, 0), at(2, 0), at(3, 0), at(4, 0), at(5, 0)]
 pub fn pile(edit world: World, cell: Cell, sticks: Int) {
   for _ in 0..sticks {
     tree = world.timber.standing.find_where(left => left > 0) else panic("the trees are used up")
-    world.cut_stick(0, tree)
+    world.take_stick(0, tree)
     world.lay_stick(0, cell)
   }
 }

@@ -10,12 +10,18 @@ pub type Timber {
   // The sticks that are still on each cell's tree.
   pub readonly standing: List<Size> = List.filled(cell_count, 0),
   pub readonly dams: List<Size> = List.filled(cell_count, 0),
+  // Sticks that a beaver has put down, having nowhere to take them.
+  pub readonly loose: List<Size> = List.filled(cell_count, 0),
   pub readonly loads: List<Size> = List.filled(family_size, 0),
   // How many sticks have ever been cut from a tree.
   pub readonly felled: Size = 0,
-} where standing.size == cell_count and dams.size == cell_count and loads.size == family_size
-  // Every stick in a dam or in a beaver's jaws came off a tree, and none that came off is lost.
-  claim @dams.sum() + @loads.sum() == @felled
+}
+  where standing.size == cell_count
+    and dams.size == cell_count
+    and loose.size == cell_count
+    and loads.size == family_size
+  // Every stick in a dam, on the ground or being carried came off a tree, and none is lost.
+  claim @dams.sum() + @loose.sum() + @loads.sum() == @felled
 
 // One count changes by this much, and the others stay as they were.
 spec fn is_changed_by(before: [Size], after: [Size], at: Int, change: Int) -> Bool {
@@ -34,7 +40,7 @@ pub fn Timber.is_loaded(self, carrier: Carrier) -> Bool { @loads[carrier] > 0 }
 
 pub fn Timber.grow(edit self, tree: Cell, sticks: Size) {
   claim is_changed_by(old @standing, @standing, tree, sticks)
-  claim @dams == old @dams and @loads == old @loads
+  claim @dams == old @dams and @loose == old @loose and @loads == old @loads
 
   @standing[tree] += sticks
 }
@@ -44,7 +50,7 @@ pub fn Timber.cut(edit self, carrier: Carrier, tree: Cell) {
 
   claim is_changed_by(old @standing, @standing, tree, -1)
   claim is_changed_by(old @loads, @loads, carrier, 1)
-  claim @dams == old @dams
+  claim @dams == old @dams and @loose == old @loose
 
   @standing[tree] -= 1
   @loads[carrier] += 1
@@ -56,10 +62,32 @@ pub fn Timber.lay(edit self, carrier: Carrier, dam: Cell) {
 
   claim is_changed_by(old @dams, @dams, dam, 1)
   claim is_changed_by(old @loads, @loads, carrier, -1)
-  claim @standing == old @standing
+  claim @standing == old @standing and @loose == old @loose
 
   @loads[carrier] -= 1
   @dams[dam] += 1
+}
+
+pub fn Timber.put_down(edit self, carrier: Carrier, cell: Cell) {
+  require @loads[carrier] > 0
+
+  claim is_changed_by(old @loose, @loose, cell, 1)
+  claim is_changed_by(old @loads, @loads, carrier, -1)
+  claim @standing == old @standing and @dams == old @dams
+
+  @loads[carrier] -= 1
+  @loose[cell] += 1
+}
+
+pub fn Timber.pick_up(edit self, carrier: Carrier, cell: Cell) {
+  require @loose[cell] > 0
+
+  claim is_changed_by(old @loose, @loose, cell, -1)
+  claim is_changed_by(old @loads, @loads, carrier, 1)
+  claim @standing == old @standing and @dams == old @dams
+
+  @loose[cell] -= 1
+  @loads[carrier] += 1
 }
 
 test "a stick goes from a tree, by a beaver, to a dam" {

@@ -62,7 +62,19 @@ fn World.listen(edit self) {
   }
 }
 
-pub fn World.cut_stick(edit self, carrier: Carrier, tree: Cell) { @timber.cut(carrier, tree) }
+pub fn World.has_stick(self, cell: Cell) -> Bool {
+  @timber.loose[cell] > 0 or @timber.standing[cell] > 0
+}
+
+pub fn World.take_stick(edit self, carrier: Carrier, cell: Cell) {
+  require @has_stick(cell)
+
+  if @timber.loose[cell] > 0 { @timber.pick_up(carrier, cell) } else { @timber.cut(carrier, cell) }
+}
+
+pub fn World.put_down_stick(edit self, carrier: Carrier, cell: Cell) {
+  @timber.put_down(carrier, cell)
+}
 
 pub fn World.lay_stick(edit self, carrier: Carrier, leak: Cell) {
   @timber.lay(carrier, leak)

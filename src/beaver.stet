@@ -1,0 +1,99 @@
+// A beaver has no plan. It fetches a stick, and puts it on the loudest leak.
+import ./grid { Cell }
+import ./routes { Routes }
+import ./sound { Efforts, Leak }
+import ./timber { Carrier }
+import ./world { World }
+
+// How many ticks each job takes, after the one in which it's done.
+const gnawing_ticks = 5
+const packing_ticks = 2
+const effort_per_tick = 3
+
+pub type Errand = going_home | fetching(Cell) | patching(Cell)
+
+pub type Beaver {
+  pub readonly id: Carrier,
+  pub readonly cell: Cell,
+  pub readonly errand: Errand = :going_home,
+  pub readonly faces_west: Bool = false,
+  busy_ticks: Int,
+}
+
+// They leave the lodge one at a time.
+pub fn Beaver.new(id: Carrier, cell: Cell) -> Beaver { Beaver { id, cell, busy_ticks: id * 4 } }
+
+// Does one tick's work. Late in the night a beaver delivers what it has, and fetches no more.
+pub fn Beaver.work(edit self, edit world: World, is_late: Bool) {
+  if @busy_ticks > 0 {
+    @busy_ticks -= 1
+  } else if world.timber.is_loaded(@id) {
+    @deliver(edit world)
+  } else {
+    @errand = if is_late { :going_home } else { @next_errand(world) }
+    @fetch(edit world)
+  }
+}
+
+// It listens again at every step, so it turns aside if the leak moves.
+fn Beaver.deliver(edit self, edit world: World) {
+  hauls = Routes.hauling(world, @cell)
+  leak = sound.loudest(world.leaks, @cell, hauls.efforts) else {
+    world.put_down_stick(@id, @cell)
+    @errand = :going_home
+    return
+  }
+
+  @errand = :patching(leak.cell)
+  if hauls.first_step(leak.cell) is some(next) {
+    @move_to(world, next)
+  } else {
+    world.lay_stick(@id, leak.cell)
+    @busy_ticks = packing_ticks
+  }
+}
+
+fn Beaver.fetch(edit self, edit world: World) {
+  if @errand == :fetching(@cell) {
+    world.take_stick(@id, @cell)
+    @busy_ticks = gnawing_ticks
+    return
+  }
+
+  goal = if @errand is :fetching(source) { source } else { world.valley.entrance }
+  if Routes.unladen(world, @cell).first_step(goal) is some(next) { @move_to(world, next) }
+}
+
+fn Beaver.move_to(edit self, world: World, next: Cell) {
+  if grid.column(next) != grid.column(@cell) { @faces_west = next < @cell }
+  @cell = next
+  @busy_ticks = routes.effort(world.water.cells[next]) / effort_per_tick
+}
+
+// It keeps to the stick that it set out for, even if the way there leads out of earshot. But it
+// thinks again once it's there, so that it cuts nothing for a leak that has stopped.
+fn Beaver.next_errand(self, world: World) -> Errand {
+  if @errand is :fetching(source) and source != @cell and world.has_stick(source) { return @errand }
+
+  walks = Routes.unladen(world, @cell).efforts
+  var untried = copy world.leaks
+  while sound.loudest(untried, @cell, walks) is some(leak) {
+    if handiest_stick(world, leak, walks) is some(source) { return :fetching(source) }
+    untried.retain(other => other != leak)
+  }
+
+  :going_home
+}
+
+// Of the sticks that could be hauled to a leak from within earshot of it, finds the least work.
+fn handiest_stick(world: World, leak: Leak, walks: Efforts) -> Cell? {
+  var best: (Int, Cell)? = none
+  for source, hauled in Routes.hauling(world, leak.cell).efforts {
+    (some(haul), some(walk)) = (hauled, walks[source]) else continue
+    if not world.has_stick(source) or not leak.is_heard_at(source) { continue }
+    if best is some((least, _)) and least <= walk + haul { continue }
+    best = (walk + haul, source)
+  }
+
+  best.map(((_, source)) => source)
+}

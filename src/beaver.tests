@@ -1,0 +1,75 @@
+import ./fixtures { trough }
+import ./grid { at }
+
+// Returns a beaver that has worked from the lodge until it first holds a stick.
+fn loaded_beaver(edit world: World) -> Beaver {
+  var beaver = Beaver.new(0, world.valley.entrance)
+  for _ in 0..100 {
+    if world.timber.is_loaded(0) { return beaver }
+    beaver.work(edit world, false)
+  }
+
+  panic("it fetched nothing")
+}
+
+// Works as if it were late, so that it delivers one load at most and goes home.
+fn Beaver.finish(edit self, edit world: World) {
+  for _ in 0..100 { @work(edit world, true) }
+  expect @cell == world.valley.entrance and not world.timber.is_loaded(0)
+}
+
+fn with_stones(aspens: [Cell], stones: [Cell]) -> World {
+  var world = World.new(trough(aspens))
+  for cell in stones { world.use_tool(:stone, cell) }
+  world
+}
+
+test "a beaver stays home if it's quiet, too far to hear, or there's no timber in reach" {
+  (tree, stones) = each(
+    (at(20, 7), List<Cell>()),
+    (at(34, 7), List.filled(1, at(35, 9))),
+    (at(20, 2), List.filled(1, at(20, 9))),
+    (at(20, 13), List.filled(1, at(20, 9))),
+  )
+  var world = with_stones([tree], stones), beaver = Beaver.new(0, at(18, 9))
+  for _ in 0..100 { beaver.work(edit world, false) }
+  expect beaver.cell == at(18, 9) and world.timber.felled == 0
+}
+
+test "a beaver passes a quiet leak for a loud one" {
+  var world = with_stones([at(20, 7)], [at(21, 9), at(25, 9), at(25, 9)])
+  var beaver = loaded_beaver(edit world)
+  beaver.finish(edit world)
+  expect world.timber.dams[at(25, 9)] == 1 and world.timber.felled == 1
+}
+
+test "a leak that's too far for the load is passed over, however loud" {
+  var world = with_stones([at(20, 7)], [at(21, 9), at(33, 9), at(33, 9), at(33, 9)])
+  var beaver = loaded_beaver(edit world)
+  beaver.finish(edit world)
+  expect world.timber.dams[at(21, 9)] == 1
+}
+
+test "a loaded beaver turns aside when a louder leak starts" {
+  var world = with_stones([at(20, 7)], [at(24, 9)])
+  var beaver = loaded_beaver(edit world)
+  for _ in 0..9 { beaver.work(edit world, false) }
+  expect beaver.errand == :patching(at(24, 9))
+  for _ in 0..2 { world.use_tool(:stone, at(16, 9)) }
+  beaver.finish(edit world)
+  expect world.timber.dams[at(16, 9)] == 1
+}
+
+test "a load that has nowhere to go is put down, and used later" {
+  var world = with_stones([at(20, 7)], [at(24, 9)])
+  var beaver = loaded_beaver(edit world)
+  for _ in 0..9 { beaver.work(edit world, false) }
+  world.use_tool(:lift, at(24, 9))
+  beaver.finish(edit world)
+  expect world.timber.loose.sum() == 1 and world.timber.dams.sum() == 0
+
+  world.use_tool(:stone, at(24, 9))
+  beaver = loaded_beaver(edit world)
+  beaver.finish(edit world)
+  expect world.timber.dams[at(24, 9)] == 1 and world.timber.felled == 1
+}
