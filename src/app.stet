@@ -1,13 +1,21 @@
 // The state of the interface, and what the player can do to it. It knows nothing about the screen.
 import ./grid { Cell, Direction }
 import ./levels { Level }
-import ./world { Tool, World }
+import ./season { Season }
+import ./world { Tool }
 
-pub data App { level: Level, world: World, cursor: Cell, notice: Text = "" }
+pub data App {
+  level: Level,
+  season: Season,
+  cursor: Cell,
+  notice: Text = "",
+  is_paused: Bool = false,
+  is_fast: Bool = false,
+}
 
 pub fn App.new(level: Level) -> App {
-  world = World.new(level.valley())
-  App { level, cursor: world.valley.entrance, world }
+  season = Season.new(level.valley())
+  App { level, cursor: season.world.valley.entrance, season }
 }
 
 // The cursor stops at the valley's edge.
@@ -18,12 +26,12 @@ pub fn App.move_cursor(edit self, direction: Direction, cells: Int) {
 
 pub fn App.use_tool(edit self, tool: Tool) {
   @notice.clear()
-  @world.use_tool(tool, @cursor) catch refusal { @notice = refusal.message }
+  @season.use_tool(tool, @cursor) catch refusal { @notice = refusal.message }
 }
 
 // Moves the cursor to the loudest leak, or from one leak to the next quieter one.
 pub fn App.visit_next_leak(edit self) {
-  leaks = @world.leaks.sorted_by(leak => -leak.loudness)
+  leaks = @season.world.leaks.sorted_by(leak => -leak.loudness)
   if leaks.is_empty() {
     @notice = "The whole valley is quiet."
     return
@@ -33,3 +41,23 @@ pub fn App.visit_next_leak(edit self) {
   @cursor = leaks[next % leaks.size].cell
   @notice.clear()
 }
+
+// By day this starts the night, and by night it pauses or resumes.
+pub fn App.play_or_pause(edit self) {
+  @notice.clear()
+  @is_paused = @season.phase is :night(_) and not @is_paused
+  @season.begin_night()
+}
+
+pub fn App.skip_to_dawn(edit self) {
+  @notice.clear()
+  @is_paused = false
+  @season.skip_to_dawn()
+}
+
+pub fn App.pass_time(edit self) {
+  if @is_paused { return }
+  for _ in 0..(if @is_fast { fast_ticks } else { 1 }) { @season.tick() }
+}
+
+const fast_ticks = 4

@@ -20,6 +20,12 @@ pub const tile_width = 2
 
 pub data Tile { glyph: Text, ink: Rgb, paper: Rgb }
 
+const night_sky = rgb(8, 14, 48)
+
+pub fn Tile.darkened(self, percent: Int) -> Tile {
+  Tile { ..self, ink: @ink.toward(night_sky, percent), paper: @paper.toward(night_sky, percent) }
+}
+
 pub fn Tile.style(self) -> Style { Style { color: @ink.color(), background: @paper.color() } }
 
 expect rgb(0, 100, 200).toward(rgb(100, 100, 0), 25) == rgb(25, 100, 150)

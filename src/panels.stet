@@ -2,6 +2,7 @@
 import extra/tui { Frame, Style }
 import ./app { App }
 import ./grid { Cell }
+import ./season { night_ticks }
 import ./world { World }
 
 pub const header_rows = 2
@@ -14,15 +15,36 @@ const key_style = Style { color: :cyan, bold: true }
 
 pub fn draw(edit frame: Frame, app: App) {
   frame.put(1, 0, app.level.title, strong)
+  frame.append("  {clock(app)}", plain)
 
-  frame.put(1, footer_top, describe(app.world, app.cursor), plain)
+  frame.put(1, footer_top, describe(app.season.world, app.cursor), plain)
   frame.put(1, footer_top + 1, app.notice, warning)
   put_keys(edit frame, footer_top + 2, [
-    ("s", "stone×{app.world.stones_in_hand()}"),
+    ("s", "stone×{app.season.world.stones_in_hand()}"),
     ("x", "pick up"),
     ("Tab", "next leak"),
   ])
-  put_keys(edit frame, footer_top + 3, [("q", "quit")])
+  put_keys(edit frame, footer_top + 3, [
+    ("Space", space_action(app)),
+    ("n", "to dawn"),
+    ("f", if app.is_fast { "slow" } else { "fast" }),
+    ("q", "quit"),
+  ])
+}
+
+fn clock(app: App) -> Text {
+  number = app.season.nights_done + 1
+  :night(tick) = app.season.phase else return "Day {number}"
+  passed = tick * clock_width / night_ticks
+  sky = "·".repeat(passed) + "☾" + "·".repeat(clock_width - passed - 1)
+  "Night {number} {if app.is_paused { "paused" } else { sky }}"
+}
+
+const clock_width = 10
+
+fn space_action(app: App) -> Text {
+  if app.season.phase is not :night(_) { return "nightfall" }
+  if app.is_paused { "resume" } else { "pause" }
 }
 
 fn put_keys(edit frame: Frame, row: Int, keys: [(Str, Text)]) {
@@ -45,6 +67,7 @@ fn describe(world: World, cell: Cell) -> Text {
 
   if world.loudness(cell) > 0 { facts.push("loudness {world.loudness(cell)}") }
   if world.stones[cell] > 0 { facts.push(world.stones[cell].with_noun("stone", "stones")) }
+  if world.timber.loose[cell] > 0 { facts.push("{sticks(world.timber.loose[cell])} lying loose") }
   facts.push("height {world.crest(cell)} cm")
   facts.join(" · ")
 }

@@ -2,8 +2,10 @@
 // be played without color.
 import extra/tui { Frame, Style }
 import ./app { App }
+import ./beaver { Beaver }
 import ./grid { Cell, cell_count }
 import ./paint { Rgb, Tile, rgb, tile_width }
+import ./season { Phase, night_ticks }
 import ./valley { Valley }
 import ./water { Water }
 import ./world { Tree, World }
@@ -13,8 +15,14 @@ const white = rgb(255, 255, 255)
 
 // `beat` counts up with time, and only animates.
 pub fn draw(edit frame: Frame, app: App, beat: Int) {
+  world = app.season.world
+  darkness = darkness_at(app.season.phase)
   for cell in 0..cell_count {
-    tile = with_sound(tile_at(app.world, cell), app.world, cell, beat)
+    var tile = with_sound(tile_at(world, cell).darkened(darkness), world, cell, beat)
+    if app.season.beavers.first_where(beaver => beaver.cell == cell) is some(beaver) {
+      tile = with_beaver(tile, world, beaver)
+    }
+
     style = if cell == app.cursor { cursor_style } else { tile.style() }
     frame.put(grid.column(cell) * tile_width, grid.row(cell), tile.glyph, style)
   }
@@ -27,6 +35,28 @@ const cursor_style = Style {
   reverse: true,
 }
 
+const deepest_dark = 42
+
+// Night fades in and out.
+fn darkness_at(phase: Phase) -> Int {
+  :night(tick) = phase else return 0
+  min(min(tick + 1, night_ticks - tick) * 4, deepest_dark)
+}
+
+fn with_beaver(below: Tile, world: World, beaver: Beaver) -> Tile {
+  is_indoors = beaver.cell == world.valley.entrance and beaver.errand is :going_home
+  if is_indoors { return below }
+  glyph = beaver_glyph(beaver.faces_west, world.timber.is_loaded(beaver.id))
+  Tile { glyph, ink: rgb(255, 176, 96), paper: below.paper.toward(black, 45) }
+}
+
+table beaver_glyph(faces_west: Bool, is_loaded: Bool) -> Str {
+  false | false => "▬●"
+  true  | false => "●▬"
+  false | true  => "●/"
+  true  | true  => "\\●"
+}
+
 fn tile_at(world: World, cell: Cell) -> Tile {
   below = with_water(land(world.valley, cell), world.water, cell)
   if cell == world.valley.lodge {
@@ -35,6 +65,10 @@ fn tile_at(world: World, cell: Cell) -> Tile {
     Tile { ..below, glyph: stone_glyph(world.stones[cell]), ink: white }
   } else if world.timber.dams[cell] > 0 {
     dam(below, world, cell)
+  } else if world.timber.loose[cell] > 0 {
+    Tile { ..below, glyph: "/_", ink: rgb(232, 196, 140) }
+  } else if cell == world.valley.entrance {
+    Tile { ..below, glyph: "()", ink: rgb(255, 206, 140) }
   } else if world.trees[cell] is some(tree) {
     Tile { ..below, glyph: tree_glyph(tree, world.timber.standing[cell]), ink: leaves(tree) }
   } else {

@@ -9,7 +9,7 @@ import ./scene
 const screen_columns = 80
 const screen_rows = 24
 
-const beat_time = 120ms
+const beat_time = 100ms
 
 // How many cells the cursor moves with Shift.
 const stride = 5
@@ -21,11 +21,12 @@ pub fn show(edit app: App) {
     if columns < screen_columns or rows < screen_rows {
       ui.text("The valley needs a terminal of {screen_columns} by {screen_rows}. q quits.")
     } else {
-      _ = ui.every("animate", beat_time)
+      if ui.every("beat", beat_time) { app.pass_time() }
       beat = ui.elapsed().ms() / beat_time.ms()
       ui.canvas((edit frame) => draw_centered(edit frame, app, beat))
       handle_cursor_keys(edit app)
       handle_tool_keys(edit app)
+      handle_time_keys(edit app)
     }
   })
 
@@ -66,4 +67,10 @@ fn handle_cursor_keys(edit app: App) {
 fn handle_tool_keys(edit app: App) {
   if ui.is_pressed(:char('s')) { app.use_tool(:stone) }
   if ui.is_pressed(:char('x')) { app.use_tool(:lift) }
+}
+
+fn handle_time_keys(edit app: App) {
+  if ui.is_pressed(:char(' ')) { app.play_or_pause() }
+  if ui.is_pressed(:char('n')) { app.skip_to_dawn() }
+  if ui.is_pressed(:char('f')) { app.is_fast = not app.is_fast }
 }

@@ -48,3 +48,33 @@ test "Tab goes through the leaks, loudest first" {
   expect player.press("lsJ\t").contains("loudness 4")
   expect player.press("\t").contains("loudness 3")
 }
+
+fn Player.wait(edit self, beats: Int) -> Text {
+  for _ in 0..beats {
+    _ = @press("")
+    @session.advance(beat_time)
+  }
+
+  @press("")
+}
+
+test "Space starts the night and pauses it, f speeds it up and n finishes it" {
+  var player = Player.new()
+  expect player.wait(3).contains("Day 1")
+  expect player.press(" ").contains("Night 1")
+  expect player.wait(10).contains("●") and player.app.season.phase == :night(10)
+  _ = player.press(" ")
+  expect player.wait(5).contains("paused") and player.app.season.phase == :night(10)
+  _ = player.press(" f")
+  _ = player.wait(5)
+  expect player.app.season.phase == :night(30)
+  expect player.press("n").contains("Day 2")
+}
+
+test "the night waits while the terminal is too small" {
+  var player = Player.new()
+  _ = player.press(" ")
+  player.session.resize((40, 10))
+  _ = player.wait(10)
+  expect player.app.season.phase == :night(0)
+}
