@@ -33,30 +33,37 @@ pub fn Water.settle(sills: Heights, springs: [Cell]) -> Water {
   water
 }
 
+// The stream goes down in level stretches. A pond spills at the end of its stretch, and not at a
+// shoal that's just awash in the middle of it.
 fn Water.pour(edit self, sills: Heights, spring: Cell) {
-  var head: Int? = none
-  for cell in @drainage.course(spring) {
-    if @surface(cell) > sills[cell] {
-      if head is none { head = @fill_pond(sills, cell) }
-    } else {
-      fall = @drainage.outflow[cell].map(next => @surface(cell) - @surface(next)) else 0
-      @cells[cell] = :stream(match @cells[cell] {
-        :stream(joined) => Run { flow: joined.flow + 1, fall, head: joined.head else head }
-        else => Run { flow: 1, fall, head }
-      })
-
-      head = none
+  (course, brim) = (@drainage.course(spring), @drainage.brim)
+  for stretch in course.chunks_by(cell => brim[cell]) {
+    last_in_pond = stretch.find_last_where(cell => brim[cell] > sills[cell])
+    var deepest = 0
+    for position, cell in stretch {
+      if brim[cell] > sills[cell] {
+        deepest = max(deepest, @fill_pond(sills, cell))
+      } else {
+        @run_over(cell, if last_in_pond == position - 1 { deepest } else { none })
+      }
     }
   }
 }
 
-// Fills the hollow that `inlet` is in, and returns its greatest depth.
+fn Water.run_over(edit self, cell: Cell, head: Int?) {
+  fall = @drainage.outflow[cell].map(next => @surface(cell) - @surface(next)) else 0
+  @cells[cell] = :stream(match @cells[cell] {
+    :stream(joined) => Run { flow: joined.flow + 1, fall, head: joined.head else head }
+    else => Run { flow: 1, fall, head }
+  })
+}
+
+// Fills the hollow that `inlet` is in, and returns its greatest depth, or 0 if it was full already.
 fn Water.fill_pond(edit self, sills: Heights, inlet: Cell) -> Int {
-  var deepest = 0, is_filled = [false; cell_count], waiting: List<Cell> = [inlet]
+  var deepest = 0, waiting: List<Cell> = [inlet]
   while waiting.pop() is some(cell) {
     depth = @surface(cell) - sills[cell]
-    if depth > 0 and not is_filled[cell] {
-      is_filled[cell] = true
+    if depth > 0 and not @is_pond(cell) {
       @cells[cell] = :pond(depth)
       deepest = max(deepest, depth)
       waiting.extend(grid.neighbors(cell))

@@ -36,6 +36,15 @@ test "each patch raises the pond until it spills somewhere else" {
   expect spills(north) == [at(19, 8)] and north.depth(at(19, 9)) == 30
 }
 
+test "a shoal that's level with its pond isn't a spill" {
+  var sills = trough()
+  sills[at(20, 9)] += 18
+  sills[at(18, 9)] += 10
+  water = Water.settle(sills, [spring])
+  expect spills(water) == [at(20, 9)]
+  expect water.cells[at(20, 9)] == :stream(Run { flow: 1, fall: 22, head: 14 })
+}
+
 test "a hollow that no stream reaches stays dry" {
   var sills = trough()
   sills[at(10, 2)] = 0
