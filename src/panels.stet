@@ -21,6 +21,7 @@ pub fn draw(edit frame: Frame, app: App) {
   frame.put(1, footer_top + 1, app.notice, warning)
   put_keys(edit frame, footer_top + 2, [
     ("s", "stone×{app.season.world.stones_in_hand()}"),
+    ("p", "pipe×{app.season.world.pipes_in_hand()}"),
     ("x", "pick up"),
     ("Tab", "next leak"),
   ])
@@ -59,22 +60,24 @@ fn put_keys(edit frame: Frame, row: Int, keys: [(Str, Text)]) {
 fn describe(world: World, cell: Cell) -> Text {
   var facts: List<Text> = [place_name(world, cell)]
   match world.water.cells[cell] {
-    :dry => {}
+    :dry => if world.pipes.has(cell) { facts.push("no water runs through it") }
     :marsh => facts.push("marsh")
     :pond(depth) => facts.push("{depth} cm deep")
-    :stream(run) => facts.push(if run.head is none { "running" } else { "spilling" })
+    :stream(run) =>
+      facts.push(if run.head is none or world.pipes.has(cell) { "running" } else { "spilling" })
   }
 
   if world.loudness(cell) > 0 { facts.push("loudness {world.loudness(cell)}") }
   if world.stones[cell] > 0 { facts.push(world.stones[cell].with_noun("stone", "stones")) }
   if world.timber.loose[cell] > 0 { facts.push("{sticks(world.timber.loose[cell])} lying loose") }
-  facts.push("height {world.crest(cell)} cm")
+  facts.push("height {world.sill(cell)} cm")
   facts.join(" · ")
 }
 
 fn place_name(world: World, cell: Cell) -> Text {
   if cell == world.valley.lodge { return "Lodge" }
   if cell == world.valley.entrance { return "Lodge entrance" }
+  if world.pipes.has(cell) { return "Pipe through a dam" }
   if world.timber.dams[cell] > 0 { return "Dam of {sticks(world.timber.dams[cell])}" }
   match world.trees[cell] {
     some(:aspen) => "Aspen with {sticks(world.timber.standing[cell])}"

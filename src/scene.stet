@@ -61,6 +61,8 @@ fn tile_at(world: World, cell: Cell) -> Tile {
   below = with_water(land(world.valley, cell), world.water, cell)
   if cell == world.valley.lodge {
     Tile { glyph: "◢◣", ink: rgb(226, 170, 104), paper: rgb(70, 44, 24) }
+  } else if world.pipes.has(cell) {
+    Tile { glyph: "╞╡", ink: rgb(24, 28, 34), paper: rgb(176, 184, 196) }
   } else if world.stones[cell] > 0 {
     Tile { ..below, glyph: stone_glyph(world.stones[cell]), ink: white }
   } else if world.timber.dams[cell] > 0 {

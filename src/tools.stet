@@ -2,22 +2,32 @@
 part of world
 
 const stone_count = 5
+const pipe_count = 3
 
-pub type Tool = stone | lift
+// A pipe is laid this far below the water, and goes this much lower each time that it's pushed.
+const pipe_step = 5
+
+pub type Tool = stone | pipe | lift
 
 pub table Refusal | message: Str {
   in_the_way      | "Leave the lane and the lodge clear."
   no_stones       | "You're out of stones. x picks one up again."
+  no_pipes        | "You're out of pipes. x picks one up again."
+  no_dam          | "A pipe has to go through a dam."
+  pipe_at_bottom  | "That pipe is already on the ground."
   nothing_to_lift | "There's nothing of yours here to pick up."
 }
 
 pub fn World.stones_in_hand(self) -> Int { stone_count - @stones.sum() }
+
+pub fn World.pipes_in_hand(self) -> Int { pipe_count - @pipes.size }
 
 pub fn World.use_tool(edit self, tool: Tool, cell: Cell) {
   claim if fails { identical(self, old self) }
 
   match tool {
     :stone => @drop_stone(cell)
+    :pipe => if @pipes.has(cell) { @lower_pipe(cell) } else { @lay_pipe(cell) }
     :lift => @lift(cell)
   }
 
@@ -34,7 +44,28 @@ fn World.drop_stone(edit self, cell: Cell) {
   @stones[cell] += 1
 }
 
+fn World.lay_pipe(edit self, cell: Cell) {
+  if @timber.dams[cell] == 0 { fail Refusal.no_dam }
+  if @pipes_in_hand() == 0 { fail Refusal.no_pipes }
+  waterline = min(@water.highest_beside(cell) else @crest(cell), @crest(cell))
+  @set_pipe_below(cell, waterline)
+}
+
+fn World.lower_pipe(edit self, cell: Cell) {
+  if @sill(cell) == @valley.ground[cell] { fail Refusal.pipe_at_bottom }
+  @set_pipe_below(cell, @sill(cell))
+}
+
+fn World.set_pipe_below(edit self, cell: Cell, height: Int) {
+  @pipes[cell] = max(height - pipe_step, @valley.ground[cell])
+}
+
 fn World.lift(edit self, cell: Cell) {
-  if @stones[cell] == 0 { fail Refusal.nothing_to_lift }
-  @stones[cell] -= 1
+  if @stones[cell] > 0 {
+    @stones[cell] -= 1
+  } else if @pipes.has(cell) {
+    _ = @pipes.swap_remove(cell)
+  } else {
+    fail Refusal.nothing_to_lift
+  }
 }

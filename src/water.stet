@@ -80,6 +80,11 @@ fn Water.is_soaked(self, cell: Cell, sill: Int) -> Bool {
 // The height of the water on a wet cell.
 pub fn Water.surface(self, cell: Cell) -> Int { @drainage.brim[cell] }
 
+// The highest water that touches a cell.
+pub fn Water.highest_beside(self, cell: Cell) -> Int? {
+  grid.neighbors(cell).filter(next => @is_wet(next)).map(next => @surface(next)).max()
+}
+
 pub fn Water.is_pond(self, cell: Cell) -> Bool { @cells[cell] is :pond(_) }
 pub fn Water.is_wet(self, cell: Cell) -> Bool { @cells[cell] is :pond(_) | :stream(_) }
 

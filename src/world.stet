@@ -20,6 +20,8 @@ pub type World {
   pub readonly timber: Timber,
   pub readonly trees: [Tree?; cell_count],
   pub readonly stones: List<Size> = List.filled(cell_count, 0),
+  // The height of each pipe's mouth.
+  pub readonly pipes: Map<Cell, Int> = Map(),
   pub readonly water: Water,
   pub readonly leaks: List<Leak> = [],
 }
@@ -41,9 +43,12 @@ pub fn World.crest(self, cell: Cell) -> Int {
   @valley.ground[cell] + @timber.dams[cell] * stick_height
 }
 
+// The height that water has to reach to cross a cell.
+pub fn World.sill(self, cell: Cell) -> Int { @pipes.get(cell) else @crest(cell) }
+
 fn World.sills(self) -> Heights {
   var sills = [0; cell_count]
-  for cell in 0..cell_count { sills[cell] = @crest(cell) }
+  for cell in 0..cell_count { sills[cell] = @sill(cell) }
   sills
 }
 
@@ -52,7 +57,9 @@ fn World.settle(edit self) {
   @listen()
 }
 
-pub fn World.loudness(self, cell: Cell) -> Int { sound.loudness(@water.cells[cell], @stones[cell]) }
+pub fn World.loudness(self, cell: Cell) -> Int {
+  if @pipes.has(cell) { 0 } else { sound.loudness(@water.cells[cell], @stones[cell]) }
+}
 
 fn World.listen(edit self) {
   @leaks.clear()
