@@ -1,4 +1,4 @@
-import ./fixtures { trough }
+import ./fixtures { grove, pile, trough }
 import ./grid { at }
 
 // Returns a beaver that has worked from the lodge until it first holds a stick.
@@ -72,4 +72,13 @@ test "a load that has nowhere to go is put down, and used later" {
   beaver = loaded_beaver(edit world)
   beaver.finish(edit world)
   expect world.timber.dams[at(24, 9)] == 1 and world.timber.felled == 1
+}
+
+test "with no tree in reach, a beaver recovers a stick from an old dam" {
+  var world = with_stones(grove, [at(24, 9)])
+  pile(edit world, at(21, 7), 1)
+  var beaver = loaded_beaver(edit world)
+  beaver.finish(edit world)
+  expect world.timber.dams[at(24, 9)] == 1 and world.timber.dams[at(21, 7)] == 0
+  expect world.timber.felled == 1
 }

@@ -3,7 +3,7 @@ import extra/tui { Frame, Style }
 import ./app { App }
 import ./grid { Cell }
 import ./season { night_ticks }
-import ./world { World }
+import ./world { Growth, World }
 
 pub const header_rows = 2
 const footer_top = header_rows + grid.height
@@ -21,6 +21,7 @@ pub fn draw(edit frame: Frame, app: App) {
   frame.put(1, footer_top + 1, app.notice, warning)
   put_keys(edit frame, footer_top + 2, [
     ("s", "stone×{app.season.world.stones_in_hand()}"),
+    ("w", "willow×{app.season.world.cuttings}"),
     ("p", "pipe×{app.season.world.pipes_in_hand()}"),
     ("x", "pick up"),
     ("Tab", "next leak"),
@@ -81,8 +82,18 @@ fn place_name(world: World, cell: Cell) -> Text {
   if world.timber.dams[cell] > 0 { return "Dam of {sticks(world.timber.dams[cell])}" }
   match world.trees[cell] {
     some(:aspen) => "Aspen with {sticks(world.timber.standing[cell])}"
+    some(:willow) => {
+      "Willow with {sticks(world.timber.standing[cell])}, {growth_words(world.growth(cell))}"
+    }
     none => world.valley.terrain[cell].title
   }
+}
+
+table growth_words(growth: Growth) -> Str {
+  :growing => "growing"
+  :too_dry => "too far from water to grow"
+  :drowned => "too deep to grow"
+  :buried  => "buried"
 }
 
 fn sticks(count: Int) -> Text { count.with_noun("stick", "sticks") }

@@ -113,12 +113,18 @@ table stone_glyph(stones: Int) -> Str {
 }
 
 table tree_glyph(tree: Tree, sticks: Int) -> Str {
-  :aspen | 0     => "▴ "
-  :aspen | 1..=4 => "♣ "
-  :aspen | _     => "♣♣"
+  :aspen  | 0     => "▴ "
+  :aspen  | 1..=4 => "♣ "
+  :aspen  | _     => "♣♣"
+  :willow | 0     => "ι "
+  :willow | 1..=4 => "ψ "
+  :willow | _     => "ψψ"
 }
 
-table leaves(tree: Tree) -> Rgb { :aspen => rgb(244, 204, 72) }
+table leaves(tree: Tree) -> Rgb {
+  :aspen  => rgb(244, 204, 72)
+  :willow => rgb(196, 255, 170)
+}
 
 fn land(valley: Valley, cell: Cell) -> Tile {
   // Higher ground is paler and drier.

@@ -46,5 +46,6 @@ pub fn Season.skip_to_dawn(edit self) {
 
 fn Season.dawn(edit self) {
   @nights_done += 1
+  @world.begin_day()
   @phase = :day
 }

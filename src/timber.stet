@@ -68,6 +68,17 @@ pub fn Timber.lay(edit self, carrier: Carrier, dam: Cell) {
   @dams[dam] += 1
 }
 
+pub fn Timber.recover(edit self, carrier: Carrier, dam: Cell) {
+  require @dams[dam] > 0
+
+  claim is_changed_by(old @dams, @dams, dam, -1)
+  claim is_changed_by(old @loads, @loads, carrier, 1)
+  claim @standing == old @standing and @loose == old @loose
+
+  @dams[dam] -= 1
+  @loads[carrier] += 1
+}
+
 pub fn Timber.put_down(edit self, carrier: Carrier, cell: Cell) {
   require @loads[carrier] > 0
 

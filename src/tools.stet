@@ -3,15 +3,18 @@ part of world
 
 const stone_count = 5
 const pipe_count = 3
+const first_cuttings = 2
 
 // A pipe is laid this far below the water, and goes this much lower each time that it's pushed.
 const pipe_step = 5
 
-pub type Tool = stone | pipe | lift
+pub type Tool = stone | willow | pipe | lift
 
 pub table Refusal | message: Str {
   in_the_way      | "Leave the lane and the lodge clear."
   no_stones       | "You're out of stones. x picks one up again."
+  no_cuttings     | "You're out of willow cuttings. You get one each morning."
+  no_room         | "A willow needs open ground that isn't under water."
   no_pipes        | "You're out of pipes. x picks one up again."
   no_dam          | "A pipe has to go through a dam."
   pipe_at_bottom  | "That pipe is already on the ground."
@@ -27,6 +30,7 @@ pub fn World.use_tool(edit self, tool: Tool, cell: Cell) {
 
   match tool {
     :stone => @drop_stone(cell)
+    :willow => @plant_willow(cell)
     :pipe => if @pipes.has(cell) { @lower_pipe(cell) } else { @lay_pipe(cell) }
     :lift => @lift(cell)
   }
@@ -42,6 +46,23 @@ fn World.drop_stone(edit self, cell: Cell) {
   if @is_reserved(cell) { fail Refusal.in_the_way }
   if @stones_in_hand() == 0 { fail Refusal.no_stones }
   @stones[cell] += 1
+}
+
+fn World.plant_willow(edit self, cell: Cell) {
+  if @is_reserved(cell) { fail Refusal.in_the_way }
+  if not @is_plantable(cell) { fail Refusal.no_room }
+  if @cuttings == 0 { fail Refusal.no_cuttings }
+  @cuttings -= 1
+  @trees[cell] = :willow
+}
+
+// An aspen doesn't grow back, so its stump counts as open ground.
+fn World.is_plantable(self, cell: Cell) -> Bool {
+  @valley.terrain[cell] is :meadow | :slope
+    and not @water.is_wet(cell)
+    and @trees[cell] != :willow
+    and @timber.standing[cell] == 0
+    and @timber.dams[cell] == 0
 }
 
 fn World.lay_pipe(edit self, cell: Cell) {

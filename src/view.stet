@@ -66,6 +66,7 @@ fn handle_cursor_keys(edit app: App) {
 
 fn handle_tool_keys(edit app: App) {
   if ui.is_pressed(:char('s')) { app.use_tool(:stone) }
+  if ui.is_pressed(:char('w')) { app.use_tool(:willow) }
   if ui.is_pressed(:char('p')) { app.use_tool(:pipe) }
   if ui.is_pressed(:char('x')) { app.use_tool(:lift) }
 }

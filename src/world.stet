@@ -13,7 +13,15 @@ pub const stick_height = 10
 
 const aspen_sticks = 8
 
-pub type Tree = aspen
+const willow_sticks = 6
+const willow_growth = 2
+
+// A willow grows within this many cells of water, unless it's standing in water this deep.
+const root_reach = 2
+const drowning_depth = 30
+
+pub type Tree = aspen | willow
+pub type Growth = growing | too_dry | drowned | buried
 
 pub type World {
   pub readonly valley: Valley,
@@ -22,6 +30,7 @@ pub type World {
   pub readonly stones: List<Size> = List.filled(cell_count, 0),
   // The height of each pipe's mouth.
   pub readonly pipes: Map<Cell, Int> = Map(),
+  pub readonly cuttings: Size = first_cuttings,
   pub readonly water: Water,
   pub readonly leaks: List<Leak> = [],
 }
@@ -69,14 +78,30 @@ fn World.listen(edit self) {
   }
 }
 
+// Whether a dam's top stick holds nothing back, because it's under a pond or clear of the water.
+// A dam with a pipe in it is left alone, so that the pipe never ends up above it.
+pub fn World.has_spare_stick(self, cell: Cell) -> Bool {
+  if @timber.dams[cell] == 0 or @pipes.has(cell) { return false }
+  if @water.is_wet(cell) { return @water.is_pond(cell) }
+  beside = @water.highest_beside(cell) else return true
+  beside < @crest(cell) - stick_height
+}
+
 pub fn World.has_stick(self, cell: Cell) -> Bool {
-  @timber.loose[cell] > 0 or @timber.standing[cell] > 0
+  @timber.loose[cell] > 0 or @has_spare_stick(cell) or @timber.standing[cell] > 0
 }
 
 pub fn World.take_stick(edit self, carrier: Carrier, cell: Cell) {
   require @has_stick(cell)
 
-  if @timber.loose[cell] > 0 { @timber.pick_up(carrier, cell) } else { @timber.cut(carrier, cell) }
+  if @timber.loose[cell] > 0 {
+    @timber.pick_up(carrier, cell)
+  } else if @has_spare_stick(cell) {
+    @timber.recover(carrier, cell)
+    @settle()
+  } else {
+    @timber.cut(carrier, cell)
+  }
 }
 
 pub fn World.put_down_stick(edit self, carrier: Carrier, cell: Cell) {
@@ -86,4 +111,24 @@ pub fn World.put_down_stick(edit self, carrier: Carrier, cell: Cell) {
 pub fn World.lay_stick(edit self, carrier: Carrier, leak: Cell) {
   @timber.lay(carrier, leak)
   @settle()
+}
+
+// How a willow on this cell would fare.
+pub fn World.growth(self, cell: Cell) -> Growth {
+  if @timber.dams[cell] > 0 { return :buried }
+  if @water.depth(cell) >= drowning_depth { return :drowned }
+  for other in 0..cell_count {
+    if @water.is_wet(other) and grid.distance(cell, other) <= root_reach { return :growing }
+  }
+
+  :too_dry
+}
+
+pub fn World.begin_day(edit self) {
+  @cuttings += 1
+  for cell in 0..cell_count {
+    if @trees[cell] == :willow and @growth(cell) is :growing {
+      @timber.grow(cell, min(willow_growth, willow_sticks - @timber.standing[cell]))
+    }
+  }
 }

@@ -55,3 +55,55 @@ test "a pipe needs a dam, and there are only three" {
   for x in [5, 10, 15] { world.use_tool(:pipe, at(x, 9)) }
   expect world.use_tool(:pipe, at(20, 9)) fails :no_pipes
 }
+
+test "a willow near water grows to six sticks, and grows back when it's cut" {
+  var world = World.new(trough())
+  world.use_tool(:willow, at(20, 7))
+  world.use_tool(:willow, at(20, 6))
+  for expected in [2, 4, 6, 6] {
+    world.begin_day()
+    expect world.timber.standing[at(20, 7)] == expected and world.timber.standing[at(20, 6)] == 0
+  }
+
+  world.take_stick(0, at(20, 7))
+  world.begin_day()
+  expect world.timber.standing[at(20, 7)] == 6 and world.growth(at(20, 6)) == :too_dry
+}
+
+test "a willow stops growing under a dam, or in deep water" {
+  var world = World.new(trough(grove))
+  world.use_tool(:willow, at(20, 8))
+  world.use_tool(:willow, at(19, 8))
+  for y in 7..=11 { pile(edit world, at(20, y), 6) }
+  world.begin_day()
+  expect world.growth(at(20, 8)) == :buried and world.growth(at(19, 8)) == :drowned
+  expect world.timber.standing[at(20, 8)] == 0 and world.timber.standing[at(19, 8)] == 0
+}
+
+test "a willow needs open ground and a cutting, and each morning brings one" {
+  var world = World.new(trough(grove))
+  world.use_tool(:willow, at(5, 8))
+  expect world.use_tool(:willow, each(at(5, 8), at(5, 9), grove[0])) fails :no_room
+  world.use_tool(:willow, at(6, 8))
+  expect world.use_tool(:willow, at(7, 8)) fails :no_cuttings
+  world.begin_day()
+  world.use_tool(:willow, at(7, 8))
+}
+
+test "a dam's sticks are spare once it's drowned or drained, and not while it holds water" {
+  var world = World.new(trough(grove))
+  pile(edit world, at(18, 9), 1)
+  expect not world.has_stick(at(18, 9))
+
+  for y in 8..=10 {
+    pile(edit world, at(20, y), if y == 9 { 3 } else { 2 })
+  }
+
+  expect world.has_stick(at(18, 9)) and not world.has_stick(at(20, each(8, 9, 10)))
+  surface = world.water.surface(at(19, 9))
+  world.take_stick(0, at(18, 9))
+  expect world.timber.dams[at(18, 9)] == 0 and world.water.surface(at(19, 9)) == surface
+
+  for _ in 0..6 { world.use_tool(:pipe, at(20, 9)) }
+  expect world.has_stick(at(20, 8)) and not world.has_stick(at(20, 9))
+}
