@@ -14,7 +14,7 @@ pub data App {
 }
 
 pub fn App.new(level: Level) -> App {
-  season = Season.new(level.valley())
+  season = Season.new(level.valley(), level.goal())
   App { level, cursor: season.world.valley.entrance, season }
 }
 

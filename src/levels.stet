@@ -1,11 +1,13 @@
 // The valleys that can be played. valley.stet says what the marks on a map mean.
+import ./aims { Goal }
 import ./grid
 import ./valley { Valley }
 
-pub table Level | title: Str     | map: Str {
-  aspen_bottom  | "Aspen Bottom" | aspen_bottom_map
+pub table Level | title: Str     | wetland: Int | nights: Int | map: Str {
+  aspen_bottom  | "Aspen Bottom" | 170          | 20          | aspen_bottom_map
 }
 
+pub fn Level.goal(self) -> Goal { Goal { wetland: @wetland, nights: @nights } }
 pub fn Level.valley(self) -> Valley { Valley.from_map(@map) }
 
 const aspen_bottom_map = """

@@ -1,8 +1,9 @@
 // The lines of text above and below the picture.
 import extra/tui { Frame, Style }
+import ./aims { Outcome, Survey }
 import ./app { App }
 import ./grid { Cell }
-import ./season { night_ticks }
+import ./season { Season, night_ticks }
 import ./world { Growth, World }
 
 pub const header_rows = 2
@@ -11,14 +12,19 @@ const footer_top = header_rows + grid.height
 const plain = Style {}
 const strong = Style { bold: true }
 const warning = Style { color: :yellow, bold: true }
+const met = Style { color: :green, bold: true }
+const alarm = Style { color: :red, bold: true }
 const key_style = Style { color: :cyan, bold: true }
 
 pub fn draw(edit frame: Frame, app: App) {
   frame.put(1, 0, app.level.title, strong)
   frame.append("  {clock(app)}", plain)
+  put_score(edit frame, app.season)
+  put_aims(edit frame, app.season)
 
   frame.put(1, footer_top, describe(app.season.world, app.cursor), plain)
-  frame.put(1, footer_top + 1, app.notice, warning)
+  message = if app.season.phase is :over(outcome) { ending(outcome) } else { app.notice }
+  frame.put(1, footer_top + 1, message, warning)
   put_keys(edit frame, footer_top + 2, [
     ("s", "stone×{app.season.world.stones_in_hand()}"),
     ("w", "willow×{app.season.world.cuttings}"),
@@ -34,8 +40,55 @@ pub fn draw(edit frame: Frame, app: App) {
   ])
 }
 
+table ending(outcome: Outcome) -> Str {
+  :won         => "The wetland holds. By spring there will be kits in the lodge."
+  :evicted     => "Three mornings in the mud. The farmer has sent for the trapper."
+  :out_of_time => "The frost has come, and the wetland wasn't ready."
+}
+
+fn put_score(edit frame: Frame, season: Season) {
+  frame.put(44, 0, "Good dawns ", plain)
+  frame.append(tally(season.score.good_dawns, aims.good_dawns_to_win), met)
+  frame.append("   Muddy dawns ", plain)
+  frame.append(tally(season.score.muddy_dawns, aims.muddy_dawns_to_lose), alarm)
+}
+
+fn tally(count: Int, out_of: Int) -> Text { "■".repeat(count) + "□".repeat(out_of - count) }
+
+fn put_aims(edit frame: Frame, season: Season) {
+  survey = Survey.of(season.world)
+  wetland = "Wetland {survey.wetland} of {season.goal.wetland}"
+  put_aim(edit frame, 1, wetland, if survey.is_broad(season.goal) { :done } else { :to_do })
+
+  wanted = "{aims.min_entrance_depth}-{aims.max_entrance_depth}"
+  entrance = "Entrance {survey.entrance_depth} cm deep, safe at {wanted}"
+  put_aim(edit frame, 24, entrance, match survey.lodge() {
+    :exposed => :to_do
+    :safe => :done
+    :flooded => :wrong
+  })
+
+  if survey.is_lane_dry {
+    put_aim(edit frame, 65, "Lane dry", :done)
+  } else {
+    put_aim(edit frame, 65, "Lane FLOODED", :wrong)
+  }
+}
+
+table Progress | mark: Str | style: Style {
+  to_do        | "·"       | plain
+  done         | "✓"       | met
+  wrong        | "✗"       | alarm
+}
+
+fn put_aim(edit frame: Frame, column: Int, text: Str, progress: Progress) {
+  frame.put(column, 1, "{progress.mark} {text}", progress.style)
+}
+
 fn clock(app: App) -> Text {
-  number = app.season.nights_done + 1
+  done = app.season.score.nights
+  if app.season.phase is :over(_) { return "After {done.with_noun("night", "nights")}" }
+  number = "{done + 1} of {app.season.goal.nights}"
   :night(tick) = app.season.phase else return "Day {number}"
   passed = tick * clock_width / night_ticks
   sky = "·".repeat(passed) + "☾" + "·".repeat(clock_width - passed - 1)

@@ -1,4 +1,5 @@
 // One game: days in which nothing moves, and nights in which the beavers work.
+import ./aims { Goal, Outcome, Score, Survey }
 import ./beaver { Beaver }
 import ./grid { Cell }
 import ./timber { family_size }
@@ -10,21 +11,24 @@ pub const night_ticks = 130
 // From this tick the beavers head for home. One that doesn't get there naps where it is.
 const late_tick = 100
 
-pub type Phase = day | night(tick: Int)
+pub type Phase = day | night(tick: Int) | over(Outcome)
 
 pub type Season {
   pub readonly world: World,
   pub readonly beavers: List<Beaver>,
-  pub readonly nights_done: Size = 0,
+  pub readonly goal: Goal,
+  pub readonly score: Score = Score.new(),
   pub readonly phase: Phase = :day,
 }
 
-pub fn Season.new(take valley: Valley) -> Season {
+pub fn Season.new(take valley: Valley, goal: Goal) -> Season {
   beavers = List.filled_by(family_size, id => Beaver.new(id, valley.entrance))
-  Season { world: World.new(valley), beavers }
+  Season { world: World.new(valley), beavers, goal }
 }
 
-pub fn Season.use_tool(edit self, tool: Tool, cell: Cell) { @world.use_tool(tool, cell) }
+pub fn Season.use_tool(edit self, tool: Tool, cell: Cell) {
+  if @phase is not :over(_) { @world.use_tool(tool, cell) }
+}
 
 pub fn Season.begin_night(edit self) {
   if @phase is not :day { return }
@@ -45,7 +49,7 @@ pub fn Season.skip_to_dawn(edit self) {
 }
 
 fn Season.dawn(edit self) {
-  @nights_done += 1
   @world.begin_day()
-  @phase = :day
+  outcome = @score.judge_dawn(Survey.of(@world), @goal)
+  @phase = if outcome is some(ending) { :over(ending) } else { :day }
 }

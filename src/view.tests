@@ -78,3 +78,13 @@ test "the night waits while the terminal is too small" {
   _ = player.wait(10)
   expect player.app.season.phase == :night(0)
 }
+
+test "the aims are shown, and so is how the game ended" {
+  var player = Player.new()
+  screen = player.press("")
+  expect screen.contains("· Wetland 0 of") and screen.contains("· Entrance 0 cm")
+  expect screen.contains("✓ Lane dry")
+  ended = player.press("n".repeat(30))
+  expect player.app.season.phase is :over(outcome) and outcome != :won
+  expect ended.contains("After ") and ended.contains("The f")
+}
