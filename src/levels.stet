@@ -1,10 +1,11 @@
 // The valleys that can be played. valley.stet says what the marks on a map mean.
 import ./aims { Goal }
-import ./grid
 import ./valley { Valley }
 
 pub table Level | title: Str     | wetland: Int | nights: Int | map: Str {
-  aspen_bottom  | "Aspen Bottom" | 170          | 20          | aspen_bottom_map
+  aspen_bottom  | "Aspen Bottom" | 220          | 20          | aspen_bottom_map
+  two_brooks    | "Two Brooks"   | 290          | 20          | two_brooks_map
+  bare_moor     | "Bare Moor"    | 230          | 24          | bare_moor_map
 }
 
 pub fn Level.goal(self) -> Goal { Goal { wetland: @wetland, nights: @nights } }
@@ -31,10 +32,44 @@ const aspen_bottom_map = """
   ::::::::####:::::::::::::::::::::###::::
   """
 
-test "a new valley drains everywhere, and its lodge is beside its entrance" {
-  valley = each(Level.all).valley()
-  expect grid.distance(valley.lodge, valley.entrance) == 1 and not valley.springs.is_empty()
-  for cell, height in valley.ground {
-    expect height == 0 or grid.neighbors(cell).any(next => valley.ground[next] < height)
-  }
-}
+const two_brooks_map = """
+  ###::S:::::::::::::####::::::::::::::###
+  #::::~~..........:::##::::T:::T:::::::::
+  ::T:..~~~~.........:::::::::::::::::T:::
+  :::......~~~~.......::T::.......::::::::
+  :T:.........~~~~....::::..........:T::::
+  ::::...t.......~~~.::::....t.......:::::
+  #::::T:......:::.~.::T:......L......::::
+  ##::::::::T::::::~~::....~~~~E~~....::T:
+  #::::T::::::::T:::~~%~~~~~.....~~~..::::
+  :::........:::::..~.::.....t.....~~~~..:
+  ::...t.......::..~~.:::..........:::~~~~
+  S~~~~.........:.~~.::T::........::T:::::
+  ::..~~~~~..~~~~~~.::::::::.....:::::::::
+  :T......~~~~...::::T::::::======:::T::::
+  ::::..........::::::::=====::::======:::
+  #::T::......::T:::=====:::::::::::::====
+  ##::::::T::::::====:::::::::###:::::::::
+  ================::::::####:######:::####
+  """
+
+const bare_moor_map = """
+  ##::::::::::::::::::::::::::=:::::::::##
+  #:T:T:::::::::::::::::::::::=:::::::::::
+  :T:T:T:.........::::::::::::====::::::::
+  ::T:.............::........::::===::::::
+  :T:...............:..........::::=======
+  ::.....~~~~~~......:..........::........
+  S~~~~~~~....~~~....:...........:........
+  ::............~~~..:....L......:..~%~...
+  :T:.............~~~~~~~~E~~....:~~~.~~~~
+  ::T:...............:......~~~~~~~:......
+  :::::.............::...........:::......
+  #::::::..........::T:..........:T::...::
+  ##::::::::.....::::::.........::::::::::
+  ###:::::::::::::::::::.......:::::::::::
+  ####:::::::::::::::T::::...:::::::::T:::
+  ######::::::::::::::::::::::::::::::::::
+  #########:::::::####::::::::::::::####::
+  ############:::######::::::::::#########
+  """

@@ -1,0 +1,64 @@
+import ./aims { Outcome }
+import ./grid
+import ./season { Season }
+import ./world { Tool }
+
+test "a new valley drains everywhere, and its lodge is beside its entrance" {
+  valley = each(Level.all).valley()
+  expect grid.distance(valley.lodge, valley.entrance) == 1 and not valley.springs.is_empty()
+  for cell, height in valley.ground {
+    expect height == 0 or grid.neighbors(cell).any(next => valley.ground[next] < height)
+  }
+}
+
+// Plays a season to its end. In `moves`, n is a night, and s30,9 is the key s at column 30 of
+// row 9.
+fn play(level: Level, moves: Str) -> Outcome {
+  var season = Season.new(level.valley(), level.goal())
+  for move in moves.words() {
+    if move == "n" {
+      season.skip_to_dawn()
+      continue
+    }
+
+    [x, y] = move[1..].split(',').filter_map(number => number.to_int()) else panic("a bad move")
+    season.use_tool(tool_for(move[0]) else panic("a bad key"), grid.at(x, y))
+  }
+
+  loop {
+    if season.phase is :over(outcome) { return outcome }
+    season.skip_to_dawn()
+  }
+}
+
+table tool_for(key: u8) -> Tool? {
+  's'  => :stone
+  'w'  => :willow
+  'p'  => :pipe
+  'x'  => :lift
+  else => none
+}
+
+table solution(level: Level) -> Str {
+  :aspen_bottom => "s30,9 n n n n p30,9 x30,9 s12,8 s12,8"
+  :two_brooks   => "s35,9 s35,9 n n n n p35,9 p35,9 x35,9 x35,9 s20,8"
+  :bare_moor    => bare_moor_solution
+}
+
+const bare_moor_solution = """
+  s31,9 w27,11 w29,6 n w25,12 n w24,5 n w22,10 n w22,6 n n n
+  x31,9 p31,9 s11,5 s11,5 s11,5
+  """
+
+test "every valley can be won" {
+  level = each(Level.all)
+  expect play(level, solution(level)) == :won
+}
+
+test "no valley is won by leaving the beavers alone" { expect play(each(Level.all), "") != :won }
+
+test "a pond that's never piped floods the lane" { expect play(:aspen_bottom, "s30,9") == :evicted }
+
+test "the moor's first dam runs out of timber without willows" {
+  expect play(:bare_moor, "s31,9") == :out_of_time
+}
