@@ -4,7 +4,10 @@ import ./levels { Level }
 import ./season { Season }
 import ./world { Tool }
 
+pub type Page = menu | help | valley
+
 pub data App {
+  page: Page = :menu,
   level: Level,
   season: Season,
   cursor: Cell,
@@ -16,6 +19,10 @@ pub data App {
 pub fn App.new(level: Level) -> App {
   season = Season.new(level.valley(), level.goal())
   App { level, cursor: season.world.valley.entrance, season }
+}
+
+pub fn App.start(edit self, level: Level) {
+  self = App { ..App.new(level), page: :valley, is_fast: @is_fast }
 }
 
 // The cursor stops at the valley's edge.
@@ -56,7 +63,7 @@ pub fn App.skip_to_dawn(edit self) {
 }
 
 pub fn App.pass_time(edit self) {
-  if @is_paused { return }
+  if @is_paused or @page is not :valley { return }
   for _ in 0..(if @is_fast { fast_ticks } else { 1 }) { @season.tick() }
 }
 

@@ -8,6 +8,14 @@ pub table Level | title: Str     | wetland: Int | nights: Int | map: Str {
   bare_moor     | "Bare Moor"    | 230          | 24          | bare_moor_map
 }
 
+pub fn Level.blurb(self) -> Str {
+  match self {
+    :aspen_bottom => "Two meadows, and timber to spare."
+    :two_brooks => "A loud meeting of waters, and a low lane."
+    :bare_moor => "Hardly a tree. You'll need willows."
+  }
+}
+
 pub fn Level.goal(self) -> Goal { Goal { wetland: @wetland, nights: @nights } }
 pub fn Level.valley(self) -> Valley { Valley.from_map(@map) }
 

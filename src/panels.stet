@@ -36,7 +36,8 @@ pub fn draw(edit frame: Frame, app: App) {
     ("Space", space_action(app)),
     ("n", "to dawn"),
     ("f", if app.is_fast { "slow" } else { "fast" }),
-    ("q", "quit"),
+    ("?", "help"),
+    ("q", "menu"),
   ])
 }
 

@@ -3,6 +3,7 @@ import extra/term_ui as ui
 import extra/tui { Frame }
 import ./app { App }
 import ./grid { Direction }
+import ./pages
 import ./panels
 import ./scene
 
@@ -20,17 +21,18 @@ pub fn show(edit app: App) {
   ui.with_size((columns, rows) => {
     if columns < screen_columns or rows < screen_rows {
       ui.text("The valley needs a terminal of {screen_columns} by {screen_rows}. q quits.")
+      if ui.is_pressed(:char('q')) { ui.quit() }
     } else {
       if ui.every("beat", beat_time) { app.pass_time() }
       beat = ui.elapsed().ms() / beat_time.ms()
       ui.canvas((edit frame) => draw_centered(edit frame, app, beat))
-      handle_cursor_keys(edit app)
-      handle_tool_keys(edit app)
-      handle_time_keys(edit app)
+      match app.page {
+        :menu => pages.menu(edit app)
+        :help => pages.help(edit app)
+        :valley => handle_keys(edit app)
+      }
     }
   })
-
-  if ui.is_pressed(:char('q')) { ui.quit() }
 }
 
 fn draw_centered(edit frame: Frame, app: App, beat: Int) {
@@ -43,6 +45,16 @@ fn draw_centered(edit frame: Frame, app: App, beat: Int) {
 
   left = max(frame.columns - screen_columns, 0) / 2
   frame.put_frame(left, max(frame.rows - screen_rows, 0) / 2, screen)
+}
+
+fn handle_keys(edit app: App) {
+  handle_cursor_keys(edit app)
+  handle_tool_keys(edit app)
+  handle_time_keys(edit app)
+  if ui.is_pressed(:char('?')) { app.page = :help }
+
+  // q is next to w, so one slip mustn't end the game.
+  if ui.is_pressed(:char('q')) or ui.is_pressed(:escape) { app.page = :menu }
 }
 
 table keys_for(direction: Direction) -> (tui.Key, Char, Char) {

@@ -3,7 +3,7 @@
 type Player { app: App, session: ui.Session }
 
 fn Player.new(size: (Int, Int) = (80, 24)) -> Player {
-  Player { app: App.new(:aspen_bottom), session: ui.Session.new(size) }
+  Player { app: App { ..App.new(:aspen_bottom), page: :valley }, session: ui.Session.new(size) }
 }
 
 // Returns the text on the screen after these keys are typed.
@@ -87,4 +87,27 @@ test "the aims are shown, and so is how the game ended" {
   ended = player.press("n".repeat(30))
   expect player.app.season.phase is :over(outcome) and outcome != :won
   expect ended.contains("After ") and ended.contains("The f")
+}
+
+test "q opens the menu, where the night waits, and a second q quits" {
+  var player = Player.new()
+  expect player.press(" q").contains("The Sound of a Leak") and not player.session.has_quit()
+  _ = player.wait(5)
+  expect player.app.season.phase == :night(0)
+  expect not player.press("\r").contains("The Sound of a Leak")
+  _ = player.press("qq")
+  expect player.session.has_quit()
+}
+
+test "the menu starts any valley afresh" {
+  var player = Player.new()
+  expect player.press("nq3").contains("Bare Moor  Day 1 ")
+  expect player.press("nq1").contains("Aspen Bottom  Day 1 ")
+}
+
+test "all of the help fits, and its keys do nothing to the valley" {
+  var player = Player.new()
+  screen = player.press("l?sn")
+  expect screen.contains("How to play") and screen.contains("Esc back") and not screen.contains("…")
+  expect player.press("?").contains("s stone×5") and player.app.season.score.nights == 0
 }

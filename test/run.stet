@@ -1,6 +1,6 @@
 // Types into the built program, PROGRAM, on a terminal of its own, and checks what it draws.
 //
-// Keep this to starting, a key or two and quitting. Test whole screens with a ui.Session.
+// It plays one game. Single screens and keys are tested with a ui.Session.
 import exec
 import net
 import settings
@@ -29,10 +29,18 @@ fn main() {
   :started(child) = exec.start(program, options) else panic("it didn't start")
   terminal = Exec.stream(child, :input) else panic("it has no terminal")
   var screen = tui.Pane.new(80, 24, 0)
+  wait_for(terminal, edit screen, "The Sound of a Leak")
+  terminal.add("1".bytes)
   wait_for(terminal, edit screen, "Lodge entrance")
-  terminal.add("j".bytes)
-  wait_for(terminal, edit screen, "Meadow")
-  terminal.add("q".bytes)
+
+  // Two nights pass as they do for a player, and the rest of a winning game is skipped through.
+  terminal.add("Llljjsf ".bytes)
+  wait_for(terminal, edit screen, "Day 2 of")
+  terminal.add(" ".bytes)
+  wait_for(terminal, edit screen, "Day 3 of")
+  terminal.add("nnxpHHHhhhkssnnnnnnnn".bytes)
+  wait_for(terminal, edit screen, "The wetland holds.")
+  terminal.add("qq".bytes)
 
   // Read to the end, since it can't end while the terminal's buffer is full.
   while tasks.limit_waits(10s, () => terminal.next()) is not none {}

@@ -1,0 +1,66 @@
+// The menu and the help, which cover the valley while they're open.
+import extra/term_ui as ui
+import extra/tui { Style }
+import ./aims { good_dawns_to_win, muddy_dawns_to_lose }
+import ./app { App }
+import ./levels { Level }
+
+const heading = Style { color: :cyan, bold: true }
+
+const premise = """
+  Beavers have no plan. They pile sticks and mud on the loudest trickle, and the pond rises until
+  it spills somewhere else. You choose where the water makes a noise.
+  """
+
+pub fn menu(edit app: App) {
+  ui.dialog("menu", "The Sound of a Leak", width: :fixed(64), gap: 1, () => {
+    ui.text(premise.replace("\n", " "))
+    ui.column(() => {
+      for position, level in Level.all {
+        digit = Char(u8('1') + u8(position))
+        ui.row(gap: 2, () => {
+          ui.label("{digit}", style: heading)
+          ui.label(level.title, style: Style { bold: true }, width: :fixed(12))
+          ui.label(level.blurb())
+        })
+
+        if ui.is_pressed(:char(digit)) { app.start(level) }
+      }
+    })
+
+    ui.label("Enter go to {app.level.title}   ? help   q quit", style: heading)
+    if ui.is_pressed(:enter) or ui.is_pressed(:escape) { app.page = :valley }
+    if ui.is_pressed(:char('?')) { app.page = :help }
+    if ui.is_pressed(:char('q')) { ui.quit() }
+  })
+}
+
+const help_text = """
+  Meet all three aims at {good_dawns_to_win} dawns in a row. {muddy_dawns_to_lose} with a wet lane, and you lose.
+  Beavers take each stick to the loudest leak that they can hear and reach.
+  They drag timber 6 cells over land, but float it 40 across deep water.
+
+  s  Drop a stone. It's loud in running water, and louder with more on top.
+     Dams are cheapest where hillsides pinch the stream.
+  p  Lay a pipe through a dam, best over the old stream bed. It's silent, and
+     holds the pond just below where it was. Press again to lower the pond.
+  w  Plant a willow within 2 cells of water. It grows back when it's cut.
+  x  Pick up a stone or a pipe.
+
+  Arrows or h j k l move, and Shift strides. Tab visits the leaks.
+  Space starts or pauses the night, f speeds it up and n skips to dawn.
+
+  ▬● beaver  ◢◣ lodge  () entrance  ## dam  xx drowned dam  /_ loose stick
+  *≈ leak    ~~ stream -- pond      ", marsh  == lane  oo stones  ╞╡ pipe
+  ♣♣ aspen   ▴  stump  ψψ willow    ι  cutting
+  """
+
+pub fn help(edit app: App) {
+  ui.dialog("help", "How to play", width: :fixed(80), () => {
+    for line in help_text.lines() { ui.label(line) }
+    ui.label("Esc back", style: heading, align: :right)
+    for key in [tui.Key.escape, :enter, :char('?'), :char('q')] {
+      if ui.is_pressed(key) { app.page = :valley }
+    }
+  })
+}
