@@ -2,7 +2,7 @@
 import ./grid { Cell, Direction }
 import ./levels { Level }
 import ./season { Season }
-import ./world { Tool }
+import ./world { Tool, World }
 
 pub type Page = menu | help | valley
 
@@ -33,7 +33,23 @@ pub fn App.move_cursor(edit self, direction: Direction, cells: Int) {
 
 pub fn App.use_tool(edit self, tool: Tool) {
   @notice.clear()
-  @season.use_tool(tool, @cursor) catch refusal { @notice = refusal.message }
+  @season.use_tool(tool, @cursor) catch refusal {
+    @notice = refusal.message
+    return
+  }
+
+  @notice = caution(@season.world, tool, @cursor) else ""
+}
+
+// Says so if what was just put on a cell does nothing for now.
+fn caution(world: World, tool: Tool, cell: Cell) -> Str? {
+  match tool {
+    :stone if world.loudness(cell) == 0 => "That stone is silent until water runs openly over it."
+    :willow if world.growth(cell) is :too_dry => "That willow won't grow until water comes closer."
+    :pipe if not world.water.is_wet(cell) =>
+      "No water runs through that pipe. Try where it's deeper."
+    :stone | :willow | :pipe | :lift => none
+  }
 }
 
 // Moves the cursor to the loudest leak, or from one leak to the next quieter one.

@@ -86,7 +86,7 @@ fn Beaver.next_errand(self, world: World) -> Errand {
 }
 
 // Of the sticks that could be hauled to a leak from within earshot of it, finds the least work.
-fn handiest_stick(world: World, leak: Leak, walks: Efforts) -> Cell? {
+pub fn handiest_stick(world: World, leak: Leak, walks: Efforts) -> Cell? {
   var best: (Int, Cell)? = none
   for source, hauled in Routes.hauling(world, leak.cell).efforts {
     (some(haul), some(walk)) = (hauled, walks[source]) else continue

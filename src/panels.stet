@@ -1,5 +1,6 @@
 // The lines of text above and below the picture.
 import extra/tui { Frame, Style }
+import ./advice
 import ./aims { Outcome, Survey }
 import ./app { App }
 import ./grid { Cell }
@@ -11,6 +12,7 @@ const footer_top = header_rows + grid.height
 
 const plain = Style {}
 const strong = Style { bold: true }
+const hint = Style { color: :yellow }
 const warning = Style { color: :yellow, bold: true }
 const met = Style { color: :green, bold: true }
 const alarm = Style { color: :red, bold: true }
@@ -23,8 +25,15 @@ pub fn draw(edit frame: Frame, app: App) {
   put_aims(edit frame, app.season)
 
   frame.put(1, footer_top, describe(app.season.world, app.cursor), plain)
-  message = if app.season.phase is :over(outcome) { ending(outcome) } else { app.notice }
-  frame.put(1, footer_top + 1, message, warning)
+  put_message(edit frame, footer_top + 1, app)
+  if app.season.phase is :over(_) {
+    put_keys(edit frame, footer_top + 3, [("q", "menu, to play this valley again or another")])
+  } else {
+    put_playing_keys(edit frame, app)
+  }
+}
+
+fn put_playing_keys(edit frame: Frame, app: App) {
   put_keys(edit frame, footer_top + 2, [
     ("s", "stone×{app.season.world.stones_in_hand()}"),
     ("w", "willow×{app.season.world.cuttings}"),
@@ -39,6 +48,16 @@ pub fn draw(edit frame: Frame, app: App) {
     ("?", "help"),
     ("q", "menu"),
   ])
+}
+
+fn put_message(edit frame: Frame, row: Int, app: App) {
+  if app.season.phase is :over(outcome) {
+    frame.put(1, row, ending(outcome), if outcome is :won { met } else { alarm })
+  } else if not app.notice.is_empty() {
+    frame.put(1, row, app.notice, warning)
+  } else if advice.for_season(app.season) is some(next) {
+    frame.put(1, row, next.text, hint)
+  }
 }
 
 table ending(outcome: Outcome) -> Str {

@@ -1,4 +1,5 @@
 // A Session runs the view with no terminal.
+import ./advice
 
 type Player { app: App, session: ui.Session }
 
@@ -110,4 +111,15 @@ test "all of the help fits, and its keys do nothing to the valley" {
   screen = player.press("l?sn")
   expect screen.contains("How to play") and screen.contains("Esc back") and not screen.contains("…")
   expect player.press("?").contains("s stone×5") and player.app.season.score.nights == 0
+}
+
+test "a hint shows until there's something else to say" {
+  var player = Player.new()
+  expect player.press("").contains("Drop a stone in the stream")
+  expect player.press("Jhs").contains("That stone is silent")
+  expect player.press("w").contains("That willow won't grow")
+}
+
+test "every hint fits on its line" {
+  expect each(advice.Advice.all).text.char_count() < screen_columns
 }

@@ -1,0 +1,42 @@
+// One line on what most needs the player's attention. Beavers that stop work give no reason, so
+// this does.
+import ./aims { Survey }
+import ./beaver
+import ./routes { Routes }
+import ./season { Season }
+import ./sound
+import ./world { World }
+
+pub table Advice      | text: Str {
+  drain_the_lane      | "Water is on the lane! Lower that pond with a pipe through its dam."
+  drain_the_lodge     | "The lodge is flooding. Lower its pond with a pipe through the dam."
+  hold_steady         | "All three aims are met. Keep it so, and pipe any dam that's still growing."
+  make_a_start        | "Drop a stone in the stream below the lodge, where the hillsides pinch it."
+  make_a_noise        | "The beavers hear nothing from the lodge. Drop stones in running water."
+  find_timber         | "No timber can be hauled to the loudest leak. Plant willows near it."
+  pipe_the_lodge_pond | "The entrance is safe. Pipe its dam, then start a pond elsewhere with stones."
+}
+
+pub fn for_season(season: Season) -> Advice? {
+  world = season.world
+  survey = Survey.of(world)
+  if not survey.is_lane_dry { return :drain_the_lane }
+  if survey.lodge() is :flooded { return :drain_the_lodge }
+  if survey.meets(season.goal) { return :hold_steady }
+  if season.score.nights == 0 and season.phase is :day and world.stones.sum() == 0 {
+    return :make_a_start
+  }
+
+  walks = Routes.unladen(world, world.valley.entrance).efforts
+  leak = sound.loudest(world.leaks, world.valley.entrance, walks) else return :make_a_noise
+  if survey.lodge() is :safe and is_lodge_pond_leaking(world) { return :pipe_the_lodge_pond }
+  is_hauling = season.beavers.any(member => member.errand == :patching(leak.cell))
+  if not is_hauling and beaver.handiest_stick(world, leak, walks) is none { return :find_timber }
+  none
+}
+
+fn is_lodge_pond_leaking(world: World) -> Bool {
+  course = world.water.drainage.course(world.valley.entrance)
+  spill = course.first_where(cell => not world.water.is_pond(cell)) else return false
+  world.loudness(spill) > 0
+}
