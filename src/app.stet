@@ -1,5 +1,6 @@
 // The state of the interface, and what the player can do to it. It knows nothing about the screen.
 import ./grid { Cell, Direction }
+import ./lens { Lens }
 import ./levels { Level }
 import ./season { Season }
 import ./world { Tool, World }
@@ -12,6 +13,7 @@ pub data App {
   season: Season,
   cursor: Cell,
   notice: Text = "",
+  lens: Lens? = none,
   is_paused: Bool = false,
   is_fast: Bool = false,
 }

@@ -40,6 +40,7 @@ fn put_playing_keys(edit frame: Frame, app: App) {
     ("p", "pipe×{app.season.world.pipes_in_hand()}"),
     ("x", "pick up"),
     ("Tab", "next leak"),
+    ("v", "view"),
   ])
   put_keys(edit frame, footer_top + 3, [
     ("Space", space_action(app)),
@@ -55,6 +56,8 @@ fn put_message(edit frame: Frame, row: Int, app: App) {
     frame.put(1, row, ending(outcome), if outcome is :won { met } else { alarm })
   } else if not app.notice.is_empty() {
     frame.put(1, row, app.notice, warning)
+  } else if app.lens is some(lens) {
+    frame.put(1, row, lens.caption, key_style)
   } else if advice.for_season(app.season) is some(next) {
     frame.put(1, row, next.text, hint)
   }

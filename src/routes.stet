@@ -29,6 +29,10 @@ pub proof fn deeper_water_is_never_harder(shallow: Int, deep: Int, any_cell: Wet
   claim any_cell is :pond(_) or effort(:pond(shallow)) < effort(any_cell)
 }
 
+pub fn is_passable(world: World, cell: Cell) -> Bool {
+  world.valley.terrain[cell] is not :lane | :crag
+}
+
 // The easiest ways between one cell and the others. Each takes the same effort in both directions.
 pub type Routes { pub readonly efforts: Efforts, previous: [Cell?; cell_count] }
 
@@ -43,7 +47,7 @@ fn search(world: World, start: Cell, limit: Int?) -> Routes {
   while frontier.pop((a, b) => a < b) is some((spent, cell)) {
     if routes.efforts[cell] != spent { continue }
     for next in grid.neighbors(cell) {
-      if world.valley.terrain[next] is :lane | :crag { continue }
+      if not is_passable(world, next) { continue }
       total = spent + effort(world.water.cells[cell]) + effort(world.water.cells[next])
       if limit is some(most) and total > most { continue }
       if routes.efforts[next] is some(known) and known <= total { continue }

@@ -17,12 +17,14 @@ const white = rgb(255, 255, 255)
 pub fn draw(edit frame: Frame, app: App, beat: Int) {
   world = app.season.world
   darkness = darkness_at(app.season.phase)
+  picked = app.lens.map(lens => lens.picks(world, app.cursor))
   for cell in 0..cell_count {
     var tile = with_sound(tile_at(world, cell).darkened(darkness), world, cell, beat)
     if app.season.beavers.first_where(beaver => beaver.cell == cell) is some(beaver) {
       tile = with_beaver(tile, world, beaver)
     }
 
+    if picked is some(cells) and not cells[cell] { tile = veiled(tile) }
     style = if cell == app.cursor { cursor_style } else { tile.style() }
     frame.put(grid.column(cell) * tile_width, grid.row(cell), tile.glyph, style)
   }
@@ -34,6 +36,8 @@ const cursor_style = Style {
   bold: true,
   reverse: true,
 }
+
+fn veiled(tile: Tile) -> Tile { Tile { ..tile, glyph: "░░" }.darkened(65) }
 
 const deepest_dark = 42
 

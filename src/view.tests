@@ -123,3 +123,11 @@ test "a hint shows until there's something else to say" {
 test "every hint fits on its line" {
   expect each(advice.Advice.all).text.char_count() < screen_columns
 }
+
+test "v goes through the lenses, and back to the plain picture" {
+  var player = Player.new()
+  expect player.press("v").contains("where timber can be hauled")
+  screen = player.press("v")
+  expect screen.contains("no higher than the cursor") and screen.contains("░░")
+  expect not player.press("v").contains("░░")
+}
