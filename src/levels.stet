@@ -4,7 +4,7 @@ import ./valley { Valley }
 
 pub table Level | title: Str     | wetland: Int | nights: Int | map: Str {
   aspen_bottom  | "Aspen Bottom" | 220          | 20          | aspen_bottom_map
-  two_brooks    | "Two Brooks"   | 290          | 20          | two_brooks_map
+  two_brooks    | "Two Brooks"   | 280          | 20          | two_brooks_map
   bare_moor     | "Bare Moor"    | 230          | 24          | bare_moor_map
 }
 
@@ -53,7 +53,7 @@ const two_brooks_map = """
   :::........:::::..~.::.....t.....~~~~..:
   ::...t.......::..~~.:::..........:::~~~~
   S~~~~.........:.~~.::T::........::T:::::
-  ::..~~~~~..~~~~~~.::::::::.....:::::::::
+  ::..~~~~~..~~~~~~.::::::::...:::::::::::
   :T......~~~~...::::T::::::======:::T::::
   ::::..........::::::::=====::::======:::
   #::T::......::T:::=====:::::::::::::====

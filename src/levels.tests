@@ -41,7 +41,7 @@ table tool_for(key: u8) -> Tool? {
 
 table solution(level: Level) -> Str {
   :aspen_bottom => "s30,9 n n n n p30,9 x30,9 s12,8 s12,8"
-  :two_brooks   => "s35,9 s35,9 n n n n p35,9 p35,9 x35,9 x35,9 s20,8"
+  :two_brooks   => "s35,9 s35,9 n n n n p35,9 x35,9 x35,9 s20,8 n n n n x20,8 p20,8"
   :bare_moor    => bare_moor_solution
 }
 

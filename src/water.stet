@@ -58,12 +58,13 @@ fn Water.run_over(edit self, cell: Cell, head: Int?) {
   })
 }
 
-// Fills the hollow that `inlet` is in, and returns its greatest depth, or 0 if it was full already.
+// Fills the hollow that `inlet` is in, and returns its greatest depth.
 fn Water.fill_pond(edit self, sills: Heights, inlet: Cell) -> Int {
-  var deepest = 0, waiting: List<Cell> = [inlet]
+  var deepest = 0, is_filled = [false; cell_count], waiting: List<Cell> = [inlet]
   while waiting.pop() is some(cell) {
     depth = @surface(cell) - sills[cell]
-    if depth > 0 and not @is_pond(cell) {
+    if depth > 0 and not is_filled[cell] {
+      is_filled[cell] = true
       @cells[cell] = :pond(depth)
       deepest = max(deepest, depth)
       waiting.extend(grid.neighbors(cell))

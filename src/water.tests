@@ -45,6 +45,14 @@ test "a shoal that's level with its pond isn't a spill" {
   expect water.cells[at(20, 9)] == :stream(Run { flow: 1, fall: 22, head: 14 })
 }
 
+test "a pond with two springs and two equal rims is as loud at both" {
+  var sills = [100; cell_count]
+  for y in 2..=8 { sills[at(37, y)] = 20 }
+  for y in [2, 8] { (sills[at(38, y)], sills[at(39, y)]) = (50, 0) }
+  water = Water.settle(sills, [at(37, 2), at(37, 8)])
+  expect water.cells[at(38, each(2, 8))] == :stream(Run { flow: 1, fall: 50, head: 30 })
+}
+
 test "a hollow that no stream reaches stays dry" {
   var sills = trough()
   sills[at(10, 2)] = 0
