@@ -1,5 +1,10 @@
+import random
 import ./fixtures { grove, pile, trough }
-import ./grid { at }
+import ./grid { at, cell_count }
+import ./levels { Level }
+import ./timber { family_size }
+import ./water { Water }
+import ./world { Tool }
 
 // Returns a beaver that has worked from the lodge until it first holds a stick.
 fn loaded_beaver(edit world: World) -> Beaver {
@@ -81,4 +86,88 @@ test "with no tree in reach, a beaver recovers a stick from an old dam" {
   beaver.finish(edit world)
   expect world.timber.dams[at(24, 9)] == 1 and world.timber.dams[at(21, 7)] == 0
   expect world.timber.felled == 1
+}
+
+// The rest of this file plays at random, and checks each move against a plain model of the rules.
+
+fn plain_effort(world: World, cell: Cell) -> Int {
+  if world.water.depth(cell) >= 25 { return 1 }
+  if world.water.depth(cell) > 0 { return 3 }
+  if world.water.is_wet(cell) { 4 } else if world.water.cells[cell] is :marsh { 5 } else { 7 }
+}
+
+// The loudness of every cell that a loaded beaver could hear and reach from `ear`.
+fn plain_choices(world: World, ear: Cell) -> Map<Cell, Int> {
+  var spent = Map<Cell, Int>(), waiting = Deque<(Cell, Int)>(), choices = Map<Cell, Int>()
+  waiting.push_back((ear, 0))
+  while waiting.pop_front() is some((cell, total)) {
+    if total > 84 or world.valley.terrain[cell] is :lane | :crag { continue }
+    if spent.get(cell) is some(known) and known <= total { continue }
+    spent[cell] = total
+    for next in grid.neighbors(cell) {
+      waiting.push_back((next, total + plain_effort(world, cell) + plain_effort(world, next)))
+    }
+
+    loudness = world.loudness(cell)
+    if loudness > 0 and grid.distance(cell, ear) <= 4 * loudness { choices[cell] = loudness }
+  }
+
+  choices
+}
+
+fn all_sticks(world: World) -> Int {
+  timber = world.timber
+  timber.standing.sum() + timber.dams.sum() + timber.loose.sum() + timber.loads.sum()
+}
+
+fn Beaver.work_and_check(edit self, edit world: World) {
+  (from, sticks, dams) = (@cell, all_sticks(world), copy world.timber.dams)
+  is_delivering = @busy_ticks == 0 and world.timber.is_loaded(@id)
+  choices = if is_delivering { plain_choices(world, from) } else { Map<Cell, Int>() }
+  @work(edit world, false)
+
+  expect all_sticks(world) == sticks and world.timber.loads[@id] <= 1
+  expect @cell == from or grid.neighbors(from).has(@cell)
+  if choices.values().max() is some(loudest) {
+    expect @errand is :patching(leak) and choices.get(leak) == loudest
+    expect (world.timber.dams[from] > dams[from]) == (@errand == :patching(from))
+    expect (@cell == from) == (@errand == :patching(from))
+  } else {
+    expect world.timber.dams.sum() <= dams.sum()
+  }
+}
+
+// Most cells are dry land where a tool does little, so it aims at the water and the dams.
+fn meddle(edit world: World, edit rng: random.Rng) {
+  targets = List.filled_by(cell_count, cell => Cell(cell)).filter(cell => {
+    world.water.cells[cell] is :stream(_) | :marsh or world.timber.dams[cell] > 0
+  })
+
+  (some(tool), some(cell)) = (rng.choice(Tool.all), rng.choice(targets)) else panic("no stream")
+  world.use_tool(tool, cell) catch _ {}
+}
+
+fn expect_settled(world: World) {
+  var sills = world.valley.ground
+  for cell, sticks in world.timber.dams { sills[cell] += sticks * 10 }
+  for cell, mouth in world.pipes {
+    expect world.valley.ground[cell] <= mouth < sills[cell]
+    expect not world.leaks.any(leak => leak.cell == cell)
+    sills[cell] = mouth
+  }
+
+  expect world.water == Water.settle(sills, world.valley.springs)
+  expect world.stones_in_hand() >= 0 and world.pipes_in_hand() >= 0
+}
+
+test "the rules hold whatever the player does" (seed: u64, level: Level) {
+  set_time_limit(120s)
+  var rng = random.new(seed), world = World.new(level.valley())
+  var family = List.filled_by(family_size, id => Beaver.new(id, world.valley.entrance))
+  for tick in 0..400 {
+    for edit member in family { member.work_and_check(edit world) }
+    if tick % 8 == 0 { meddle(edit world, edit rng) }
+    if tick % 100 == 0 { world.begin_day() }
+    if tick % 10 == 0 { expect_settled(world) }
+  }
 }

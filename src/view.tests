@@ -131,3 +131,18 @@ test "v goes through the lenses, and back to the plain picture" {
   expect screen.contains("no higher than the cursor") and screen.contains("░░")
   expect not player.press("v").contains("░░")
 }
+
+test "no keys upset the screen, at any size" (choices: List<u8>, columns: u8, rows: u8) {
+  set_time_limit(120s)
+  var player = Player.new((80, 24))
+  _ = player.press("")
+  for choice in choices.first_items(30) {
+    events = player.session.active_events()
+    player.session.send_event(events[choice % events.size])
+    expect player.wait(1).contains(player.app.level.title) or player.session.has_quit()
+    if player.session.has_quit() { return }
+  }
+
+  player.session.resize((Int(columns), Int(rows)))
+  _ = player.press("")
+}
