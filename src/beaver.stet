@@ -37,6 +37,11 @@ pub fn Beaver.work(edit self, edit world: World, is_late: Bool) {
 
 // It listens again at every step, so it turns aside if the leak moves.
 fn Beaver.deliver(edit self, edit world: World) {
+  // A stick is only laid where the beaver stands, and on the leak that `loudest` chose from there.
+  claim before World.lay_stick(_, _, cell) {
+    last sound.loudest(ear: cell) returned some(Leak { cell: chosen, .. }) and chosen == cell
+  }
+
   hauls = Routes.hauling(world, @cell)
   leak = sound.loudest(world.leaks, @cell, hauls.efforts) else {
     world.put_down_stick(@id, @cell)
@@ -45,11 +50,11 @@ fn Beaver.deliver(edit self, edit world: World) {
   }
 
   @errand = :patching(leak.cell)
-  if hauls.first_step(leak.cell) is some(next) {
-    @move_to(world, next)
-  } else {
-    world.lay_stick(@id, leak.cell)
+  if leak.cell == @cell {
+    world.lay_stick(@id, @cell)
     @busy_ticks = packing_ticks
+  } else {
+    @move_to(world, hauls.first_step(leak.cell) else panic("a leak in reach has a route"))
   }
 }
 

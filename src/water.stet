@@ -20,10 +20,14 @@ pub data Run {
 const marsh_height = 10
 
 pub type Water { pub readonly drainage: Drainage, pub readonly cells: [Wetness; cell_count] }
+  // A pond is filled to its brim, no more and no less.
+  claim every cell in 0..cell_count {
+    if @cells[cell] is :pond(depth) { @drainage.sills[cell] + depth == @drainage.brim[cell] }
+  }
 
 pub fn Water.settle(sills: Heights, springs: [Cell]) -> Water {
   var water = Water { drainage: drainage.drain(sills), cells: [:dry; cell_count] }
-  for spring in springs { water.pour(sills, spring) }
+  for spring in springs { water.pour(spring) }
   for cell in 0..cell_count {
     if water.cells[cell] is :dry and water.is_soaked(cell, sills[cell]) {
       water.cells[cell] = :marsh
@@ -35,14 +39,14 @@ pub fn Water.settle(sills: Heights, springs: [Cell]) -> Water {
 
 // The stream goes down in level stretches. A pond spills at the end of its stretch, and not at a
 // shoal that's just awash in the middle of it.
-fn Water.pour(edit self, sills: Heights, spring: Cell) {
-  (course, brim) = (@drainage.course(spring), @drainage.brim)
+fn Water.pour(edit self, spring: Cell) {
+  (course, brim, sills) = (@drainage.course(spring), @drainage.brim, @drainage.sills)
   for stretch in course.chunks_by(cell => brim[cell]) {
     last_in_pond = stretch.find_last_where(cell => brim[cell] > sills[cell])
     var deepest = 0
     for position, cell in stretch {
       if brim[cell] > sills[cell] {
-        deepest = max(deepest, @fill_pond(sills, cell))
+        deepest = max(deepest, @fill_pond(cell))
       } else {
         @run_over(cell, if last_in_pond == position - 1 { deepest } else { none })
       }
@@ -59,10 +63,10 @@ fn Water.run_over(edit self, cell: Cell, head: Int?) {
 }
 
 // Fills the hollow that `inlet` is in, and returns its greatest depth.
-fn Water.fill_pond(edit self, sills: Heights, inlet: Cell) -> Int {
+fn Water.fill_pond(edit self, inlet: Cell) -> Int {
   var deepest = 0, is_filled = [false; cell_count], waiting: List<Cell> = [inlet]
   while waiting.pop() is some(cell) {
-    depth = @surface(cell) - sills[cell]
+    depth = @surface(cell) - @drainage.sills[cell]
     if depth > 0 and not is_filled[cell] {
       is_filled[cell] = true
       @cells[cell] = :pond(depth)

@@ -67,6 +67,8 @@ fn World.settle(edit self) {
 }
 
 pub fn World.loudness(self, cell: Cell) -> Int {
+  claim if @pipes.has(cell) { result == 0 }
+
   if @pipes.has(cell) { 0 } else { sound.loudness(@water.cells[cell], @stones[cell]) }
 }
 
@@ -91,9 +93,8 @@ pub fn World.has_stick(self, cell: Cell) -> Bool {
   @timber.loose[cell] > 0 or @has_spare_stick(cell) or @timber.standing[cell] > 0
 }
 
+// The cell has to have a stick.
 pub fn World.take_stick(edit self, carrier: Carrier, cell: Cell) {
-  require @has_stick(cell)
-
   if @timber.loose[cell] > 0 {
     @timber.pick_up(carrier, cell)
   } else if @has_spare_stick(cell) {
