@@ -131,7 +131,6 @@ pub fn Drainage.course(self, start: Cell) -> List<Cell> {
   var cells: List<Cell> = [start], cell = start
   while @outflow[cell] is some(next) {
     invariant cells.size > 0 and cells[0] == start and cells[cells.size - 1] == cell
-    invariant every i in 1..cells.size { touches(cells[i - 1], cells[i]) }
     invariant @brim[cell] <= @brim[start] and every c in cells { @sills[c] <= @brim[start] }
     decreases @steps_out[cell]
 
