@@ -20,7 +20,7 @@ pub const tile_width = 2
 
 pub data Tile { glyph: Text, ink: Rgb, paper: Rgb }
 
-const night_sky = rgb(8, 14, 48)
+const night_sky = rgb(2, 16, 70)
 
 pub fn Tile.darkened(self, percent: Int) -> Tile {
   Tile { ..self, ink: @ink.toward(night_sky, percent), paper: @paper.toward(night_sky, percent) }

@@ -138,7 +138,7 @@ fn describe(world: World, cell: Cell) -> Text {
   var facts: List<Text> = [place_name(world, cell)]
   match world.water.cells[cell] {
     :dry => if world.pipes.has(cell) { facts.push("no water runs through it") }
-    :marsh => facts.push("marsh")
+    :marsh => facts.push("marshy")
     :pond(depth) => facts.push("{depth} cm deep")
     :stream(run) =>
       facts.push(if run.head is none or world.pipes.has(cell) { "running" } else { "spilling" })

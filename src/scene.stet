@@ -7,7 +7,6 @@ import ./grid { Cell, cell_count }
 import ./paint { Rgb, Tile, rgb, tile_width }
 import ./season { Phase, night_ticks }
 import ./valley { Valley }
-import ./water { Water }
 import ./world { Tree, World }
 
 const black = rgb(0, 0, 0)
@@ -62,7 +61,8 @@ table beaver_glyph(faces_west: Bool, is_loaded: Bool) -> Str {
 }
 
 fn tile_at(world: World, cell: Cell) -> Tile {
-  below = with_water(land(world.valley, cell), world.water, cell)
+  var below = with_water(land(world.valley, cell), world, cell)
+  if world.timber.dams[cell] > 0 { below = dam(below, world, cell) }
   if cell == world.valley.lodge {
     Tile { glyph: "◢◣", ink: rgb(226, 170, 104), paper: rgb(70, 44, 24) }
   } else if world.pipes.has(cell) {
@@ -70,25 +70,29 @@ fn tile_at(world: World, cell: Cell) -> Tile {
   } else if world.stones[cell] > 0 {
     Tile { ..below, glyph: stone_glyph(world.stones[cell]), ink: white }
   } else if world.timber.dams[cell] > 0 {
-    dam(below, world, cell)
+    below
   } else if world.timber.loose[cell] > 0 {
     Tile { ..below, glyph: "/_", ink: rgb(232, 196, 140) }
   } else if cell == world.valley.entrance {
     Tile { ..below, glyph: "()", ink: rgb(255, 206, 140) }
   } else if world.trees[cell] is some(tree) {
-    Tile { ..below, glyph: tree_glyph(tree, world.timber.standing[cell]), ink: leaves(tree) }
+    sticks = world.timber.standing[cell]
+    ink = if tree is :aspen and sticks == 0 { rgb(150, 124, 88) } else { leaves(tree) }
+    Tile { ..below, glyph: tree_glyph(tree, sticks), ink }
   } else {
     below
   }
 }
 
 const foam = rgb(236, 250, 255)
+const frothing_loudness = 3
 
-// A ring spreads from the loudest leak as far as it can be heard, and every leak froths.
+// A ring spreads from the loudest leak as far as it can be heard, and the loud ones froth.
 fn with_sound(below: Tile, world: World, cell: Cell, beat: Int) -> Tile {
   loudness = world.loudness(cell)
   if loudness > 0 {
     glyph = if world.stones[cell] > 0 { below.glyph } else { ["*≈", "≈*"][beat / 2 % 2] }
+    if loudness < frothing_loudness { return Tile { ..below, glyph, ink: foam } }
     return Tile { glyph, ink: rgb(16, 60, 110), paper: shallows.toward(foam, 30 + loudness * 8) }
   }
 
@@ -137,7 +141,7 @@ fn land(valley: Valley, cell: Cell) -> Tile {
   (glyph, paper) = match valley.terrain[cell] {
     :bed | :riffle => ("..", rgb(112, 98, 72))
     :meadow => (texture(cell, ["  ", "  ", " '", "  ", ", ", "  ", "  "]), grass)
-    :slope => (texture(cell, [" .", "  ", "` ", "  "]), grass.toward(rgb(104, 88, 56), 45))
+    :slope => (texture(cell, [" .", "  ", "` ", "  "]), grass.toward(rgb(104, 82, 52), 62))
     :crag => (texture(cell, ["/\\", "^ ", " ^"]), rgb(104, 102, 98).toward(white, height / 40))
     :lane => ("==", rgb(200, 178, 130))
   }
@@ -148,9 +152,14 @@ fn land(valley: Valley, cell: Cell) -> Tile {
 const shallows = rgb(86, 160, 196)
 const deeps = rgb(18, 58, 132)
 
-fn with_water(ground: Tile, water: Water, cell: Cell) -> Tile {
-  match water.cells[cell] {
+fn with_water(ground: Tile, world: World, cell: Cell) -> Tile {
+  match world.water.cells[cell] {
     :dry => ground
+    // A damp lane still counts as dry, but it darkens as a warning.
+    :marsh if world.valley.terrain[cell] is :lane => Tile {
+      ..ground,
+      paper: ground.paper.toward(deeps, 25),
+    }
     :marsh => Tile {
       glyph: texture(cell, ["\",", ",\"", "\"'"]),
       ink: rgb(168, 208, 112),
