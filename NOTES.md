@@ -4,6 +4,7 @@
 The spec is a short brief, so these were decided without the owner.
 - Is "loudest" measured at the leak or at the beaver's ear? At the leak. Distance only decides whether a beaver hears it at all, so the player can tell from one number which leak will win.
 - Does a pond take time to fill? No. Water settles as soon as a stick is laid, and a pond grows slowly because its dam does.
+- What makes an entrance safe? A depth of 40 to 70 cm. The upper limit is ours, so that the lodge can flood and one huge pond isn't the answer.
 
 ## Rules that must always hold
 1. A beaver takes its load to the loudest leak that it can hear and reach.
@@ -13,3 +14,18 @@ The spec is a short brief, so these were decided without the owner.
 5. Deeper water never makes timber harder to move.
 6. I only win with a broad wetland, a safe lodge entrance and a dry lane, and every valley can be won.
 7. I never lose a stone or a pipe, and a move that's refused costs me nothing.
+
+## Other rules
+- Water leaves only by the east edge, and passes only between cells that share a side. A hollow that no stream feeds is dry.
+- The wetland is every cell of pond or marsh. Marsh is land beside a pond and at most 10 cm above it. A lane that's only marshy counts as dry.
+- Running water's loudness is the greater of 1 for each 6 cm that it falls and, where a pond spills, 4 plus 1 for each 10 cm of the pond's greatest depth. Each stone adds 4, and a second spring adds 1 to any noise. Ponds are silent, even with stones in them.
+- A leak carries 4 cells for each unit of loudness. Of equally loud leaks, a beaver takes the easiest to get to.
+- There are four beavers. Each carries one stick, which raises a dam by 10 cm. They don't cross the lane or crags.
+- A leak is in reach if the haul there is at most 6 cells of land, 8 of marsh, 10 of stream, 14 of shallow pond or 42 of pond that's 25 cm deep, or a mix of those.
+- A beaver with no load fetches a stick for the loudest leak that it hears and can supply. A loaded one listens again at each step, and puts its stick down if no leak is left. That stick can be used later.
+- Beavers recover a dam's top stick if it's under a pond or clear of the water, unless a pipe runs through that cell.
+- They fetch nothing in about the last quarter of the night. One that isn't home by dawn naps where it is.
+- An aspen has 8 sticks, and doesn't grow back. A willow gains 2 each dawn, up to 6, if it's within 2 cells of water, not under a dam and in less than 30 cm of it.
+- The player has 5 stones, 3 pipes and 2 cuttings, and gets another cutting each morning. Tools work by day or night. Stones and willows can't go on the lane, the lodge or its entrance.
+- A pipe is laid 5 cm below the water beside it, and each push lowers it 5 cm, down to the ground. It carries the whole stream. Where a cell has both, x picks up the stones before the pipe.
+- The same moves always give the same game. Nothing is saved.
