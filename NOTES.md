@@ -1,10 +1,7 @@
 # Notes
 
 ## Open questions
-The spec is a short brief, so these were decided without the owner.
-- Is "loudest" measured at the leak or at the beaver's ear? At the leak. Distance only decides whether a beaver hears it at all, so the player can tell from one number which leak will win.
-- Does a pond take time to fill? No. Water settles as soon as a stick is laid, and a pond grows slowly because its dam does.
-- What makes an entrance safe? A depth of 40 to 70 cm. The upper limit is ours, so that the lodge can flood and one huge pond isn't the answer.
+None.
 
 ## Rules that must always hold
 1. A beaver takes its load to the loudest leak that it can hear and reach.
@@ -17,9 +14,10 @@ The spec is a short brief, so these were decided without the owner.
 
 ## Other rules
 - Water leaves only by the east edge, and passes only between cells that share a side. A hollow that no stream feeds is dry.
+- Ponds fill at once. Water settles as soon as a stick is laid, and a pond grows slowly because its dam does.
 - The wetland is every cell of pond or marsh. Marsh is land beside a pond and at most 10 cm above it. A lane that's only marshy counts as dry.
 - Running water's loudness is the greater of 1 for each 6 cm that it falls and, where a pond spills, 4 plus 1 for each 10 cm of the pond's greatest depth. Each stone adds 4, and a second spring adds 1 to any noise. Ponds are silent, even with stones in them.
-- A leak carries 4 cells for each unit of loudness. Of equally loud leaks, a beaver takes the easiest to get to.
+- Loudness is measured at the leak, and distance only decides whether a beaver hears it. A leak carries 4 cells for each unit of loudness. Of equally loud leaks, a beaver takes the easiest to get to.
 - There are four beavers. Each carries one stick, which raises a dam by 10 cm. They don't cross the lane or crags.
 - A leak is in reach if the haul there is at most 6 cells of land, 8 of marsh, 10 of stream, 14 of shallow pond or 42 of pond that's 25 cm deep, or a mix of those.
 - A beaver with no load fetches a stick for the loudest leak that it hears and can supply. A loaded one listens again at each step, and puts its stick down if no leak is left. That stick can be used later.
