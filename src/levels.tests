@@ -1,5 +1,5 @@
-import ./aims { Outcome }
-import ./grid
+import ./aims { Outcome, Survey }
+import ./grid { at }
 import ./season { Season }
 import ./world { Tool }
 
@@ -11,9 +11,8 @@ test "a new valley drains everywhere, and its lodge is beside its entrance" {
   }
 }
 
-// Plays a season to its end. In `moves`, n is a night, and s30,9 is the key s at column 30 of
-// row 9.
-fn play(level: Level, moves: Str) -> Outcome {
+// In `moves`, n is a night, and s30,9 is the key s at column 30 of row 9.
+fn after(level: Level, moves: Str) -> Season {
   var season = Season.new(level.valley(), level.goal())
   for move in moves.words() {
     if move == "n" {
@@ -22,9 +21,15 @@ fn play(level: Level, moves: Str) -> Outcome {
     }
 
     [x, y] = move[1..].split(',').filter_map(number => number.to_int()) else panic("a bad move")
-    season.use_tool(tool_for(move[0]) else panic("a bad key"), grid.at(x, y))
+    season.use_tool(tool_for(move[0]) else panic("a bad key"), at(x, y))
   }
 
+  season
+}
+
+// Makes the moves, and then lets nights pass until the season ends.
+fn play(level: Level, moves: Str) -> Outcome {
+  var season = after(level, moves)
   loop {
     if season.phase is :over(outcome) { return outcome }
     season.skip_to_dawn()
@@ -61,4 +66,28 @@ test "a pond that's never piped floods the lane" { expect play(:aspen_bottom, "s
 
 test "the moor's first dam runs out of timber without willows" {
   expect play(:bare_moor, "s31,9") == :out_of_time
+}
+
+fn wetland(season: Season) -> Int { Survey.of(season.world).wetland }
+
+test "a patch that turns the stream aside leaves the pool between two dams full" {
+  season = after(:two_brooks, "n p20,8 s22,8 n")
+  expect season.world.water.depth(at(21, 8)) == 62 and wetland(season) == 57
+}
+
+test "the wetland goes on growing around a side pool" {
+  season = after(:two_brooks, "n p20,8 s22,8 n n n n n n n")
+  expect wetland(season) == 136 and season.world.timber.dams.sum() == 66
+}
+
+test "a side pool fills by a pipe, and the dams that were drained are still recovered" {
+  season = after(:aspen_bottom, "s36,10 n s7,8 n p34,9 n x7,8 p35,9 n")
+  expect season.world.water.depth(at(35, 8)) == 13 and wetland(season) == 24
+  expect season.world.timber.dams[at(32, each(7, 10))] == 0
+}
+
+test "the first valley is won with two ponds in twelve nights" {
+  season = after(:aspen_bottom, solution(:aspen_bottom) + " n".repeat(8))
+  expect season.phase == :over(:won) and season.score.nights == 12
+  expect Survey.of(season.world) == Survey { wetland: 241, entrance_depth: 46, is_lane_dry: true }
 }
