@@ -25,7 +25,20 @@ pub type Water { pub readonly drainage: Drainage, pub readonly cells: [Wetness; 
     if @cells[cell] is :pond(depth) { @drainage.sills[cell] + depth == @drainage.brim[cell] }
   }
 
+// Each cell beside this one that could hold water is under a pond.
+spec fn is_full_beside(drainage: Drainage, cells: [Wetness], cell: Cell) -> Bool {
+  every next in grid.neighbors(cell) {
+    if drainage.sills[next] < drainage.brim[next] { cells[next] is :pond(_) }
+  }
+}
+
 pub fn Water.settle(sills: Heights, springs: [Cell]) -> Water {
+  // No hollow beside running water is dry, and a pond covers the whole of its hollow.
+  claim result.drainage.sills == sills
+  claim every cell in 0..cell_count {
+    if result.is_wet(cell) { is_full_beside(result.drainage, result.cells, cell) }
+  }
+
   var water = Water { drainage: drainage.drain(sills), cells: [:dry; cell_count] }
   for spring in springs { water.pour(spring) }
   for cell in 0..cell_count {

@@ -65,15 +65,63 @@ test "two springs add up where they meet" {
   expect water.cells[at(10, 9)] is :stream(Run { flow: 2, .. })
 }
 
-test "a pond is level, and has no dry ground below it on its shore" (seed: u64) {
+const two_springs = [spring, at(10, 0)]
+
+fn rough_trough(seed: u64) -> Heights {
   var rng = random.new(seed), sills = trough()
   for edit sill in sills { sill += rng.below(8) * 10 }
-  water = Water.settle(sills, [spring, at(10, 0)])
+  sills
+}
+
+test "a pond is level, and has no dry ground below it on its shore" (seed: u64) {
+  sills = rough_trough(seed)
+  water = Water.settle(sills, two_springs)
   for cell in 0..cell_count {
     if not water.is_pond(cell) { continue }
     surface = sills[cell] + water.depth(cell)
     for next in grid.neighbors(cell) {
       expect sills[next] + water.depth(next) == max(surface, sills[next])
+    }
+  }
+}
+
+// The plain model: every cell of the hollows that any of `starts` is in.
+fn hollows_at(land: Drainage, starts: [Cell]) -> Set<Cell> {
+  var found = Set<Cell>(), waiting = copy starts
+  while waiting.pop() is some(cell) {
+    if land.sills[cell] == land.brim[cell] or found.has(cell) { continue }
+    found.add(cell)
+    waiting.extend(grid.neighbors(cell))
+  }
+
+  found
+}
+
+test "just the hollows that a stream crosses or touches are full, and side pools are still" (
+  seed: u64,
+) {
+  sills = rough_trough(seed)
+  land = drainage.drain(sills)
+  courses = two_springs.flat_map(source => land.course(source))
+  running = courses.filter(cell => sills[cell] == land.brim[cell])
+  crossed = hollows_at(land, courses)
+  touched = hollows_at(land, running.flat_map(cell => copy grid.neighbors(cell)))
+
+  // With earth in place of the side pools, the stream runs and sounds the same.
+  var leveled = copy sills
+  for cell in touched.difference(crossed) { leveled[cell] = land.brim[cell] }
+  (water, poolless) = (Water.settle(sills, two_springs), Water.settle(leveled, two_springs))
+  for cell in 0..cell_count {
+    if running.has(cell) {
+      expect water.cells[cell] is :stream(_) and water.cells[cell] == poolless.cells[cell]
+    } else if crossed.has(cell) or touched.has(cell) {
+      expect water.cells[cell] == :pond(land.brim[cell] - sills[cell])
+    } else {
+      is_marsh = grid.neighbors(cell).any(next => {
+        (crossed.has(next) or touched.has(next)) and sills[cell] <= land.brim[next] + 10
+      })
+
+      expect water.cells[cell] == if is_marsh { :marsh } else { :dry }
     }
   }
 }
