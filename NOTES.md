@@ -11,9 +11,11 @@ None.
 5. Deeper water never makes timber harder to move.
 6. I only win with a broad wetland, a safe lodge entrance and a dry lane, and every valley can be won.
 7. I never lose a stone or a pipe, and a move that's refused costs me nothing.
+8. No hollow beside running water is dry.
 
 ## Other rules
-- Water leaves only by the east edge, and passes only between cells that share a side. A hollow that no stream feeds is dry.
+- Water leaves only by the east edge, and passes only between cells that share a side.
+- A hollow that shares a side with running water is full to its lowest rim, even if the stream goes on another way. Such a side pool is still: it doesn't change the stream's course, and adds no spill or loudness anywhere. In all else it's a pond. A hollow that no running water touches is dry.
 - Ponds fill at once. Water settles as soon as a stick is laid, and a pond grows slowly because its dam does.
 - The wetland is every cell of pond or marsh. Marsh is land beside a pond and at most 10 cm above it. A lane that's only marshy counts as dry.
 - Running water's loudness is the greater of 1 for each 6 cm that it falls and, where a pond spills, 4 plus 1 for each 10 cm of the pond's greatest depth. Each stone adds 4, and a second spring adds 1 to any noise. Ponds are silent, even with stones in them.

@@ -46,7 +46,7 @@ table tool_for(key: u8) -> Tool? {
 
 table solution(level: Level) -> Str {
   :aspen_bottom => "s30,9 n n n n p30,9 x30,9 s12,8 s12,8"
-  :two_brooks   => "s35,9 s35,9 n n n n p35,9 x35,9 x35,9 s20,8 n n n n x20,8 p20,8"
+  :two_brooks   => "s35,9 s35,9 n n n n p35,9 p35,9 x35,9 x35,9 s20,8 n n n n x20,8 p20,8"
   :bare_moor    => bare_moor_solution
 }
 
@@ -90,4 +90,10 @@ test "the first valley is won with two ponds in twelve nights" {
   season = after(:aspen_bottom, solution(:aspen_bottom) + " n".repeat(8))
   expect season.phase == :over(:won) and season.score.nights == 12
   expect Survey.of(season.world) == Survey { wetland: 241, entrance_depth: 46, is_lane_dry: true }
+}
+
+test "the second valley is won in ten nights, with one muddy dawn" {
+  season = after(:two_brooks, solution(:two_brooks) + " n n")
+  expect season.phase == :over(:won) and season.score.nights == 10 and season.score.muddy_dawns == 1
+  expect Survey.of(season.world) == Survey { wetland: 288, entrance_depth: 46, is_lane_dry: true }
 }

@@ -1,4 +1,4 @@
-// Where the water lies once it has settled: the stream, and the ponds that it fills on its way.
+// Where the water lies once it has settled: the stream, and the ponds on its way and beside it.
 import ./drainage { Drainage, Heights }
 import ./grid { Cell, cell_count }
 
@@ -32,6 +32,12 @@ spec fn is_full_beside(drainage: Drainage, cells: [Wetness], cell: Cell) -> Bool
   }
 }
 
+spec fn are_ponds_whole(drainage: Drainage, cells: [Wetness]) -> Bool {
+  every cell in 0..cell_count {
+    if cells[cell] is :pond(_) { is_full_beside(drainage, cells, cell) }
+  }
+}
+
 pub fn Water.settle(sills: Heights, springs: [Cell]) -> Water {
   // No hollow beside running water is dry, and a pond covers the whole of its hollow.
   claim result.drainage.sills == sills
@@ -40,8 +46,18 @@ pub fn Water.settle(sills: Heights, springs: [Cell]) -> Water {
   }
 
   var water = Water { drainage: drainage.drain(sills), cells: [:dry; cell_count] }
-  for spring in springs { water.pour(spring) }
+  for spring in springs {
+    invariant are_ponds_whole(water.drainage, water.cells)
+
+    water.pour(spring)
+  }
+
+  water.fill_side_pools()
   for cell in 0..cell_count {
+    invariant every c in 0..cell_count {
+      if water.is_wet(c) { is_full_beside(water.drainage, water.cells, c) }
+    }
+
     if water.cells[cell] is :dry and water.is_soaked(cell, sills[cell]) {
       water.cells[cell] = :marsh
     }
@@ -53,11 +69,19 @@ pub fn Water.settle(sills: Heights, springs: [Cell]) -> Water {
 // The stream goes down in level stretches. A pond spills at the end of its stretch, and not at a
 // shoal that's just awash in the middle of it.
 fn Water.pour(edit self, spring: Cell) {
+  proved require are_ponds_whole(@drainage, @cells)
+
+  claim are_ponds_whole(@drainage, @cells)
+
   (course, brim, sills) = (@drainage.course(spring), @drainage.brim, @drainage.sills)
   for stretch in course.chunks_by(cell => brim[cell]) {
+    invariant are_ponds_whole(@drainage, @cells)
+
     last_in_pond = stretch.find_last_where(cell => brim[cell] > sills[cell])
     var deepest = 0
     for position, cell in stretch {
+      invariant are_ponds_whole(@drainage, @cells)
+
       if brim[cell] > sills[cell] {
         deepest = max(deepest, @fill_pond(cell))
       } else {
@@ -75,10 +99,62 @@ fn Water.run_over(edit self, cell: Cell, head: Int?) {
   })
 }
 
+// A hollow beside the stream fills too, even though the stream goes on another way. This comes
+// after the springs are poured, so that a side pool has no spill and adds to no other.
+fn Water.fill_side_pools(edit self) {
+  proved require are_ponds_whole(@drainage, @cells)
+
+  claim every cell in 0..cell_count {
+    if @is_wet(cell) { is_full_beside(@drainage, @cells, cell) }
+  }
+
+  for cell in 0..cell_count {
+    invariant are_ponds_whole(@drainage, @cells)
+    invariant every c in 0..cell {
+      if @cells[c] is :stream(_) { is_full_beside(@drainage, @cells, c) }
+    }
+
+    if @cells[cell] is not :stream(_) { continue }
+    for position, next in grid.neighbors(cell) {
+      invariant are_ponds_whole(@drainage, @cells)
+      invariant every c in 0..cell {
+        if @cells[c] is :stream(_) { is_full_beside(@drainage, @cells, c) }
+      }
+
+      invariant every c in grid.neighbors(cell)[..position] {
+        if @drainage.sills[c] < @drainage.brim[c] { @is_pond(c) }
+      }
+
+      if not @is_pond(next) { _ = @fill_pond(next) }
+    }
+  }
+}
+
 // Fills the hollow that `inlet` is in, and returns its greatest depth.
 fn Water.fill_pond(edit self, inlet: Cell) -> Int {
+  claim if @drainage.sills[inlet] < @drainage.brim[inlet] { @is_pond(inlet) }
+  claim every cell in 0..cell_count {
+    @cells[cell] == (old @cells)[cell] or @is_pond(cell) and is_full_beside(@drainage, @cells, cell)
+  }
+
   var deepest = 0, is_filled = [false; cell_count], waiting: List<Cell> = [inlet]
   while waiting.pop() is some(cell) {
+    invariant every c in 0..cell_count {
+      if is_filled[c] { @is_pond(c) } else { @cells[c] == (old @cells)[c] }
+    }
+
+    invariant every c in 0..cell_count {
+      if is_filled[c] {
+        every next in grid.neighbors(c) {
+          is_filled[next] or waiting.has(next) or @drainage.sills[next] >= @drainage.brim[next]
+        }
+      }
+    }
+
+    invariant is_filled[inlet]
+      or waiting.has(inlet)
+      or @drainage.sills[inlet] >= @drainage.brim[inlet]
+
     depth = @surface(cell) - @drainage.sills[cell]
     if depth > 0 and not is_filled[cell] {
       is_filled[cell] = true
