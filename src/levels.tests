@@ -97,3 +97,8 @@ test "the second valley is won in ten nights, with one muddy dawn" {
   expect season.phase == :over(:won) and season.score.nights == 10 and season.score.muddy_dawns == 1
   expect Survey.of(season.world) == Survey { wetland: 288, entrance_depth: 46, is_lane_dry: true }
 }
+
+test "the beavers leave a dry stick that keeps the stream on its course, and fetch others" {
+  season = after(:two_brooks, "n n n p20,11 n")
+  expect wetland(season) == 175 and season.world.timber.dams.sum() == 41
+}
