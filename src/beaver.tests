@@ -1,5 +1,5 @@
 import random
-import ./fixtures { grove, pile, trough }
+import ./fixtures { expect_undisturbed, grove, pile, trough }
 import ./grid { at, cell_count }
 import ./levels { Level }
 import ./timber { family_size }
@@ -124,8 +124,10 @@ fn Beaver.work_and_check(edit self, edit world: World) {
   (from, sticks, dams) = (@cell, all_sticks(world), copy world.timber.dams)
   is_delivering = @busy_ticks == 0 and world.timber.is_loaded(@id)
   choices = if is_delivering { plain_choices(world, from) } else { Map<Cell, Int>() }
+  before = if @busy_ticks == 0 and not is_delivering { some(copy world) } else { none }
   @work(edit world, false)
 
+  if before is some(earlier) and world.timber.is_loaded(@id) { expect_undisturbed(earlier, world) }
   expect all_sticks(world) == sticks and world.timber.loads[@id] <= 1
   expect @cell == from or grid.neighbors(from).has(@cell)
   if choices.values().max() is some(loudest) {

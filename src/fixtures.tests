@@ -1,6 +1,7 @@
 // A plain valley for tests, which doesn't change when the levels are tuned.
 import ./grid { Cell, at, cell_count }
 import ./valley { Terrain, Valley }
+import ./water { Water }
 import ./world { World }
 
 // A silent stream runs along row 9, and falls 4 cm a cell. Its banks rise 20 cm a cell.
@@ -25,4 +26,21 @@ pub fn pile(edit world: World, cell: Cell, sticks: Int) {
     world.take_stick(0, tree)
     world.lay_stick(0, cell)
   }
+}
+
+// Where water runs, and the level of each cell of pond.
+pub fn waterscape(water: Water) -> (List<Cell>, Map<Cell, Int>) {
+  var running = List<Cell>(), levels = Map<Cell, Int>()
+  for cell, wetness in water.cells {
+    if wetness is :stream(_) { running.push(cell) }
+    if wetness is :pond(depth) { levels[cell] = water.drainage.sills[cell] + depth }
+  }
+
+  (running, levels)
+}
+
+// Taking a stick opens no leak, and moves no water.
+pub fn expect_undisturbed(before: World, after: World) {
+  expect after.leaks.map(leak => leak.cell) == before.leaks.map(leak => leak.cell)
+  expect waterscape(after.water) == waterscape(before.water)
 }

@@ -95,6 +95,13 @@ pub fn World.has_stick(self, cell: Cell) -> Bool {
 
 // The cell has to have a stick.
 pub fn World.take_stick(edit self, carrier: Carrier, cell: Cell) {
+  // The same cells are running and the same are under ponds, and no pond's level changes.
+  claim every c in 0..cell_count {
+    @water.is_wet(c) == (old @water).is_wet(c)
+      and @water.is_pond(c) == (old @water).is_pond(c)
+      and if @water.is_pond(c) { @water.surface(c) == (old @water).surface(c) }
+  }
+
   if @timber.loose[cell] > 0 {
     @timber.pick_up(carrier, cell)
   } else if @has_spare_stick(cell) {

@@ -1,4 +1,5 @@
-import ./fixtures { grove, pile, trough }
+import random
+import ./fixtures { expect_undisturbed, grove, pile, trough, waterscape }
 import ./grid { at }
 
 test "sticks laid in the stream back it up" {
@@ -106,4 +107,53 @@ test "a dam's sticks are spare once it's drowned or drained, and not while it ho
 
   for _ in 0..6 { world.use_tool(:pipe, at(20, 9)) }
   expect world.has_stick(at(20, 8)) and not world.has_stick(at(20, 9))
+}
+
+// Dams and pipes strewn near two streams, on ground with few distinct heights. So the water often
+// has two equal ways to go, and a stick that's nowhere near it can tip the choice.
+fn strewn_with_dams(seed: u64) -> World {
+  var rng = random.new(seed), valley = trough(grove)
+  valley.springs.push(at(0, 4))
+  for cell in 0..cell_count {
+    valley.ground[cell] = (39 - grid.column(cell)) * 20 + rng.below(3) * 10
+  }
+
+  var world = World.new(valley)
+  for count in 0..20 {
+    wet = List.filled_by(cell_count, cell => Cell(cell)).filter(cell => world.water.is_wet(cell))
+    cell = rng.choice(wet) else panic("no stream")
+    pile(edit world, cell, 1 + rng.below(2))
+    if count % 8 == 0 and not world.pipes.has(cell) { world.use_tool(:pipe, cell) }
+  }
+
+  world
+}
+
+// The plain model of which sticks may be recovered.
+fn is_plainly_spare(world: World, dam: Cell) -> Bool {
+  var sills = copy world.water.drainage.sills
+  sills[dam] -= 10
+  is_clear = not world.water.is_wet(dam) and grid.neighbors(dam).all(next => {
+    not world.water.is_wet(next) or sills[next] + world.water.depth(next) < sills[dam]
+  })
+
+  not world.pipes.has(dam)
+    and (world.water.is_pond(dam) or is_clear)
+    and waterscape(Water.settle(sills, world.valley.springs)) == waterscape(world.water)
+}
+
+test "just the sticks that hold nothing back are recovered, and taking one does no harm" (
+  seed: u64,
+) {
+  set_time_limit(120s)
+  var world = strewn_with_dams(seed)
+  for dam in 0..cell_count {
+    while world.timber.dams[dam] > 0 {
+      expect world.has_spare_stick(dam) == is_plainly_spare(world, dam)
+      if not world.has_spare_stick(dam) { break }
+      before = copy world
+      world.take_stick(0, dam)
+      expect_undisturbed(before, world)
+    }
+  }
 }
