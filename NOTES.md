@@ -12,6 +12,7 @@ None.
 6. I only win with a broad wetland, a safe lodge entrance and a dry lane, and every valley can be won.
 7. I never lose a stone or a pipe, and a move that's refused costs me nothing.
 8. No hollow beside running water is dry.
+9. A beaver never opens a leak or lowers a pond by taking a stick from a dam.
 
 ## Other rules
 - Water leaves only by the east edge, and passes only between cells that share a side.
@@ -23,7 +24,7 @@ None.
 - There are four beavers. Each carries one stick, which raises a dam by 10 cm. They don't cross the lane or crags.
 - A leak is in reach if the haul there is at most 6 cells of land, 8 of marsh, 10 of stream, 14 of shallow pond or 42 of pond that's 25 cm deep, or a mix of those.
 - A beaver with no load fetches a stick for the loudest leak that it hears and can supply. A loaded one listens again at each step, and puts its stick down if no leak is left. That stick can be used later.
-- Beavers recover a dam's top stick if it's under a pond or clear of the water, unless a pipe runs through that cell.
+- Beavers recover a dam's top stick if it's under a pond or clear of the water, no pipe runs through that cell, and the water would be just as it was without it: the same cells running, the same cells under ponds, and each pond at the same level. That has to be true at the moment when it's taken. The hint about timber goes by the same rule.
 - They fetch nothing in about the last quarter of the night. One that isn't home by dawn naps where it is.
 - An aspen has 8 sticks, and doesn't grow back. A willow gains 2 each dawn, up to 6, if it's within 2 cells of water, not under a dam and in less than 30 cm of it.
 - The player has 5 stones, 3 pipes and 2 cuttings, and gets another cutting each morning. Tools work by day or night. Stones and willows can't go on the lane, the lodge or its entrance.

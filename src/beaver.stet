@@ -95,9 +95,11 @@ pub fn handiest_stick(world: World, leak: Leak, walks: Efforts) -> Cell? {
   var best: (Int, Cell)? = none
   for source, hauled in Routes.hauling(world, leak.cell).efforts {
     (some(haul), some(walk)) = (hauled, walks[source]) else continue
-    if not world.has_stick(source) or not leak.is_heard_at(source) { continue }
+    if not leak.is_heard_at(source) { continue }
     if best is some((least, _)) and least <= walk + haul { continue }
-    best = (walk + haul, source)
+
+    // This comes last because it's slow at a dam.
+    if world.has_stick(source) { best = (walk + haul, source) }
   }
 
   best.map(((_, source)) => source)

@@ -88,6 +88,35 @@ test "with no tree in reach, a beaver recovers a stick from an old dam" {
   expect world.timber.felled == 1
 }
 
+test "of two beavers that set out for a dam, the second leaves a stick that's no longer spare" {
+  // The stream could as well turn north at column 20, and will if this dam loses both its sticks.
+  dam = at(20, 7)
+  var valley = trough(grove)
+  for (cell, height) in [(at(20, 8), 72), (at(21, 8), 70), (dam, 60)] {
+    valley.ground[cell] = height
+  }
+
+  for x in 21..grid.width { valley.ground[at(x, 7)] = 0 }
+  var world = World.new(valley)
+  pile(edit world, dam, 2)
+  world.use_tool(:stone, at(26, 9))
+
+  var pair = List.filled_by(2, id => Beaver.new(id, valley.entrance))
+  for tick in 0..100 {
+    for edit member in pair { member.work(edit world, false) }
+    if tick == 4 { expect pair.all(member => member.errand == :fetching(dam)) }
+    expect not world.water.is_wet(dam)
+  }
+
+  expect world.timber.dams[dam] == 1 and world.timber.dams[at(26, 9)] == 1
+  expect pair.all(member => member.cell == valley.entrance)
+
+  // The hint about timber asks this too.
+  walks = Routes.unladen(world, valley.entrance).efforts
+  expect world.leaks.any(leak => leak.cell == at(26, 9))
+  expect world.leaks.all(leak => handiest_stick(world, leak, walks) is none)
+}
+
 // The rest of this file plays at random, and checks each move against a plain model of the rules.
 
 fn plain_effort(world: World, cell: Cell) -> Int {

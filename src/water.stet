@@ -174,6 +174,16 @@ fn Water.is_soaked(self, cell: Cell, sill: Int) -> Bool {
 // The height of the water on a wet cell.
 pub fn Water.surface(self, cell: Cell) -> Int { @drainage.brim[cell] }
 
+// Whether the same cells are running, and the same are under ponds at the same levels.
+pub fn Water.lies_like(self, other: Water) -> Bool {
+  for cell in 0..cell_count {
+    if @is_wet(cell) != other.is_wet(cell) or @is_pond(cell) != other.is_pond(cell) { return false }
+    if @is_pond(cell) and @surface(cell) != other.surface(cell) { return false }
+  }
+
+  true
+}
+
 // The highest water that touches a cell.
 pub fn Water.highest_beside(self, cell: Cell) -> Int? {
   grid.neighbors(cell).filter(next => @is_wet(next)).map(next => @surface(next)).max()

@@ -80,10 +80,18 @@ fn World.listen(edit self) {
   }
 }
 
-// Whether a dam's top stick holds nothing back, because it's under a pond or clear of the water.
+// Whether a dam's top stick holds nothing back. Even one that's far from the water can decide which
+// way the stream goes, so this settles the whole valley without it.
 // A dam with a pipe in it is left alone, so that the pipe never ends up above it.
 pub fn World.has_spare_stick(self, cell: Cell) -> Bool {
-  if @timber.dams[cell] == 0 or @pipes.has(cell) { return false }
+  if @timber.dams[cell] == 0 or @pipes.has(cell) or not @is_drowned_or_clear(cell) { return false }
+  var sills = @sills()
+  sills[cell] -= stick_height
+  Water.settle(sills, @valley.springs).lies_like(@water)
+}
+
+// Whether a dam's top stick is under a pond, or clear of the water beside it.
+fn World.is_drowned_or_clear(self, cell: Cell) -> Bool {
   if @water.is_wet(cell) { return @water.is_pond(cell) }
   beside = @water.highest_beside(cell) else return true
   beside < @crest(cell) - stick_height
