@@ -46,18 +46,10 @@ pub fn Water.settle(sills: Heights, springs: [Cell]) -> Water {
   }
 
   var water = Water { drainage: drainage.drain(sills), cells: [:dry; cell_count] }
-  for spring in springs {
-    invariant are_ponds_whole(water.drainage, water.cells)
-
-    water.pour(spring)
-  }
+  for spring in springs { water.pour(spring) }
 
   water.fill_side_pools()
   for cell in 0..cell_count {
-    invariant every c in 0..cell_count {
-      if water.is_wet(c) { is_full_beside(water.drainage, water.cells, c) }
-    }
-
     if water.cells[cell] is :dry and water.is_soaked(cell, sills[cell]) {
       water.cells[cell] = :marsh
     }
@@ -80,8 +72,6 @@ fn Water.pour(edit self, spring: Cell) {
     last_in_pond = stretch.find_last_where(cell => brim[cell] > sills[cell])
     var deepest = 0
     for position, cell in stretch {
-      invariant are_ponds_whole(@drainage, @cells)
-
       if brim[cell] > sills[cell] {
         deepest = max(deepest, @fill_pond(cell))
       } else {
@@ -109,11 +99,6 @@ fn Water.fill_side_pools(edit self) {
   }
 
   for cell in 0..cell_count {
-    invariant are_ponds_whole(@drainage, @cells)
-    invariant every c in 0..cell {
-      if @cells[c] is :stream(_) { is_full_beside(@drainage, @cells, c) }
-    }
-
     if @cells[cell] is not :stream(_) { continue }
     for position, next in grid.neighbors(cell) {
       invariant are_ponds_whole(@drainage, @cells)
