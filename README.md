@@ -26,14 +26,16 @@ For a first pond, press `1`, move 7 cells right and 2 down to where the hillside
 
 ## What's proved
 - **The loudest leak.** Given the leaks and what's in reach, a beaver chooses the loudest that it can hear and reach, and chooses none only if there's none. It lays its load only on the leak that it chose, while standing there. Finding the leaks, their loudness, distances and what's in reach is only tested.
-- **The lowest rim.** For any heights of ground, dams and pipes, water has a way out of the valley that crosses nothing above a pond's surface, and there's no lower one. Which hollows the stream fills, and that the water settles again after each change, are only tested.
+- **The lowest rim.** For any heights of ground, dams and pipes, water has a way out of the valley that crosses nothing above a pond's surface, and there's no lower one. That the water settles again after each change is only tested.
+- **Side pools.** Once water has settled, every hollow beside running water is full to its lowest rim. Where the stream runs, which cells are side by side, that other hollows stay dry and that a side pool adds no noise are only tested.
 - **Every stick.** The sticks in dams, on the ground and being carried always add up to those cut from trees. Each move takes one stick from one place to one other.
+- **Taking a stick** leaves the same cells running, the same cells under ponds and each pond at the same level. That it opens no leak, and that the sticks which hold nothing back are still recovered, are only tested.
 - **Pipes and deep water.** A cell with a pipe has no loudness. A cell of deeper water never takes more effort to cross.
 - **The verdict.** A dawn is judged a win exactly when it's the third in a row to meet all three aims, and a wet cell anywhere on the lane spoils it. That each night ends with that judgment is only tested.
 - **A refused move** leaves the valley and your supplies as they were.
 
 ## What's only tested
-Everything else, including the screen and the keys. Random games check each delivery against a plain model of hearing and hauling, and check the counts of sticks, stones and pipes. Each valley is played to a win, and none is won by doing nothing. test/run.stet wins the first in the built program. Indexes and arithmetic that the compiler hasn't proved safe are checked at run time.
+Everything else, including the screen and the keys. Random games check each delivery against a plain model of hearing and hauling, and check the counts of sticks, stones and pipes. Random ground and dams are checked against plain models of which hollows fill and which sticks are spare. Each valley is played to a win, and none is won by doing nothing. test/run.stet wins the first in the built program. Indexes and arithmetic that the compiler hasn't proved safe are checked at run time.
 
 ## The code
 | In src/ | What it has |
