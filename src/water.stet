@@ -115,7 +115,7 @@ fn Water.fill_side_pools(edit self) {
   }
 }
 
-// Fills the hollow that `inlet` is in, and returns its greatest depth.
+// Fills the hollow that `inlet` is in, if any, and returns its greatest depth.
 fn Water.fill_pond(edit self, inlet: Cell) -> Int {
   claim if @drainage.sills[inlet] < @drainage.brim[inlet] { @is_pond(inlet) }
   claim every cell in 0..cell_count {
