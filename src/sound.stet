@@ -17,12 +17,21 @@ const stone_loudness = 4
 // How many cells a sound carries for each unit of loudness.
 const carry = 4
 
+// The rule for loudness, in the numbers that NOTES.md gives.
+pub spec fn noise(wetness: Wetness, stones: Int) -> Int {
+  :stream(run) = wetness else return 0
+  alone = 4 * stones + max(run.fall / 6, if run.head is some(head) { 4 + head / 10 } else { 0 })
+  if alone > 0 { alone + run.flow - 1 } else { 0 }
+}
+
 // Only running water makes a noise, and where two springs have met it makes a little more.
 pub fn loudness(wetness: Wetness, stones: Size) -> Int {
+  claim result == noise(wetness, stones)
+
   :stream(run) = wetness else return 0
   spill = run.head.map(head => spill_loudness + head / head_per_loudness) else 0
-  noise = max(run.fall / fall_per_loudness, spill) + stones * stone_loudness
-  if noise > 0 { noise + run.flow - 1 } else { 0 }
+  splash = max(run.fall / fall_per_loudness, spill) + stones * stone_loudness
+  if splash > 0 { splash + run.flow - 1 } else { 0 }
 }
 
 pub fn Leak.earshot(self) -> Int { @loudness * carry }

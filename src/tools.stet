@@ -34,8 +34,6 @@ pub fn World.use_tool(edit self, tool: Tool, cell: Cell) {
     :pipe => if @pipes.has(cell) { @lower_pipe(cell) } else { @lay_pipe(cell) }
     :lift => @lift(cell)
   }
-
-  @settle()
 }
 
 fn World.is_reserved(self, cell: Cell) -> Bool {
@@ -46,6 +44,7 @@ fn World.drop_stone(edit self, cell: Cell) {
   if @is_reserved(cell) { fail Refusal.in_the_way }
   if @stones_in_hand() == 0 { fail Refusal.no_stones }
   @stones[cell] += 1
+  @leaks = listen(@water, @stones, @pipes)
 }
 
 fn World.plant_willow(edit self, cell: Cell) {
@@ -79,6 +78,8 @@ fn World.lower_pipe(edit self, cell: Cell) {
 
 fn World.set_pipe_below(edit self, cell: Cell, height: Int) {
   @pipes[cell] = max(height - pipe_step, @valley.ground[cell])
+  @water = settle(@valley, @timber, @pipes)
+  @leaks = listen(@water, @stones, @pipes)
 }
 
 fn World.lift(edit self, cell: Cell) {
@@ -86,7 +87,10 @@ fn World.lift(edit self, cell: Cell) {
     @stones[cell] -= 1
   } else if @pipes.has(cell) {
     _ = @pipes.swap_remove(cell)
+    @water = settle(@valley, @timber, @pipes)
   } else {
     fail Refusal.nothing_to_lift
   }
+
+  @leaks = listen(@water, @stones, @pipes)
 }

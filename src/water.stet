@@ -38,12 +38,16 @@ spec fn are_ponds_whole(drainage: Drainage, cells: [Wetness]) -> Bool {
   }
 }
 
-pub fn Water.settle(sills: Heights, springs: [Cell]) -> Water {
-  // No hollow beside running water is dry, and a pond covers the whole of its hollow.
-  claim result.drainage.sills == sills
-  claim every cell in 0..cell_count {
-    if result.is_wet(cell) { is_full_beside(result.drainage, result.cells, cell) }
+// No hollow beside running water is dry, and a pond covers the whole of its hollow.
+pub spec fn Water.has_no_dry_hollow_beside_it(self) -> Bool {
+  every cell in 0..cell_count {
+    if @is_wet(cell) { is_full_beside(@drainage, @cells, cell) }
   }
+}
+
+pub fn Water.settle(sills: Heights, springs: [Cell]) -> Water {
+  claim result.drainage.sills == sills
+  claim result.has_no_dry_hollow_beside_it()
 
   var water = Water { drainage: drainage.drain(sills), cells: [:dry; cell_count] }
   for spring in springs { water.pour(spring) }

@@ -23,16 +23,43 @@ const drowning_depth = 30
 pub type Tree = aspen | willow
 pub type Growth = growing | too_dry | drowned | buried
 
+// How many of something each cell has.
+pub type Counts = List<Size> where it.size == cell_count
+
+// The height of each pipe's mouth.
+pub type Pipes = Map<Cell, Int>
+
 pub type World {
   pub readonly valley: Valley,
   pub readonly timber: Timber,
   pub readonly trees: [Tree?; cell_count],
-  pub readonly stones: List<Size> = List.filled(cell_count, 0),
-  // The height of each pipe's mouth.
-  pub readonly pipes: Map<Cell, Int> = Map(),
+  pub readonly stones: Counts,
+  pub readonly pipes: Pipes,
   pub readonly cuttings: Size = first_cuttings,
   pub readonly water: Water,
-  pub readonly leaks: List<Leak> = [],
+  pub readonly leaks: List<Leak>,
+}
+  // The water is never out of date. It has settled over the dams and pipes as they are now.
+  claim every cell in 0..cell_count {
+    @water.drainage.sills[cell]
+      == (@pipes.get(cell) else (@valley.ground[cell] + 10 * @timber.dams[cell]))
+  }
+
+  claim @water == Water.settle(@water.drainage.sills, @valley.springs)
+  claim @water.has_no_dry_hollow_beside_it()
+  // Nor are the leaks.
+  claim are_all_the_leaks(@leaks, @water, @stones, @pipes)
+
+// Every cell that makes a noise is listed, with its loudness, and no other is.
+spec fn are_all_the_leaks(leaks: [Leak], water: Water, stones: Counts, pipes: Pipes) -> Bool {
+  are_true = every leak in leaks { 0 < leak.loudness == noise(water, stones, pipes, leak.cell) }
+  are_true and every cell in 0..cell_count {
+    noise(water, stones, pipes, cell) <= 0 or any leak in leaks { leak.cell == cell }
+  }
+}
+
+spec fn noise(water: Water, stones: Counts, pipes: Pipes, cell: Cell) -> Int {
+  if pipes.has(cell) { 0 } else { sound.noise(water.cells[cell], stones[cell]) }
 }
 
 pub fn World.new(take valley: Valley) -> World {
@@ -42,9 +69,10 @@ pub fn World.new(take valley: Valley) -> World {
     timber.grow(cell, aspen_sticks)
   }
 
-  var world = World { water: Water.settle(valley.ground, valley.springs), valley, timber, trees }
-  world.listen()
-  world
+  stones: Counts = List.filled(cell_count, 0)
+  pipes = Map<Cell, Int>()
+  water = settle(valley, timber, pipes)
+  World { leaks: listen(water, stones, pipes), valley, timber, trees, stones, pipes, water }
 }
 
 // The top of the dam on a cell, or else the ground.
@@ -55,28 +83,47 @@ pub fn World.crest(self, cell: Cell) -> Int {
 // The height that water has to reach to cross a cell.
 pub fn World.sill(self, cell: Cell) -> Int { @pipes.get(cell) else @crest(cell) }
 
-fn World.sills(self) -> Heights {
+// This and `listen` take the parts of a World, which isn't whole again until both have been called.
+fn settle(valley: Valley, timber: Timber, pipes: Pipes) -> Water {
+  claim every cell in 0..cell_count {
+    result.drainage.sills[cell]
+      == (pipes.get(cell) else (valley.ground[cell] + 10 * timber.dams[cell]))
+  }
+
+  claim result == Water.settle(result.drainage.sills, valley.springs)
+  claim result.has_no_dry_hollow_beside_it()
+
   var sills = [0; cell_count]
-  for cell in 0..cell_count { sills[cell] = @sill(cell) }
-  sills
+  for cell in 0..cell_count {
+    sills[cell] = pipes.get(cell) else (valley.ground[cell] + timber.dams[cell] * stick_height)
+  }
+
+  Water.settle(sills, valley.springs)
 }
 
-fn World.settle(edit self) {
-  @water = Water.settle(@sills(), @valley.springs)
-  @listen()
+fn listen(water: Water, stones: Counts, pipes: Pipes) -> List<Leak> {
+  claim are_all_the_leaks(result, water, stones, pipes)
+
+  var leaks = List<Leak>()
+  for cell in 0..cell_count {
+    loudness = sound.loudness(water.cells[cell], stones[cell])
+    if loudness > 0 and not pipes.has(cell) { leaks.push(Leak { cell, loudness }) }
+  }
+
+  leaks
 }
 
 pub fn World.loudness(self, cell: Cell) -> Int {
   claim if @pipes.has(cell) { result == 0 }
+  claim result == noise(@water, @stones, @pipes, cell)
 
   if @pipes.has(cell) { 0 } else { sound.loudness(@water.cells[cell], @stones[cell]) }
 }
 
-fn World.listen(edit self) {
-  @leaks.clear()
-  for cell in 0..cell_count {
-    loudness = @loudness(cell)
-    if loudness > 0 { @leaks.push(Leak { cell, loudness }) }
+// Beavers are never drawn to a pipe, a pond or dry land.
+pub proof fn only_open_running_water_is_heard(world: World) {
+  claim every leak in world.leaks {
+    not world.pipes.has(leak.cell) and world.water.cells[leak.cell] is :stream(_)
   }
 }
 
@@ -85,7 +132,7 @@ fn World.listen(edit self) {
 // A dam with a pipe in it is left alone, so that the pipe never ends up above it.
 pub fn World.has_spare_stick(self, cell: Cell) -> Bool {
   if @timber.dams[cell] == 0 or @pipes.has(cell) or not @is_drowned_or_clear(cell) { return false }
-  var sills = @sills()
+  var sills = copy @water.drainage.sills
   sills[cell] -= stick_height
   Water.settle(sills, @valley.springs).lies_like(@water)
 }
@@ -114,7 +161,8 @@ pub fn World.take_stick(edit self, carrier: Carrier, cell: Cell) {
     @timber.pick_up(carrier, cell)
   } else if @has_spare_stick(cell) {
     @timber.recover(carrier, cell)
-    @settle()
+    @water = settle(@valley, @timber, @pipes)
+    @leaks = listen(@water, @stones, @pipes)
   } else {
     @timber.cut(carrier, cell)
   }
@@ -126,7 +174,8 @@ pub fn World.put_down_stick(edit self, carrier: Carrier, cell: Cell) {
 
 pub fn World.lay_stick(edit self, carrier: Carrier, leak: Cell) {
   @timber.lay(carrier, leak)
-  @settle()
+  @water = settle(@valley, @timber, @pipes)
+  @leaks = listen(@water, @stones, @pipes)
 }
 
 // How a willow on this cell would fare.
