@@ -30,6 +30,11 @@ spec fn is_changed_by(before: [Size], after: [Size], at: Int, change: Int) -> Bo
   }
 }
 
+// Every stick in the valley, whether or not it has been cut.
+pub spec fn Timber.total(self) -> Int {
+  @standing.sum() + @dams.sum() + @loose.sum() + @loads.sum()
+}
+
 pub fn Timber.new() -> Timber {
   claim result.felled == 0 and result.standing.sum() == 0
 

@@ -21,12 +21,47 @@ pub table Refusal | message: Str {
   nothing_to_lift | "There's nothing of yours here to pick up."
 }
 
-pub fn World.stones_in_hand(self) -> Int { stone_count - @stones.sum() }
+pub fn World.stones_in_hand(self) -> Int {
+  claim result >= 0 and result + @stones.sum() == 5
 
-pub fn World.pipes_in_hand(self) -> Int { pipe_count - @pipes.size }
+  stone_count - @stones.sum()
+}
+
+pub fn World.pipes_in_hand(self) -> Int {
+  claim result >= 0 and result + @pipes.size == 3
+
+  pipe_count - @pipes.size
+}
 
 pub fn World.use_tool(edit self, tool: Tool, cell: Cell) {
   claim if fails { identical(self, old self) }
+  claim @timber == old @timber
+
+  // A move puts down or picks up one stone or one pipe at most, and only on its own cell.
+  spec lifts_stone = tool is :lift and (old @stones)[cell] > 0
+  spec lifts_pipe = tool is :lift and (old @stones)[cell] == 0 and (old @pipes).has(cell)
+  claim every other in 0..cell_count {
+    other == cell
+      or @stones[other] == (old @stones)[other] and @pipes.get(other) == (old @pipes).get(other)
+  }
+
+  claim if succeeds {
+    @stones[cell] - (old @stones)[cell]
+        == (if tool is :stone { 1 } else if lifts_stone { -1 } else { 0 })
+      and @pipes.has(cell) == (tool is :pipe or (old @pipes).has(cell) and not lifts_pipe)
+  }
+
+  // Whatever was put down can be picked up again, even from under a dam or a pond.
+  claim if tool is :lift { succeeds == (lifts_stone or lifts_pipe) }
+
+  // And whatever is in hand can be used.
+  claim if tool is :stone {
+    succeeds == old (@stones.sum() < 5 and not @is_reserved(cell))
+  }
+
+  claim if tool is :pipe and not (old @pipes).has(cell) {
+    succeeds == old (@pipes.size < 3 and @timber.dams[cell] > 0)
+  }
 
   match tool {
     :stone => @drop_stone(cell)
@@ -72,11 +107,16 @@ fn World.lay_pipe(edit self, cell: Cell) {
 }
 
 fn World.lower_pipe(edit self, cell: Cell) {
+  proved require @pipes.has(cell)
+
   if @sill(cell) == @valley.ground[cell] { fail Refusal.pipe_at_bottom }
   @set_pipe_below(cell, @sill(cell))
 }
 
 fn World.set_pipe_below(edit self, cell: Cell, height: Int) {
+  proved require @timber.dams[cell] > 0 and height <= @valley.ground[cell] + 10 * @timber.dams[cell]
+  proved require @pipes.has(cell) or @pipes.size < 3
+
   @pipes[cell] = max(height - pipe_step, @valley.ground[cell])
   @water = settle(@valley, @timber, @pipes)
   @leaks = listen(@water, @stones, @pipes)

@@ -49,6 +49,19 @@ pub type World {
   claim @water.has_no_dry_hollow_beside_it()
   // Nor are the leaks.
   claim are_all_the_leaks(@leaks, @water, @stones, @pipes)
+  // The valley never has more stones or pipes than the player was given.
+  claim @stones.sum() <= 5 and @pipes.size <= 3
+  // A pipe is always inside its dam.
+  claim every cell, mouth in @pipes {
+    @valley.ground[cell] <= mouth < @valley.ground[cell] + 10 * @timber.dams[cell]
+  }
+
+  // Only the player moves stones and pipes, only a new day adds sticks, and nothing moves the land.
+  claim every method except [use_tool, drop_stone, lay_pipe, lower_pipe, set_pipe_below, lift] {
+    @stones == old @stones and identical(@pipes, old @pipes)
+  }
+  claim every method except [begin_day] { @timber.total() == (old @timber).total() }
+  claim every method { @valley == old @valley }
 
 // Every cell that makes a noise is listed, with its loudness, and no other is.
 spec fn are_all_the_leaks(leaks: [Leak], water: Water, stones: Counts, pipes: Pipes) -> Bool {
@@ -190,6 +203,15 @@ pub fn World.growth(self, cell: Cell) -> Growth {
 }
 
 pub fn World.begin_day(edit self) {
+  // The only new sticks are on willows, and none is moved or lost.
+  claim @timber.dams == old @timber.dams and @timber.loose == old @timber.loose
+  claim @timber.loads == old @timber.loads
+  claim every cell in 0..cell_count {
+    0
+      <= @timber.standing[cell] - (old @timber).standing[cell]
+      <= if @trees[cell] == :willow { 2 } else { 0 }
+  }
+
   @cuttings += 1
   for cell in 0..cell_count {
     if @trees[cell] == :willow and @growth(cell) is :growing {
