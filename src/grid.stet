@@ -43,6 +43,9 @@ pub fn neighbors(cell: Cell) -> [Cell] { all_neighbors[cell] }
 
 // The distance as the crow flies, in cells, rounded down.
 pub fn distance(a: Cell, b: Cell) -> Int {
+  spec squared = (a % 40 - b % 40) * (a % 40 - b % 40) + (a / 40 - b / 40) * (a / 40 - b / 40)
+  claim result >= 0 and result * result <= squared < (result + 1) * (result + 1)
+
   (across, down) = (column(a) - column(b), row(a) - row(b))
   (across * across + down * down).isqrt()
 }
@@ -53,4 +56,13 @@ expect distance(at(1, 1), at(4, 5)) == 5
 
 test "a cell is a neighbor of each of its neighbors" (cell: Cell) {
   expect neighbors(cell).all(next => neighbors(next).has(cell) and distance(cell, next) == 1)
+}
+
+// Claims about water and hauling rely on `neighbors`, so this tries every pair of cells.
+test "neighbors are just the cells that share a side" {
+  for a in 0..cell_count {
+    for b in 0..cell_count {
+      expect neighbors(a).has(b) == ((a % 40 - b % 40).abs() + (a / 40 - b / 40).abs() == 1)
+    }
+  }
 }
