@@ -70,6 +70,45 @@ pub spec fn is_within(world: World, from: Cell, to: Cell, budget: Int) -> Bool {
 
 pub spec fn can_haul(world: World, from: Cell, to: Cell) -> Bool { is_within(world, from, to, 84) }
 
+spec fn is_as_deep(after: Wetness, before: Wetness) -> Bool {
+  match before {
+    :dry => true
+    :marsh => after is not :dry
+    :stream(_) => after is :stream(_) | :pond(_)
+    :pond(shallow) => after is :pond(deep) and deep >= shallow
+  }
+}
+
+// If no cell has less water than it had, every haul is still possible, and takes no more effort.
+pub proof fn deeper_water_makes_no_haul_harder(
+  before: World,
+  after: World,
+  from: Cell,
+  to: Cell,
+  budget: Int,
+) {
+  require after.valley.terrain == before.valley.terrain
+  require every cell in 0..cell_count {
+    is_as_deep(after.water.cells[cell], before.water.cells[cell])
+  }
+
+  require is_within(before, from, to, budget)
+  decreases max(budget + 1, 0)
+
+  claim is_within(after, from, to, budget)
+
+  prove every last in 0..cell_count {
+    if is_step(before, last, to)
+        and is_within(before, from, last, budget - step_effort(before, last, to)) {
+      is_within(after, from, to, budget)
+    }
+  } by {
+    left = budget - step_effort(before, last, to)
+    deeper_water_makes_no_haul_harder(before, after, from, last, left)
+    more_is_enough(after, from, last, left, budget - step_effort(after, last, to))
+  }
+}
+
 // The easiest ways between one cell and the others. Each takes the same effort in both directions.
 pub type Routes {
   pub readonly efforts: Efforts,
