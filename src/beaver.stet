@@ -1,5 +1,5 @@
 // A beaver has no plan. It fetches a stick, and puts it on the loudest leak.
-import ./grid { Cell }
+import ./grid { Cell, cell_count }
 import ./routes { Routes }
 import ./sound { Efforts, Leak }
 import ./timber { Carrier }
@@ -25,6 +25,16 @@ pub fn Beaver.new(id: Carrier, cell: Cell) -> Beaver { Beaver { id, cell, busy_t
 
 // Does one tick's work. Late in the night a beaver delivers what it has, and fetches no more.
 pub fn Beaver.work(edit self, edit world: World, is_late: Bool) {
+  spec is_delivering = old @busy_ticks <= 0 and (old world).timber.loads[old @id] > 0
+  claim if is_delivering { @has_hauled(old @cell, old world, world) }
+
+  // No dam grows in any other way.
+  claim is_delivering
+    or every cell in 0..cell_count { world.timber.dams[cell] <= (old world).timber.dams[cell] }
+
+  claim world.timber.total() == (old world).timber.total()
+  claim world.stones == (old world).stones and identical(world.pipes, (old world).pipes)
+
   if @busy_ticks > 0 {
     @busy_ticks -= 1
   } else if world.timber.is_loaded(@id) {
@@ -35,12 +45,44 @@ pub fn Beaver.work(edit self, edit world: World, is_late: Bool) {
   }
 }
 
+// This asks the water and the land themselves, and not a list of leaks or the result of a search.
+spec fn can_answer(world: World, ear: Cell, cell: Cell) -> Bool {
+  world.noise_at(cell) > 0
+    and grid.distance(cell, ear) <= 4 * world.noise_at(cell)
+    and routes.can_haul(world, ear, cell)
+}
+
+spec fn is_loudest(world: World, ear: Cell, leak: Cell) -> Bool {
+  can_answer(world, ear, leak) and every other in 0..cell_count {
+    if can_answer(world, ear, other) { world.noise_at(other) <= world.noise_at(leak) }
+  }
+}
+
+// A beaver takes its load to the loudest leak that it can hear and reach. It lays the load if it's
+// there, and otherwise takes a step on the easiest way. It only gives up if there's no such leak.
+spec fn Beaver.has_hauled(self, from: Cell, before: World, after: World) -> Bool {
+  match @errand {
+    :patching(leak) if leak == from => is_loudest(before, from, leak)
+      and @cell == from
+      and timber.is_changed_by(before.timber.dams, after.timber.dams, leak, 1)
+    :patching(leak) => is_loudest(before, from, leak)
+      and routes.is_on_the_way(before, from, @cell, leak)
+      and identical(after, before)
+    :going_home => after.timber.dams == before.timber.dams
+      and timber.is_changed_by(before.timber.loose, after.timber.loose, from, 1)
+      and every cell in 0..cell_count { not can_answer(before, from, cell) }
+    :fetching(_) => false
+  }
+}
+
 // It listens again at every step, so it turns aside if the leak moves.
 fn Beaver.deliver(edit self, edit world: World) {
   // A stick is only laid where the beaver stands, and on the leak that `loudest` chose from there.
   claim before World.lay_stick(_, _, cell) {
     last sound.loudest(ear: cell) returned some(Leak { cell: chosen, .. }) and chosen == cell
   }
+
+  claim @has_hauled(old @cell, old world, world)
 
   hauls = Routes.hauling(world, @cell)
   leak = sound.loudest(world.leaks, @cell, hauls.efforts) else {

@@ -70,6 +70,15 @@ pub spec fn is_within(world: World, from: Cell, to: Cell, budget: Int) -> Bool {
 
 pub spec fn can_haul(world: World, from: Cell, to: Cell) -> Bool { is_within(world, from, to, 84) }
 
+// No haul to the goal is easier than one that begins with the step to `next`.
+pub spec fn is_on_the_way(world: World, from: Cell, next: Cell, goal: Cell) -> Bool {
+  is_step(world, from, next) and every budget in 0..=84 {
+    if is_within(world, from, goal, budget) {
+      is_within(world, next, goal, budget - step_effort(world, from, next))
+    }
+  }
+}
+
 spec fn is_as_deep(after: Wetness, before: Wetness) -> Bool {
   match before {
     :dry => true
@@ -207,9 +216,12 @@ pub fn Routes.first_step(self, goal: Cell) -> Cell? {
   claim (result is none) == (@efforts[goal] is none or goal == @start)
 
   // The step wastes no effort.
-  claim if result is some(next) and @efforts[goal] is some(whole) {
-    is_step(@world, @start, next)
-      and is_within(@world, next, goal, whole - step_effort(@world, @start, next))
+  claim if result is some(next) {
+    is_step(@world, @start, next) and every budget: Int {
+      if @has_found(goal, budget) {
+        is_within(@world, next, goal, budget - step_effort(@world, @start, next))
+      }
+    }
   }
 
   var cell = goal, before = try @previous[goal]
@@ -229,12 +241,13 @@ pub fn Routes.first_step(self, goal: Cell) -> Cell? {
     (cell, before) = (before, earlier)
   }
 
-  proof more_is_enough(
-    @world,
-    cell,
-    goal,
-    whole - (@efforts[cell] else 0),
-    whole - step_effort(@world, @start, cell),
-  )
+  spec rest = whole - (@efforts[cell] else 0)
+  spec first = step_effort(@world, @start, cell)
+  prove every budget: Int {
+    if whole <= budget { is_within(@world, cell, goal, budget - first) }
+  } by {
+    more_is_enough(@world, cell, goal, rest, budget - first)
+  }
+
   cell
 }

@@ -24,7 +24,7 @@ pub type Timber {
   claim @dams.sum() + @loose.sum() + @loads.sum() == @felled
 
 // One count changes by this much, and the others stay as they were.
-spec fn is_changed_by(before: [Size], after: [Size], at: Int, change: Int) -> Bool {
+pub spec fn is_changed_by(before: [Size], after: [Size], at: Int, change: Int) -> Bool {
   before.size == after.size and every i in 0..after.size {
     after[i] == before[i] + if i == at { change } else { 0 }
   }

@@ -126,9 +126,11 @@ fn listen(water: Water, stones: Counts, pipes: Pipes) -> List<Leak> {
   leaks
 }
 
+pub spec fn World.noise_at(self, cell: Cell) -> Int { noise(@water, @stones, @pipes, cell) }
+
 pub fn World.loudness(self, cell: Cell) -> Int {
   claim if @pipes.has(cell) { result == 0 }
-  claim result == noise(@water, @stones, @pipes, cell)
+  claim result == @noise_at(cell)
 
   if @pipes.has(cell) { 0 } else { sound.loudness(@water.cells[cell], @stones[cell]) }
 }
@@ -186,6 +188,9 @@ pub fn World.put_down_stick(edit self, carrier: Carrier, cell: Cell) {
 }
 
 pub fn World.lay_stick(edit self, carrier: Carrier, leak: Cell) {
+  claim timber.is_changed_by((old @timber).dams, @timber.dams, leak, 1)
+  claim timber.is_changed_by((old @timber).loads, @timber.loads, carrier, -1)
+
   @timber.lay(carrier, leak)
   @water = settle(@valley, @timber, @pipes)
   @leaks = listen(@water, @stones, @pipes)
