@@ -14,12 +14,23 @@ pub data Goal { wetland: Int, nights: Int }
 
 pub data Survey { wetland: Int, entrance_depth: Int, is_lane_dry: Bool }
 
+pub spec fn has_dry_lane(world: World) -> Bool {
+  every cell in 0..cell_count {
+    if world.valley.terrain[cell] is :lane { world.water.cells[cell] is :dry | :marsh }
+  }
+}
+
+pub spec fn are_all_met(world: World, goal: Goal) -> Bool {
+  world.water.cells.count(wetness => wetness is :pond(_) | :marsh) >= goal.wetland
+    and has_dry_lane(world)
+    and world.water.cells[world.valley.entrance] is :pond(depth)
+    and 40 <= depth <= 70
+}
+
 pub fn Survey.of(world: World) -> Survey {
   claim result.wetland == world.water.cells.count(wetness => wetness is :pond(_) | :marsh)
   claim result.entrance_depth == world.water.depth(world.valley.entrance)
-  claim result.is_lane_dry == every cell in 0..cell_count {
-    if world.valley.terrain[cell] is :lane { world.water.cells[cell] is :dry | :marsh }
-  }
+  claim result.is_lane_dry == has_dry_lane(world)
 
   var is_lane_dry = true
   for cell in 0..cell_count {

@@ -20,6 +20,30 @@ pub type Season {
   pub readonly score: Score = Score.new(),
   pub readonly phase: Phase = :day,
 }
+  // A game that's won has a valley that meets all three aims, and not just a score that says so.
+  claim if @phase == :over(:won) { @score.good_dawns >= 3 and aims.are_all_met(@world, @goal) }
+  // No game goes on after it should have been won or lost.
+  claim @phase is :over(_) or @score.good_dawns < 3 and @score.muddy_dawns < 3
+  claim every method { @goal == old @goal }
+  claim every method except [tick, skip_to_dawn, dawn] { @score == old @score }
+  claim every method except [use_tool] {
+    @world.stones == (old @world).stones and identical(@world.pipes, (old @world).pipes)
+  }
+
+// One more night has been scored, by the valley as it is now.
+spec fn Season.is_judged_since(self, before: Score) -> Bool {
+  @score.nights == before.nights + 1
+    and @score.good_dawns
+      == (if aims.are_all_met(@world, @goal) { before.good_dawns + 1 } else { 0 })
+    and @score.muddy_dawns == before.muddy_dawns + (if aims.has_dry_lane(@world) { 0 } else { 1 })
+    and @phase == @verdict()
+}
+
+spec fn Season.verdict(self) -> Phase {
+  if @score.good_dawns >= 3 { return :over(:won) }
+  if @score.muddy_dawns >= 3 { return :over(:evicted) }
+  if @score.nights >= @goal.nights { :over(:out_of_time) } else { :day }
+}
 
 pub fn Season.new(take valley: Valley, goal: Goal) -> Season {
   beavers = List.filled_by(family_size, id => Beaver.new(id, valley.entrance))
@@ -27,6 +51,8 @@ pub fn Season.new(take valley: Valley, goal: Goal) -> Season {
 }
 
 pub fn Season.use_tool(edit self, tool: Tool, cell: Cell) {
+  claim if fails or old @phase is :over(_) { identical(self, old self) }
+
   if @phase is not :over(_) { @world.use_tool(tool, cell) }
 }
 
@@ -37,6 +63,12 @@ pub fn Season.begin_night(edit self) {
 }
 
 pub fn Season.tick(edit self) {
+  claim match old @phase {
+    :night(tick) if tick + 1 < night_ticks => @phase == :night(tick + 1) and @score == old @score
+    :night(_) => @is_judged_since(old @score)
+    :day | :over(_) => identical(self, old self)
+  }
+
   :night(tick) = @phase else return
   for edit beaver in @beavers { beaver.work(edit @world, tick >= late_tick) }
   if tick + 1 < night_ticks { @phase = :night(tick + 1) } else { @dawn() }
@@ -44,11 +76,20 @@ pub fn Season.tick(edit self) {
 
 // Plays the rest of this night, or by day the whole of the next.
 pub fn Season.skip_to_dawn(edit self) {
+  claim old @phase is :over(_) or @is_judged_since(old @score)
+
   @begin_night()
-  while @phase is :night(_) { @tick() }
+  while @phase is :night(_) {
+    invariant old @phase is :over(_)
+      or if @phase is :night(_) { @score == old @score } else { @is_judged_since(old @score) }
+
+    @tick()
+  }
 }
 
 fn Season.dawn(edit self) {
+  claim @is_judged_since(old @score)
+
   @world.begin_day()
   outcome = @score.judge_dawn(Survey.of(@world), @goal)
   @phase = if outcome is some(ending) { :over(ending) } else { :day }
