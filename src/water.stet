@@ -88,9 +88,14 @@ fn Water.pour(edit self, spring: Cell) {
 fn Water.run_over(edit self, cell: Cell, head: Int?) {
   fall = @drainage.outflow[cell].map(next => @surface(cell) - @surface(next)) else 0
   @cells[cell] = :stream(match @cells[cell] {
-    :stream(joined) => Run { flow: joined.flow + 1, fall, head: joined.head else head }
+    :stream(joined) => Run { flow: joined.flow + 1, fall, head: deeper(joined.head, head) }
     else => Run { flow: 1, fall, head }
   })
+}
+
+// Two springs can come to one spill through different parts of its pond.
+fn deeper(a: Int?, b: Int?) -> Int? {
+  if (a, b) is (some(first), some(second)) { max(first, second) } else { a else b }
 }
 
 // A hollow beside the stream fills too, even though the stream goes on another way. This comes

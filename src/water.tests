@@ -1,6 +1,7 @@
 import random
 import ./fixtures
 import ./grid { at }
+import ./model { hollows_at }
 
 fn trough() -> Heights { fixtures.trough().ground }
 
@@ -53,6 +54,15 @@ test "a pond with two springs and two equal rims is as loud at both" {
   expect water.cells[at(38, each(2, 8))] == :stream(Run { flow: 1, fall: 50, head: 30 })
 }
 
+test "a spill that two springs share has the deeper pond behind it, whichever spring is first" {
+  // A deep hollow, a shoal, a shallow hollow and the rim, with a spring in each hollow.
+  var sills = [100; cell_count]
+  for x, height in [10, 50, 45, 50, 0] { sills[at(35 + x, 5)] = height }
+  (deep, shallow) = (at(35, 5), at(37, 5))
+  water = Water.settle(sills, each([deep, shallow], [shallow, deep]))
+  expect water.cells[at(38, 5)] == :stream(Run { flow: 2, fall: 50, head: 40 })
+}
+
 test "a hollow that no stream reaches stays dry" {
   var sills = trough()
   sills[at(10, 2)] = 0
@@ -83,18 +93,6 @@ test "a pond is level, and has no dry ground below it on its shore" (seed: u64) 
       expect sills[next] + water.depth(next) == max(surface, sills[next])
     }
   }
-}
-
-// The plain model: every cell of the hollows that any of `starts` is in.
-fn hollows_at(land: Drainage, starts: [Cell]) -> Set<Cell> {
-  var found = Set<Cell>(), waiting = copy starts
-  while waiting.pop() is some(cell) {
-    if land.sills[cell] == land.brim[cell] or found.has(cell) { continue }
-    found.add(cell)
-    waiting.extend(grid.neighbors(cell))
-  }
-
-  found
 }
 
 test "just the hollows that a stream crosses or touches are full, and side pools are still" (

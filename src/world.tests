@@ -1,6 +1,7 @@
 import random
 import ./fixtures { expect_undisturbed, grove, pile, trough, waterscape }
 import ./grid { at }
+import ./model
 
 test "sticks laid in the stream back it up" {
   var world = World.new(trough(grove))
@@ -127,6 +128,30 @@ fn strewn_with_dams(seed: u64) -> World {
   }
 
   world
+}
+
+test "the leaks are where a plain model puts them, and as loud" (seed: u64) {
+  set_time_limit(120s)
+  var world = strewn_with_dams(seed)
+  expect world.leaks == model.leaks(world)
+  for leak in copy world.leaks.first_items(5) {
+    world.use_tool(:stone, leak.cell) catch :in_the_way {}
+  }
+
+  expect world.leaks == model.leaks(world)
+}
+
+// Nearly level ground, where many hollows fill to the same height, with shoals between them.
+test "so they are among pits and shoals" (seed: u64) {
+  var rng = random.new(seed), valley = trough()
+  valley.springs.push(at(0, 4))
+  for cell in 0..cell_count {
+    dip = if rng.below(4) == 0 { rng.below(40) } else { 0 }
+    valley.ground[cell] = (39 - grid.column(cell)) / 5 * 12 + rng.below(2) * 5 - dip
+  }
+
+  world = World.new(valley)
+  expect world.leaks == model.leaks(world)
 }
 
 // The plain model of which sticks may be recovered.
