@@ -2,6 +2,7 @@ import random
 import ./fixtures { expect_undisturbed, grove, pile, trough }
 import ./grid { at, cell_count }
 import ./levels { Level }
+import ./model
 import ./timber { family_size }
 import ./water { Water }
 import ./world { Tool }
@@ -119,53 +120,88 @@ test "of two beavers that set out for a dam, the second leaves a stick that's no
 
 // The rest of this file plays at random, and checks each move against a plain model of the rules.
 
-fn plain_effort(world: World, cell: Cell) -> Int {
-  if world.water.depth(cell) >= 25 { return 1 }
-  if world.water.depth(cell) > 0 { return 3 }
-  if world.water.is_wet(cell) { 4 } else if world.water.cells[cell] is :marsh { 5 } else { 7 }
-}
-
-// The loudness of every cell that a loaded beaver could hear and reach from `ear`.
-fn plain_choices(world: World, ear: Cell) -> Map<Cell, Int> {
-  var spent = Map<Cell, Int>(), waiting = Deque<(Cell, Int)>(), choices = Map<Cell, Int>()
-  waiting.push_back((ear, 0))
-  while waiting.pop_front() is some((cell, total)) {
-    if total > 84 or world.valley.terrain[cell] is :lane | :crag { continue }
-    if spent.get(cell) is some(known) and known <= total { continue }
-    spent[cell] = total
-    for next in grid.neighbors(cell) {
-      waiting.push_back((next, total + plain_effort(world, cell) + plain_effort(world, next)))
-    }
-
-    loudness = world.loudness(cell)
-    if loudness > 0 and grid.distance(cell, ear) <= 4 * loudness { choices[cell] = loudness }
-  }
-
-  choices
-}
-
 fn all_sticks(world: World) -> Int {
   timber = world.timber
   timber.standing.sum() + timber.dams.sum() + timber.loose.sum() + timber.loads.sum()
 }
 
-fn Beaver.work_and_check(edit self, edit world: World) {
-  (from, sticks, dams) = (@cell, all_sticks(world), copy world.timber.dams)
-  is_delivering = @busy_ticks == 0 and world.timber.is_loaded(@id)
-  choices = if is_delivering { plain_choices(world, from) } else { Map<Cell, Int>() }
-  before = if @busy_ticks == 0 and not is_delivering { some(copy world) } else { none }
-  @work(edit world, false)
+// `leaks` is the model's own list, which is slow to make and so is kept until something changes.
+fn Beaver.work_and_check(edit self, edit world: World, edit leaks: List<Leak>, is_late: Bool) {
+  (was, before) = (copy self, copy world)
+  @work(edit world, is_late)
 
-  if before is some(earlier) and world.timber.is_loaded(@id) { expect_undisturbed(earlier, world) }
-  expect all_sticks(world) == sticks and world.timber.loads[@id] <= 1
-  expect @cell == from or grid.neighbors(from).has(@cell)
-  if choices.values().max() is some(loudest) {
-    expect @errand is :patching(leak) and choices.get(leak) == loudest
-    expect (world.timber.dams[from] > dams[from]) == (@errand == :patching(from))
-    expect (@cell == from) == (@errand == :patching(from))
+  expect all_sticks(world) == all_sticks(before) and world.timber.loads[@id] <= 1
+  expect @cell == was.cell or grid.neighbors(was.cell).has(@cell)
+  if was.busy_ticks > 0 {
+    expect self == Beaver { ..was, busy_ticks: was.busy_ticks - 1 }
+      and world.timber == before.timber
+  } else if before.timber.loads[@id] > 0 {
+    @expect_delivery(was.cell, model.leaks_to_patch(before, leaks, was.cell), before, world)
   } else {
-    expect world.timber.dams.sum() <= dams.sum()
+    @expect_fetch(was.cell, was.sticks_to_fetch(before, leaks, is_late), before, world)
   }
+
+  if world.timber.dams != before.timber.dams { leaks = model.leaks(world) }
+  expect world.leaks == leaks
+}
+
+fn Beaver.expect_delivery(self, from: Cell, choices: [Cell], before: World, after: World) {
+  if choices.is_empty() {
+    expect @errand == :going_home and after.timber.dams == before.timber.dams
+    expect after.timber.loose[from] == before.timber.loose[from] + 1
+  } else {
+    expect @errand is :patching(leak) and choices.has(leak)
+    expect (after.timber.dams[from] > before.timber.dams[from]) == (@errand == :patching(from))
+    expect (@cell == from) == (@errand == :patching(from))
+  }
+}
+
+fn Beaver.sticks_to_fetch(self, world: World, leaks: [Leak], is_late: Bool) -> List<Cell> {
+  if is_late { return [] }
+  if @errand is :fetching(source) and source != @cell and model.has_stick(world, source) {
+    return [source]
+  }
+
+  model.sticks_to_fetch(world, leaks, @cell)
+}
+
+fn Beaver.expect_fetch(self, from: Cell, choices: [Cell], before: World, after: World) {
+  expect if @errand is :fetching(source) {
+    choices.has(source)
+  } else {
+    @errand == :going_home and choices.is_empty()
+  }
+
+  if @errand == :fetching(from) {
+    expect @cell == from and after.timber.loads[@id] == 1
+    expect_one_taken(from, before, after)
+    expect_undisturbed(before, after)
+    return
+  }
+
+  expect after.timber == before.timber
+  goal = if @errand is :fetching(source) { source } else { before.valley.entrance }
+  expect (@cell == from) == (goal == from)
+  if @cell != from {
+    left = model.walks(before, goal)
+    expect left[@cell] is some(rest) and left[from] == rest + model.step_effort(before, from, @cell)
+  }
+}
+
+// A loose stick is taken before a dam's, and a dam's before a tree is cut.
+fn expect_one_taken(cell: Cell, before: World, after: World) {
+  var (loose, dams, standing) =
+    (copy before.timber.loose, copy before.timber.dams, copy before.timber.standing)
+  if loose[cell] > 0 {
+    loose[cell] -= 1
+  } else if dams[cell] > 0 and model.is_spare(before, cell) {
+    dams[cell] -= 1
+  } else {
+    standing[cell] -= 1
+  }
+
+  expect after.timber.loose == loose and after.timber.dams == dams
+  expect after.timber.standing == standing
 }
 
 // Most cells are dry land where a tool does little, so it aims at the water and the dams.
@@ -195,9 +231,14 @@ test "the rules hold whatever the player does" (seed: u64, level: Level) {
   set_time_limit(120s)
   var rng = random.new(seed), world = World.new(level.valley())
   var family = List.filled_by(family_size, id => Beaver.new(id, world.valley.entrance))
+  var leaks = model.leaks(world)
   for tick in 0..400 {
-    for edit member in family { member.work_and_check(edit world) }
-    if tick % 8 == 0 { meddle(edit world, edit rng) }
+    for edit member in family { member.work_and_check(edit world, edit leaks, false) }
+    if tick % 8 == 0 {
+      meddle(edit world, edit rng)
+      leaks = model.leaks(world)
+    }
+
     if tick % 100 == 0 { world.begin_day() }
     if tick % 10 == 0 { expect_settled(world) }
   }

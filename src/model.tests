@@ -1,9 +1,12 @@
 // The rules of NOTES.md, written slowly and plainly, for tests to compare the game with.
 //
-// Keep this apart from the code that it checks. All that it borrows is `drainage` and `grid`.
+// Keep this apart from the code that it checks. It borrows `drainage` and `grid`, and apart from
+// `leaks` it takes the water as it lies, which water.tests checks.
 import ./drainage { Drainage, Heights }
+import ./fixtures { waterscape }
 import ./grid { Cell, cell_count }
-import ./sound { Leak }
+import ./sound { Efforts, Leak }
+import ./water { Water }
 import ./world { World }
 
 pub fn sills(world: World) -> Heights {
@@ -47,10 +50,102 @@ pub fn leaks(world: World) -> List<Leak> {
     lowest = grid.neighbors(cell).map(next => land.brim[next]).min() else panic("no neighbors")
     fall = if cell % 40 == 39 { 0 } else { land.brim[cell] - lowest }
     noise = max(fall / 6, spill) + 4 * world.stones[cell]
-    if noise > 0 and not world.pipes.has(cell) {
+    if noise > 0 and depth(land, cell) == 0 and not world.pipes.has(cell) {
       found.push(Leak { cell, loudness: noise + spills.size - 1 })
     }
   }
 
   found
+}
+
+pub fn is_spare(world: World, dam: Cell) -> Bool {
+  var lowered = sills(world)
+  lowered[dam] -= 10
+  is_clear = not world.water.is_wet(dam) and grid.neighbors(dam).all(next => {
+    not world.water.is_wet(next) or lowered[next] + world.water.depth(next) < lowered[dam]
+  })
+
+  not world.pipes.has(dam)
+    and (world.water.is_pond(dam) or is_clear)
+    and waterscape(Water.settle(lowered, world.valley.springs)) == waterscape(world.water)
+}
+
+pub fn has_stick(world: World, cell: Cell) -> Bool {
+  timber = world.timber
+  timber.standing[cell] + timber.loose[cell] > 0 or timber.dams[cell] > 0 and is_spare(world, cell)
+}
+
+fn effort(world: World, cell: Cell) -> Int {
+  if world.water.depth(cell) >= 25 { return 1 }
+  if world.water.depth(cell) > 0 { return 3 }
+  if world.water.is_wet(cell) { 4 } else if world.water.cells[cell] is :marsh { 5 } else { 7 }
+}
+
+pub fn step_effort(world: World, from: Cell, to: Cell) -> Int {
+  effort(world, from) + effort(world, to)
+}
+
+// The least effort to get to each cell, if that's within the limit.
+fn efforts(world: World, start: Cell, limit: Int) -> Efforts {
+  halves = List.filled_by(cell_count, cell => effort(world, cell))
+  var spent: Efforts = [none; cell_count], waiting = Deque<Cell>()
+  spent[start] = 0
+  waiting.push_back(start)
+  while waiting.pop_front() is some(cell) and spent[cell] is some(so_far) {
+    for next in grid.neighbors(cell) {
+      total = so_far + halves[cell] + halves[next]
+      if total > limit or world.valley.terrain[next] is :lane | :crag { continue }
+      if spent[next] is some(known) and known <= total { continue }
+      spent[next] = total
+      waiting.push_back(next)
+    }
+  }
+
+  spent
+}
+
+pub fn walks(world: World, start: Cell) -> Efforts { efforts(world, start, Int.max_value()) }
+fn hauls(world: World, start: Cell) -> Efforts { efforts(world, start, 84) }
+
+fn is_heard(leak: Leak, ear: Cell) -> Bool { grid.distance(leak.cell, ear) <= 4 * leak.loudness }
+
+// The leaks that can be heard and reached, loudest and then easiest first, in groups that tie.
+fn ranked(all: [Leak], ear: Cell, reach: Efforts) -> List<List<Leak>> {
+  answerable = all.filter(leak => is_heard(leak, ear) and reach[leak.cell] is not none)
+  in_order = answerable.sorted_by(leak => (-leak.loudness, reach[leak.cell] else 0))
+  in_order.chunks_by(leak => (leak.loudness, reach[leak.cell])).map(tie => copy tie)
+}
+
+// Where a loaded beaver may take its stick. There's only a choice if the rules leave a tie.
+pub fn leaks_to_patch(world: World, all: [Leak], ear: Cell) -> List<Cell> {
+  groups = ranked(all, ear, hauls(world, ear))
+  best = groups.first() else return []
+  best.map(leak => leak.cell)
+}
+
+// Where a beaver with no load may go for one.
+pub fn sticks_to_fetch(world: World, all: [Leak], ear: Cell) -> List<Cell> {
+  reach = walks(world, ear)
+  for tie in ranked(all, ear, reach) {
+    sticks = tie.flat_map(leak => handiest_sticks(world, leak, reach))
+    if not sticks.is_empty() { return sticks }
+  }
+
+  []
+}
+
+fn handiest_sticks(world: World, leak: Leak, reach: Efforts) -> List<Cell> {
+  var places = List<(Int, Cell)>()
+  for cell, hauled in hauls(world, leak.cell) {
+    (some(walk), some(haul)) = (reach[cell], hauled) else continue
+    if is_heard(leak, cell) { places.push((walk + haul, cell)) }
+  }
+
+  places.sort()
+  for tie in places.chunks_by(place => place.0) {
+    sticks = tie.map(place => place.1).filter(cell => has_stick(world, cell))
+    if not sticks.is_empty() { return sticks }
+  }
+
+  []
 }

@@ -1,5 +1,5 @@
 import random
-import ./fixtures { expect_undisturbed, grove, pile, trough, waterscape }
+import ./fixtures { expect_undisturbed, grove, pile, trough }
 import ./grid { at }
 import ./model
 
@@ -154,19 +154,6 @@ test "so they are among pits and shoals" (seed: u64) {
   expect world.leaks == model.leaks(world)
 }
 
-// The plain model of which sticks may be recovered.
-fn is_plainly_spare(world: World, dam: Cell) -> Bool {
-  var sills = copy world.water.drainage.sills
-  sills[dam] -= 10
-  is_clear = not world.water.is_wet(dam) and grid.neighbors(dam).all(next => {
-    not world.water.is_wet(next) or sills[next] + world.water.depth(next) < sills[dam]
-  })
-
-  not world.pipes.has(dam)
-    and (world.water.is_pond(dam) or is_clear)
-    and waterscape(Water.settle(sills, world.valley.springs)) == waterscape(world.water)
-}
-
 test "just the sticks that hold nothing back are recovered, and taking one does no harm" (
   seed: u64,
 ) {
@@ -174,7 +161,7 @@ test "just the sticks that hold nothing back are recovered, and taking one does 
   var world = strewn_with_dams(seed)
   for dam in 0..cell_count {
     while world.timber.dams[dam] > 0 {
-      expect world.has_spare_stick(dam) == is_plainly_spare(world, dam)
+      expect world.has_spare_stick(dam) == model.is_spare(world, dam)
       if not world.has_spare_stick(dam) { break }
       before = copy world
       world.take_stick(0, dam)
