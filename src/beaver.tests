@@ -1,9 +1,12 @@
 import random
+import ./aims { Goal }
 import ./fixtures { expect_undisturbed, grove, pile, trough }
 import ./grid { at, cell_count }
 import ./levels { Level }
-import ./model
+import ./model { Tally }
+import ./season { Season }
 import ./timber { family_size }
+import ./valley { Valley }
 import ./water { Water }
 import ./world { Tool }
 
@@ -205,13 +208,13 @@ fn expect_one_taken(cell: Cell, before: World, after: World) {
 }
 
 // Most cells are dry land where a tool does little, so it aims at the water and the dams.
-fn meddle(edit world: World, edit rng: random.Rng) {
+fn random_move(world: World, edit rng: random.Rng) -> (Tool, Cell) {
   targets = List.filled_by(cell_count, cell => Cell(cell)).filter(cell => {
     world.water.cells[cell] is :stream(_) | :marsh or world.timber.dams[cell] > 0
   })
 
   (some(tool), some(cell)) = (rng.choice(Tool.all), rng.choice(targets)) else panic("no stream")
-  world.use_tool(tool, cell) catch _ {}
+  (tool, cell)
 }
 
 fn expect_settled(world: World) {
@@ -235,11 +238,158 @@ test "the rules hold whatever the player does" (seed: u64, level: Level) {
   for tick in 0..400 {
     for edit member in family { member.work_and_check(edit world, edit leaks, false) }
     if tick % 8 == 0 {
-      meddle(edit world, edit rng)
+      (tool, cell) = random_move(world, edit rng)
+      world.use_tool(tool, cell) catch _ {}
       leaks = model.leaks(world)
     }
 
     if tick % 100 == 0 { world.begin_day() }
     if tick % 10 == 0 { expect_settled(world) }
   }
+}
+
+// Plays a Season, and checks each move, tick and dawn against the model.
+type Referee { season: Season, tally: Tally, leaks: List<Leak> }
+
+fn Referee.new(valley: Valley, goal: Goal) -> Referee {
+  season = Season.new(valley, goal)
+  Referee {
+    tally: Tally { sticks: 8 * valley.aspens.size },
+    leaks: model.leaks(season.world),
+    season,
+  }
+}
+
+fn Referee.expect_nothing_lost(self) {
+  world = @season.world
+  expect all_sticks(world) == @tally.sticks and world.cuttings == @tally.cuttings
+  expect world.stones_in_hand() == 5 - @tally.stones.size
+  expect world.pipes_in_hand() == 3 - @tally.pipes.size
+  for cell, stones in world.stones { expect stones == @tally.stones.count(put => put == cell) }
+  expect world.pipes.keys().sorted() == @tally.pipes.sorted()
+}
+
+fn Referee.use_tool(edit self, tool: Tool, cell: Cell) {
+  before = copy @season.world
+  if @tally.use_tool(before, tool, cell) {
+    @season.use_tool(tool, cell)
+    if tool is :pipe {
+      expect @season.world.pipes.get(cell) == model.next_mouth(before, cell)
+    }
+
+    @leaks = model.leaks(@season.world)
+    expect @season.world.leaks == @leaks and @season.world.timber == before.timber
+    expect_settled(@season.world)
+  } else {
+    expect @season.use_tool(tool, cell) fails _
+    expect @season.world == before
+  }
+
+  @expect_nothing_lost()
+}
+
+// The beavers work on copies, where each can be checked alone, and the Season has to end up the
+// same.
+fn Referee.tick(edit self, tick: Int) {
+  expect @season.phase == :night(tick)
+  var world = copy @season.world, family = copy @season.beavers
+  for edit member in family { member.work_and_check(edit world, edit @leaks, tick >= 100) }
+
+  @season.tick()
+  expect @season.beavers == family
+  if tick < 129 {
+    expect @season.world == world
+    return
+  }
+
+  expect @season.phase == @tally.dawn(world, @season.goal)
+  (night, day) = (world.timber, @season.world.timber)
+  expect day.loads == night.loads and day.loose == night.loose and day.dams == night.dams
+  expect_settled(@season.world)
+  @expect_nothing_lost()
+}
+
+// `meddle` gets a turn before each tick.
+fn Referee.play_night(edit self, meddle: fn(edit Referee, Int)) {
+  places = @season.beavers.map(member => member.cell)
+  @season.begin_night()
+  expect @season.beavers.map(member => member.cell) == places
+  expect @season.beavers.map(member => Int(member.id)) == [0, 1, 2, 3]
+  @expect_nothing_lost()
+  for tick in 0..130 {
+    meddle(edit self, tick)
+    @tick(tick)
+  }
+}
+
+fn Referee.meddle(edit self, edit rng: random.Rng) {
+  (tool, near_water) = random_move(@season.world, edit rng)
+  cell = match rng.below(4) {
+    0 => Cell(rng.below(cell_count))
+    1 => rng.choice(@tally.stones + @tally.pipes) else near_water
+    else => near_water
+  }
+
+  @use_tool(tool, cell)
+}
+
+fn Referee.play_at_random(edit self, seed: u64) {
+  var rng = random.new(seed)
+  while @season.phase is :day {
+    for _ in 0..4 { @meddle(edit rng) }
+    @play_night((edit referee, _) => if rng.below(20) == 0 { referee.meddle(edit rng) })
+  }
+}
+
+test "they hold through late nights and dawns, and nothing is lost" (seed: u64, level: Level) {
+  set_time_limit(120s)
+  var referee = Referee.new(level.valley(), Goal { ..level.goal(), nights: 3 })
+  referee.play_at_random(seed)
+}
+
+test "they hold to the end of a whole season" {
+  set_time_limit(120s)
+  level = each(Level.all)
+  var referee = Referee.new(level.valley(), level.goal())
+  referee.play_at_random(u64(each(0..4)))
+}
+
+// Random play hardly ever wins.
+test "they hold through a game that's won" {
+  set_time_limit(120s)
+  var referee = Referee.new(Level.aspen_bottom.valley(), Level.aspen_bottom.goal())
+  referee.use_tool(:stone, at(30, 9))
+  for _ in 0..4 {
+    referee.play_night((edit _, _) => {})
+  }
+
+  for tool in [Tool.pipe, :lift] { referee.use_tool(tool, at(30, 9)) }
+  for _ in 0..2 { referee.use_tool(:stone, at(12, 8)) }
+  for _ in 0..8 {
+    referee.play_night((edit _, _) => {})
+  }
+
+  expect referee.season.phase == :over(:won)
+}
+
+test "a load that's still held at dawn is delivered the next night" {
+  var referee = Referee.new(trough([at(20, 7)]), Goal { wetland: 100, nights: 5 })
+  (east, west) = (at(24, 9), at(16, 9))
+
+  // The noise moves from side to side, and no beaver ever gets to it.
+  referee.use_tool(:stone, east)
+  referee.play_night((edit game, tick) => if tick % 4 == 0 {
+    noisy = game.tally.stones[0]
+    game.use_tool(:lift, noisy)
+    game.use_tool(:stone, if noisy == east { west } else { east })
+  })
+
+  expect referee.season.world.timber.loads == [1, 1, 1, 1]
+
+  referee.play_night((edit game, tick) => if tick == 0 {
+    expect game.season.world.timber.loads == [1, 1, 1, 1]
+  })
+
+  timber = referee.season.world.timber
+  expect timber.dams.sum() == 8 and timber.felled == 8
 }

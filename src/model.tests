@@ -2,12 +2,14 @@
 //
 // Keep this apart from the code that it checks. It borrows `drainage` and `grid`, and apart from
 // `leaks` it takes the water as it lies, which water.tests checks.
+import ./aims { Goal }
 import ./drainage { Drainage, Heights }
 import ./fixtures { waterscape }
 import ./grid { Cell, cell_count }
+import ./season { Phase }
 import ./sound { Efforts, Leak }
 import ./water { Water }
-import ./world { World }
+import ./world { Tool, World }
 
 pub fn sills(world: World) -> Heights {
   var heights = world.valley.ground
@@ -148,4 +150,72 @@ fn handiest_sticks(world: World, leak: Leak, reach: Efforts) -> List<Cell> {
   }
 
   []
+}
+
+// A game's accounts, kept from its moves and dawns alone.
+pub data Tally {
+  // Where each of these has been put.
+  stones: List<Cell> = [],
+  pipes: List<Cell> = [],
+  willows: List<Cell> = [],
+  cuttings: Int = 2,
+  // All that have ever grown.
+  sticks: Int,
+  dawns: List<Dawn> = [],
+}
+
+pub type Dawn = good | poor | muddy
+
+// Returns whether the move is allowed. `world` is from before the move.
+pub fn Tally.use_tool(edit self, world: World, tool: Tool, cell: Cell) -> Bool {
+  (valley, has_dam) = (world.valley, world.timber.dams[cell] > 0)
+  is_free = valley.terrain[cell] != :lane and cell != valley.lodge and cell != valley.entrance
+  is_open =
+    valley.terrain[cell] is :meadow | :slope and not world.water.is_wet(cell) and not has_dam
+  has_tree = world.timber.standing[cell] > 0 or @willows.has(cell)
+  match tool {
+    :stone if is_free and @stones.size < 5 => @stones.push(cell)
+    :willow if is_free and is_open and not has_tree and @cuttings > 0 => {
+      @cuttings -= 1
+      @willows.push(cell)
+    }
+    :pipe if @pipes.has(cell) => return sills(world)[cell] > valley.ground[cell]
+    :pipe if has_dam and @pipes.size < 3 => @pipes.push(cell)
+    :lift if @stones.find(cell) is some(position) => _ = @stones.remove(position)
+    :lift if @pipes.find(cell) is some(position) => _ = @pipes.remove(position)
+    :stone | :willow | :pipe | :lift => return false
+  }
+
+  true
+}
+
+// Where a pipe's mouth is once it has been laid or pushed.
+pub fn next_mouth(world: World, cell: Cell) -> Int {
+  heights = sills(world)
+  wet = grid.neighbors(cell).filter(next => world.water.is_wet(next))
+  water = wet.map(next => heights[next] + world.water.depth(next)).max() else heights[cell]
+  above = if world.pipes.has(cell) { heights[cell] } else { min(water, heights[cell]) }
+  max(above - 5, world.valley.ground[cell])
+}
+
+// Returns what follows this dawn. `world` is as the night left it.
+pub fn Tally.dawn(edit self, world: World, goal: Goal) -> Phase {
+  cells = List.filled_by(cell_count, cell => Cell(cell))
+  wet = cells.filter(cell => world.water.is_wet(cell))
+  @cuttings += 1
+  for willow in @willows {
+    is_watered = wet.any(cell => grid.distance(cell, willow) <= 2)
+    if is_watered and world.timber.dams[willow] == 0 and world.water.depth(willow) < 30 {
+      @sticks += min(2, 6 - world.timber.standing[willow])
+    }
+  }
+
+  wetland = cells.count(cell => world.water.depth(cell) > 0 or world.water.cells[cell] is :marsh)
+  is_good = wetland >= goal.wetland and 40 <= world.water.depth(world.valley.entrance) <= 70
+  is_muddy = wet.any(cell => world.valley.terrain[cell] is :lane)
+  @dawns.push(if is_muddy { :muddy } else if is_good { :good } else { :poor })
+
+  if @dawns.last_items(3) == [:good, :good, :good] { return :over(:won) }
+  if @dawns.count(dawn => dawn is :muddy) == 3 { return :over(:evicted) }
+  if @dawns.size == goal.nights { :over(:out_of_time) } else { :day }
 }
