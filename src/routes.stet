@@ -171,9 +171,6 @@ fn search(world: World, start: Cell, limit: Int?) -> Routes {
   efforts[start] = 0
   frontier.push((0, start), (a, b) => a < b)
   while frontier.pop((a, b) => a < b) is some((spent, cell)) {
-    invariant efforts[start] == 0
-    invariant every c in 0..cell_count { leads_back(world, start, efforts, previous, c) }
-    invariant every c in 0..cell_count { is_allowed(limit, efforts[c] else 0) }
     invariant every c in 0..cell_count {
       if efforts[c] is some(e) {
         frontier.items().has((e, c)) or is_explored(world, limit, efforts, c)
@@ -184,7 +181,6 @@ fn search(world: World, start: Cell, limit: Int?) -> Routes {
     for position, next in grid.neighbors(cell) {
       invariant efforts[start] == 0 and efforts[cell] == spent
       invariant every c in 0..cell_count { leads_back(world, start, efforts, previous, c) }
-      invariant every c in 0..cell_count { is_allowed(limit, efforts[c] else 0) }
       invariant every c in 0..cell_count {
         if efforts[c] is some(e) {
           c == cell or frontier.items().has((e, c)) or is_explored(world, limit, efforts, c)
@@ -228,6 +224,8 @@ pub fn Routes.first_step(self, goal: Cell) -> Cell? {
   spec whole = @efforts[goal] else 0
   while @previous[before] is some(earlier) {
     invariant @previous[cell] == before
+
+    // The effort that's left at this cell is enough to get from it to the goal.
     invariant @efforts[cell] is some(spent) and is_within(@world, cell, goal, whole - spent)
 
     proof one_step_earlier(

@@ -118,7 +118,6 @@ proof fn one_step_earlier(world: World, first: Cell, from: Cell, to: Cell, budge
 
   claim is_within(world, first, to, more)
 
-  prove is_within(world, first, first, more - step_effort(world, first, from))
   prove every last in 0..cell_count {
     if is_step(world, last, to)
         and is_within(world, from, last, budget - step_effort(world, last, to)) {
