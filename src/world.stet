@@ -177,6 +177,10 @@ pub fn World.take_stick(edit self, carrier: Carrier, cell: Cell) {
   } else if @has_spare_stick(cell) {
     @timber.recover(carrier, cell)
     @water = settle(@valley, @timber, @pipes)
+
+    // These are the heights that `has_spare_stick` tried.
+    spec before = (old @water).drainage.sills
+    prove @water.drainage.sills == before.with_item_at(cell, before[cell] - stick_height)
     @leaks = listen(@water, @stones, @pipes)
   } else {
     @timber.cut(carrier, cell)
