@@ -92,6 +92,15 @@ test "a willow needs open ground and a cutting, and each morning brings one" {
   world.use_tool(:willow, at(7, 8))
 }
 
+test "a willow can be planted on an aspen's stump, once its last stick is cut" {
+  var world = World.new(trough(grove))
+  pile(edit world, at(5, 2), 7)
+  expect world.use_tool(:willow, grove[0]) fails :no_room
+  pile(edit world, at(5, 2), 1)
+  world.use_tool(:willow, grove[0])
+  expect world.trees[grove[0]] == :willow
+}
+
 test "a dam's sticks are spare once it's drowned or drained, and not while it holds water" {
   var world = World.new(trough(grove))
   pile(edit world, at(18, 9), 1)
