@@ -15,18 +15,20 @@ None.
 9. A beaver never opens a leak or lowers a pond by taking a stick from a dam.
 
 ## Other rules
-- Water leaves only by the east edge, and passes only between cells that share a side.
+- Water leaves only by the east edge, and passes only between cells that share a side. A stream runs on to the neighbor where water would stand lowest.
 - A hollow that shares a side with running water is full to its lowest rim, even if the stream goes on another way. Such a side pool is still: it doesn't change the stream's course, and adds no spill or loudness anywhere. In all else it's a pond. A hollow that no running water touches is dry.
 - Ponds fill at once. Water settles as soon as a stick is laid, and a pond grows slowly because its dam does.
 - The wetland is every cell of pond or marsh. Marsh is land beside a pond and at most 10 cm above it. A lane that's only marshy counts as dry.
 - Running water's loudness is the greater of 1 for each 6 cm that it falls and, where a pond spills, 4 plus 1 for each 10 cm of the pond's greatest depth. Each stone adds 4, and a second spring adds 1 to any noise. Ponds are silent, even with stones in them.
+- A shoal that's just awash between two hollows at one level isn't a spill. The stream spills after the last of them, and is as loud as the deepest that either spring has crossed on its way there.
 - Loudness is measured at the leak, and distance only decides whether a beaver hears it. A leak carries 4 cells for each unit of loudness. Of equally loud leaks, a beaver takes the easiest to get to.
 - There are four beavers. Each carries one stick, which raises a dam by 10 cm. They don't cross the lane or crags.
 - A leak is in reach if the haul there is at most 6 cells of land, 8 of marsh, 10 of stream, 14 of shallow pond or 42 of pond that's 25 cm deep, or a mix of those.
 - A beaver with no load fetches a stick for the loudest leak that it hears and can supply. A loaded one listens again at each step, and puts its stick down if no leak is left. That stick can be used later.
+- It goes for the stick that takes least effort to walk to and haul, of those in earshot and reach of that leak. It keeps to that stick while it's there to take, and chooses again when it arrives. On one cell, it takes a loose stick first, then a dam's, then a tree's.
 - Beavers recover a dam's top stick if it's under a pond or clear of the water, no pipe runs through that cell, and the water would be just as it was without it: the same cells running, the same cells under ponds, and each pond at the same level. That has to be true at the moment when it's taken. The hint about timber goes by the same rule.
 - They fetch nothing in about the last quarter of the night. One that isn't home by dawn naps where it is.
-- An aspen has 8 sticks, and doesn't grow back. A willow gains 2 each dawn, up to 6, if it's within 2 cells of water, not under a dam and in less than 30 cm of it.
+- An aspen has 8 sticks, and doesn't grow back, but a willow can be planted on its stump. A willow gains 2 each dawn, up to 6, if it's within 2 cells of water, not under a dam and in less than 30 cm of it.
 - The player has 5 stones, 3 pipes and 2 cuttings, and gets another cutting each morning. Tools work by day or night. Stones and willows can't go on the lane, the lodge or its entrance.
 - A pipe is laid 5 cm below the water beside it, and each push lowers it 5 cm, down to the ground. It carries the whole stream. Where a cell has both, x picks up the stones before the pipe.
 - The same moves always give the same game. Nothing is saved.

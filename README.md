@@ -25,17 +25,26 @@ It needs a terminal of at least 80 by 24. It looks best in 24-bit color, and can
 For a first pond, press `1`, move 7 cells right and 2 down to where the hillsides pinch the stream, and press `s` and then Space. After four nights the entrance is safe, and the dam needs a pipe.
 
 ## What's proved
-- **The loudest leak.** Given the leaks and what's in reach, a beaver chooses the loudest that it can hear and reach, and chooses none only if there's none. It lays its load only on the leak that it chose, while standing there. Finding the leaks, their loudness, distances and what's in reach is only tested.
-- **The lowest rim.** For any heights of ground, dams and pipes, water has a way out of the valley that crosses nothing above a pond's surface, and there's no lower one. That the water settles again after each change is only tested.
-- **Side pools.** Once water has settled, every hollow beside running water is full to its lowest rim. Where the stream runs, which cells are side by side, that other hollows stay dry and that a side pool adds no noise are only tested.
-- **Every stick.** The sticks in dams, on the ground and being carried always add up to those cut from trees. Each move takes one stick from one place to one other.
+- **The loudest leak.** Whenever a loaded beaver acts, it picks the loudest leak in the valley that it can hear and haul to. It lays its stick if it's there, and otherwise takes a step on the easiest way. It only puts its load down if there's no such leak, and its work makes a dam grow in no other way. Which of two equally loud leaks it picks, and which stick it fetches, are only tested.
+- **Reach.** A cell is in reach exactly when some way there is within the limit for a haul, and keeps off the lane and the crags.
+- **Nothing is out of date.** After every change, the water is what settling gives for the dams and pipes as they stand. The leaks are just the cells that make a noise, each as loud as its fall, spill, springs and stones make it. Where the stream runs, how far it falls, how many springs feed it, and which cells are spills with what depth behind them are only tested.
+- **The lowest rim.** For any heights of ground, dams and pipes, water has a way out of the valley that crosses nothing above a pond's surface, and there's no lower one.
+- **Side pools.** Every hollow beside running water is always full to its lowest rim. That other hollows stay dry and that a side pool adds no noise are only tested.
+- **Every stick.** The sticks in dams, on the ground and being carried always add up to those cut from trees. Each is moved from one place to one other. Your moves touch none, and a dawn only adds up to two to each willow. Which willows grow, and by how much, is only tested.
 - **Taking a stick** leaves the same cells running, the same cells under ponds and each pond at the same level. That it opens no leak, and that the sticks which hold nothing back are still recovered, are only tested.
-- **Pipes and deep water.** A cell with a pipe has no loudness. A cell of deeper water never takes more effort to cross.
-- **The verdict.** A dawn is judged a win exactly when it's the third in a row to meet all three aims, and a wet cell anywhere on the lane spoils it. That each night ends with that judgment is only tested.
+- **Pipes.** A cell with a pipe is never among the leaks that beavers hear, and a pipe is always inside its dam.
+- **Deep water.** If no cell has less water than it had, every haul is still possible, and takes no more effort.
+- **Stones and pipes.** Your five stones and three pipes are always in hand or in the valley, and only you move them, one at a time. Whatever you've put down can be picked up again while the game lasts, even from under a dam or a pond.
+- **The verdict.** Each night ends with one judgment, of the valley as it then stands. It's a win exactly when that dawn is the third in a row to meet all three aims, and a wet cell anywhere on the lane spoils it. Which land is marsh is only tested.
 - **A refused move** leaves the valley and your supplies as they were.
 
+The proofs are about calls that finish, and don't rule out a crash. Indexes and arithmetic that the compiler hasn't proved safe are checked at run time. Those about reach and side pools rely on a table of which cells are side by side, which is tested for every pair.
+
 ## What's only tested
-Everything else, including the screen and the keys. Random games check each delivery against a plain model of hearing and hauling, and check the counts of sticks, stones and pipes. Random ground and dams are checked against plain models of which hollows fill and which sticks are spare. Each valley is played to a win, and none is won by doing nothing. test/run.stet wins the first in the built program. Indexes and arithmetic that the compiler hasn't proved safe are checked at run time.
+Everything else, including the screen and the keys. src/model.tests has a slow, plain model of the rules.
+- Random games, some of them a whole season long, check every move, tick and dawn against it: where the leaks are and how loud, what each beaver chooses with a load or without, which moves are refused, how willows grow, and the verdict. They keep their own count of sticks, stones, pipes and cuttings. So do a game that's won, and one where loads are kept overnight.
+- Random ground and dams check which hollows fill, where they spill and how loudly, and which sticks are spare.
+- Each valley is played to a win, and none is won by doing nothing. test/run.stet wins the first in the built program.
 
 ## The code
 | In src/ | What it has |
@@ -44,5 +53,6 @@ Everything else, including the screen and the keys. Random games check each deli
 | drainage, water, sound | Where water goes, where it lies, and how loud it is |
 | timber, world, tools | Every stick, the valley as it stands, and the player's moves |
 | routes, beaver | Hauling, and what a beaver does next |
+| proofs/routes | Why the search for routes is right |
 | season, aims, advice | Days and nights, winning and losing, and hints |
 | app, view, scene, paint, lens, panels, pages, main | The interface |
