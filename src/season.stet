@@ -50,8 +50,17 @@ pub fn Season.new(take valley: Valley, goal: Goal) -> Season {
   Season { world: World.new(valley), beavers, goal }
 }
 
+spec fn things_on(world: World, cell: Cell) -> Int {
+  world.stones[cell] + if world.pipes.has(cell) { 1 } else { 0 }
+}
+
 pub fn Season.use_tool(edit self, tool: Tool, cell: Cell) {
   claim if fails or old @phase is :over(_) { identical(self, old self) }
+
+  // While the game lasts, what's on a cell can be picked up, one thing at a time.
+  claim if tool is :lift and old @phase is not :over(_) and things_on(old @world, cell) > 0 {
+    succeeds and things_on(@world, cell) == things_on(old @world, cell) - 1
+  }
 
   if @phase is not :over(_) { @world.use_tool(tool, cell) }
 }
