@@ -24,6 +24,13 @@ test "the advice leads through the first valley" {
   expect after_nights(edit season, 5) == :hold_steady
 }
 
+test "it says to pipe the lodge's pond, though a dry rim is as low as the spill and nearer" {
+  var season = Season.new(Level.aspen_bottom.valley(), Level.aspen_bottom.goal())
+  season.use_tool(:stone, at(25, 8))
+  expect after_nights(edit season, 2) == :pipe_the_lodge_pond
+  expect after_nights(edit season, 1) == :pipe_the_lodge_pond
+}
+
 test "it warns of a wet lane and a flooded lodge" {
   var season = dammed_below_the_lodge(:aspen_bottom, 30)
   expect after_nights(edit season, 8) == :drain_the_lane
