@@ -1,6 +1,8 @@
+import random
 import ./fixtures
 import ./grid { at }
 import ./levels { Level }
+import ./model
 
 fn after_nights(edit season: Season, nights: Int) -> Advice? {
   for _ in 0..nights { season.skip_to_dawn() }
@@ -43,4 +45,35 @@ test "it says why the beavers have stopped" {
 
   var silent = Season.new(fixtures.trough(), moor.goal)
   expect after_nights(edit silent, 1) == :make_a_noise
+}
+
+// Begins a dam somewhere below the lodge, and then often pipes the loudest leak or adds a stone.
+fn play_at_random(level: Level, seed: u64, check: fn(Season)) {
+  var rng = random.new(seed), season = Season.new(level.valley(), level.goal())
+  below = season.world.water.drainage.course(season.world.valley.entrance)
+  season.use_tool(:stone, below[1 + rng.below(8)])
+  for _ in 0..8 {
+    season.skip_to_dawn()
+    check(season)
+
+    world = copy season.world
+    stream = world.valley.springs.flat_map(spring => world.water.drainage.course(spring))
+    match (rng.below(4), world.leaks.max_by(leak => leak.loudness)) {
+      (0, some(leak)) => season.use_tool(:pipe, leak.cell) catch _ {}
+      (1, _) => season.use_tool(:stone, rng.choice(stream) else panic("no stream")) catch _ {}
+      else => continue
+    }
+
+    check(season)
+  }
+}
+
+test "it says to pipe the lodge's pond just when that's safe and leaking" {
+  set_time_limit(120s)
+  play_at_random(each(Level.all), u64(each(0..12)), season => {
+    (world, survey) = (season.world, Survey.of(season.world))
+    is_due = survey.lodge() is :safe and survey.is_lane_dry and not survey.meets(season.goal)
+    is_leaking = model.is_pond_leaking(world, world.valley.entrance)
+    expect (for_season(season) == :pipe_the_lodge_pond) == (is_due and is_leaking)
+  })
 }

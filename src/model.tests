@@ -60,6 +60,18 @@ pub fn leaks(world: World) -> List<Leak> {
   found
 }
 
+// Whether a stream that crosses this cell's hollow makes a noise where it spills at that level.
+pub fn is_pond_leaking(world: World, cell: Cell) -> Bool {
+  (land, noisy) = (drainage.drain(sills(world)), leaks(world))
+  hollow = hollows_at(land, [cell])
+  world.valley.springs.any(spring => {
+    course = land.course(spring)
+    course.any(other => hollow.has(other)) and noisy.any(leak => {
+      land.brim[leak.cell] == land.brim[cell] and spill_loudness(land, course, leak.cell) > 0
+    })
+  })
+}
+
 pub fn is_spare(world: World, dam: Cell) -> Bool {
   var lowered = sills(world)
   lowered[dam] -= 10
