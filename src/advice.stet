@@ -36,7 +36,6 @@ pub fn for_season(season: Season) -> Advice? {
 }
 
 fn is_lodge_pond_leaking(world: World) -> Bool {
-  course = world.water.drainage.course(world.valley.entrance)
-  spill = course.first_where(cell => not world.water.is_pond(cell)) else return false
-  world.loudness(spill) > 0
+  spills = world.water.spills_from(world.valley.entrance, world.valley.springs)
+  spills.any(spill => world.loudness(spill) > 0)
 }

@@ -178,6 +178,29 @@ pub fn Water.lies_like(self, other: Water) -> Bool {
   true
 }
 
+// Where the pond on this cell spills. It may have other rims that are as low, so this follows the
+// springs that cross it.
+pub fn Water.spills_from(self, cell: Cell, springs: [Cell]) -> List<Cell> {
+  pond = @pond_at(cell)
+  springs.filter_map(spring => {
+    course = @drainage.course(spring)
+    inlet = try course.find_where(other => pond.has(other))
+    course[inlet..].first_where(other => @cells[other] is :stream(run) and run.head is not none)
+  })
+}
+
+fn Water.pond_at(self, start: Cell) -> Set<Cell> {
+  var pond = Set<Cell>(), waiting: List<Cell> = [start]
+  while waiting.pop() is some(cell) {
+    if @is_pond(cell) and not pond.has(cell) {
+      pond.add(cell)
+      waiting.extend(grid.neighbors(cell))
+    }
+  }
+
+  pond
+}
+
 // The highest water that touches a cell.
 pub fn Water.highest_beside(self, cell: Cell) -> Int? {
   grid.neighbors(cell).filter(next => @is_wet(next)).map(next => @surface(next)).max()
