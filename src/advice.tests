@@ -47,6 +47,14 @@ test "it says why the beavers have stopped" {
   expect after_nights(edit silent, 1) == :make_a_noise
 }
 
+test "it doesn't ask for willows by a leak that has aspens, and is just too far off to hear" {
+  var season = Season.new(Level.bare_moor.valley(), Level.bare_moor.goal())
+  season.skip_to_dawn()
+  season.use_tool(:pipe, at(34, 6))
+  season.use_tool(:stone, at(3, 6))
+  expect for_season(season) != :find_timber
+}
+
 // Begins a dam somewhere below the lodge, and then often pipes the loudest leak or adds a stone.
 fn play_at_random(level: Level, seed: u64, check: fn(Season)) {
   var rng = random.new(seed), season = Season.new(level.valley(), level.goal())
