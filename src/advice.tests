@@ -3,6 +3,7 @@ import ./fixtures
 import ./grid { at }
 import ./levels { Level }
 import ./model
+import ./sound { Leak }
 
 fn after_nights(edit season: Season, nights: Int) -> Advice? {
   for _ in 0..nights { season.skip_to_dawn() }
@@ -84,4 +85,33 @@ test "it says to pipe the lodge's pond just when that's safe and leaking" {
     is_leaking = model.is_pond_leaking(world, world.valley.entrance)
     expect (for_season(season) == :pipe_the_lodge_pond) == (is_due and is_leaking)
   })
+}
+
+// Whether any stick is in earshot and reach of a leak.
+fn has_timber(world: World, leak: Leak) -> Bool {
+  not model.handiest_sticks(world, leak, model.walks(world, world.valley.entrance)).is_empty()
+}
+
+test "idle beavers always get a hint, and it's true of the leak that Tab goes to first" {
+  set_time_limit(120s)
+  play_at_random(each(Level.all), u64(each(0..12)), played => {
+    // A stone is tried at each spring too, since those are far from the lodge.
+    for spring in played.world.valley.springs {
+      var season = copy played
+      season.use_tool(:stone, spring) catch :no_stones {}
+      expect_true_hint(season)
+    }
+
+    expect_true_hint(played)
+  })
+}
+
+fn expect_true_hint(season: Season) {
+  (world, hint) = (season.world, for_season(season))
+  leaks = model.leaks(world).sorted_by(leak => -leak.loudness)
+  if hint == :find_timber { expect not has_timber(world, leaks[0]) }
+
+  is_busy = season.beavers.any(member => member.errand is :patching(_))
+    or not model.sticks_to_fetch(world, leaks, world.valley.entrance).is_empty()
+  expect is_busy or hint is not none
 }

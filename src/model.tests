@@ -148,7 +148,7 @@ pub fn sticks_to_fetch(world: World, all: [Leak], ear: Cell) -> List<Cell> {
   []
 }
 
-fn handiest_sticks(world: World, leak: Leak, reach: Efforts) -> List<Cell> {
+pub fn handiest_sticks(world: World, leak: Leak, reach: Efforts) -> List<Cell> {
   var places = List<(Int, Cell)>()
   for cell, hauled in hauls(world, leak.cell) {
     (some(walk), some(haul)) = (reach[cell], hauled) else continue
