@@ -4,7 +4,7 @@ import ./aims { Survey }
 import ./beaver
 import ./routes { Routes }
 import ./season { Season }
-import ./sound
+import ./sound { Efforts, Leak }
 import ./world { World }
 
 pub table Advice      | text: Str {
@@ -13,7 +13,8 @@ pub table Advice      | text: Str {
   hold_steady         | "All three aims are met. Keep it so, and pipe any dam that's still growing."
   make_a_start        | "Drop a stone in the stream below the lodge, where the hillsides pinch it."
   make_a_noise        | "The beavers hear nothing from the lodge. Drop stones in running water."
-  find_timber         | "No timber can be hauled to the loudest leak. Plant willows near it."
+  make_it_louder      | "The beavers can't hear the loudest leak from the lodge. Drop stones on it."
+  find_timber         | "The beavers find no timber for the loudest leak. Plant willows near it."
   pipe_the_lodge_pond | "The entrance is safe. Pipe its dam, then start a pond elsewhere with stones."
 }
 
@@ -30,9 +31,17 @@ pub fn for_season(season: Season) -> Advice? {
   walks = Routes.unladen(world, world.valley.entrance).efforts
   leak = sound.loudest(world.leaks, world.valley.entrance, walks) else return :make_a_noise
   if survey.lodge() is :safe and is_lodge_pond_leaking(world) { return :pipe_the_lodge_pond }
-  is_hauling = season.beavers.any(member => member.errand == :patching(leak.cell))
-  if not is_hauling and beaver.handiest_stick(world, leak, walks) is none { return :find_timber }
-  none
+  if is_supplied(season, leak, walks) { return none }
+
+  // The player knows only the valley's loudest leak, which may not be the one that they hear.
+  loudest = world.leaks.max_by(other => other.loudness) else panic("a leak was heard")
+  if not loudest.is_heard_at(world.valley.entrance) { return :make_it_louder }
+  if is_supplied(season, loudest, walks) { none } else { :find_timber }
+}
+
+fn is_supplied(season: Season, leak: Leak, walks: Efforts) -> Bool {
+  season.beavers.any(member => member.errand == :patching(leak.cell))
+    or beaver.handiest_stick(season.world, leak, walks) is not none
 }
 
 fn is_lodge_pond_leaking(world: World) -> Bool {

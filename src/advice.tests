@@ -3,7 +3,6 @@ import ./fixtures
 import ./grid { at }
 import ./levels { Level }
 import ./model
-import ./sound { Leak }
 
 fn after_nights(edit season: Season, nights: Int) -> Advice? {
   for _ in 0..nights { season.skip_to_dawn() }
@@ -53,7 +52,12 @@ test "it doesn't ask for willows by a leak that has aspens, and is just too far 
   season.skip_to_dawn()
   season.use_tool(:pipe, at(34, 6))
   season.use_tool(:stone, at(3, 6))
-  expect for_season(season) != :find_timber
+  expect for_season(season) == :make_it_louder
+
+  season.use_tool(:stone, at(3, 6))
+  expect for_season(season) is none
+  season.skip_to_dawn()
+  expect season.world.timber.dams[at(3, 6)] > 0
 }
 
 // Begins a dam somewhere below the lodge, and then often pipes the loudest leak or adds a stone.
@@ -110,6 +114,9 @@ fn expect_true_hint(season: Season) {
   (world, hint) = (season.world, for_season(season))
   leaks = model.leaks(world).sorted_by(leak => -leak.loudness)
   if hint == :find_timber { expect not has_timber(world, leaks[0]) }
+  if hint == :make_it_louder {
+    expect grid.distance(leaks[0].cell, world.valley.entrance) > 4 * leaks[0].loudness
+  }
 
   is_busy = season.beavers.any(member => member.errand is :patching(_))
     or not model.sticks_to_fetch(world, leaks, world.valley.entrance).is_empty()
