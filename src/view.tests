@@ -44,6 +44,13 @@ test "s drops a stone, x picks it up, and a refusal says why" {
   expect player.press("x").contains("s stone×5")
 }
 
+test "a pipe through a dam on the lodge can be found again" {
+  var player = Player.new()
+  screen = player.press("lsnhkp")
+  expect screen.contains("p pipe×2") and screen.contains("Lodge")
+  expect screen.contains("╞╡") and screen.contains("Pipe through a dam")
+}
+
 test "Tab goes through the leaks, loudest first" {
   var player = Player.new()
   expect player.press("lsJ\t").contains("loudness 4")
