@@ -135,7 +135,8 @@ fn put_keys(edit frame: Frame, row: Int, keys: [(Str, Text)]) {
 
 // What's under the cursor, with the most useful facts first.
 fn describe(world: World, cell: Cell) -> Text {
-  var facts: List<Text> = [place_name(world, cell)]
+  var facts = [home_name(world, cell), dam_name(world, cell)].filter_map(name => name)
+  if facts.is_empty() { facts.push(land_name(world, cell)) }
   match world.water.cells[cell] {
     :dry => if world.pipes.has(cell) { facts.push("no water runs through it") }
     :marsh => facts.push("marshy")
@@ -151,11 +152,17 @@ fn describe(world: World, cell: Cell) -> Text {
   facts.join(" · ")
 }
 
-fn place_name(world: World, cell: Cell) -> Text {
+fn home_name(world: World, cell: Cell) -> Text? {
   if cell == world.valley.lodge { return "Lodge" }
-  if cell == world.valley.entrance { return "Lodge entrance" }
+  if cell == world.valley.entrance { "Lodge entrance" } else { none }
+}
+
+fn dam_name(world: World, cell: Cell) -> Text? {
   if world.pipes.has(cell) { return "Pipe through a dam" }
-  if world.timber.dams[cell] > 0 { return "Dam of {sticks(world.timber.dams[cell])}" }
+  if world.timber.dams[cell] > 0 { "Dam of {sticks(world.timber.dams[cell])}" } else { none }
+}
+
+fn land_name(world: World, cell: Cell) -> Text {
   match world.trees[cell] {
     some(:aspen) => "Aspen with {sticks(world.timber.standing[cell])}"
     some(:willow) => {

@@ -63,10 +63,10 @@ table beaver_glyph(faces_west: Bool, is_loaded: Bool) -> Str {
 fn tile_at(world: World, cell: Cell) -> Tile {
   var below = with_water(land(world.valley, cell), world, cell)
   if world.timber.dams[cell] > 0 { below = dam(below, world, cell) }
-  if cell == world.valley.lodge {
-    Tile { glyph: "◢◣", ink: rgb(226, 170, 104), paper: rgb(70, 44, 24) }
-  } else if world.pipes.has(cell) {
+  if world.pipes.has(cell) {
     Tile { glyph: "╞╡", ink: rgb(24, 28, 34), paper: rgb(176, 184, 196) }
+  } else if cell == world.valley.lodge {
+    Tile { glyph: "◢◣", ink: rgb(226, 170, 104), paper: rgb(70, 44, 24) }
   } else if world.stones[cell] > 0 {
     Tile { ..below, glyph: stone_glyph(world.stones[cell]), ink: white }
   } else if world.timber.dams[cell] > 0 {
