@@ -51,6 +51,31 @@ test "a pipe through a dam on the lodge can be found again" {
   expect screen.contains("╞╡") and screen.contains("Pipe through a dam")
 }
 
+fn Player.press_at(edit self, x: Int, y: Int, keys: Str) -> Text {
+  @app.cursor = grid.at(x, y)
+  @press(keys)
+}
+
+test "a pipe that's left above its pond says that no water runs through it" {
+  var player = Player.new()
+  _ = player.press("q3n")
+  _ = player.press_at(35, 7, "p")
+  _ = player.press_at(34, 6, "p")
+  expect player.press_at(35, 7, "").contains("no water runs through it")
+}
+
+test "a pipe that fills with water and lets none out gets a warning" {
+  var player = Player.new()
+  _ = player.press("q3n")
+  _ = player.press_at(28, 10, "wnnnnn")
+  _ = player.press_at(23, 7, "wnn")
+  expect player.press_at(32, 5, "sn").contains("Entrance 13 cm deep")
+  screen = player.press_at(31, 8, "p")
+  expect screen.contains("Entrance 13 cm deep")
+    and screen.contains("Pipe through a dam · 5 cm deep")
+  expect screen.contains("That pipe doesn't lower the pond")
+}
+
 test "Tab goes through the leaks, loudest first" {
   var player = Player.new()
   expect player.press("lsJ\t").contains("loudness 4")
