@@ -1,4 +1,5 @@
 // A plain valley for tests, which doesn't change when the levels are tuned.
+import random
 import ./grid { Cell, at, cell_count }
 import ./valley { Terrain, Valley }
 import ./water { Water }
@@ -43,4 +44,30 @@ pub fn waterscape(water: Water) -> (List<Cell>, Map<Cell, Int>) {
 pub fn expect_undisturbed(before: World, after: World) {
   expect after.leaks.map(leak => leak.cell) == before.leaks.map(leak => leak.cell)
   expect waterscape(after.water) == waterscape(before.water)
+}
+
+// Heaps up a thick, ragged dam, and lays a pipe through each of its cells in turn. Where it's plain
+// whether that does any good, this passes on the valley, the pipe's cell and whether it's idle.
+pub fn try_each_pipe(seed: u64, check: fn(World, Cell, Bool)) {
+  var rng = random.new(seed), world = World.new(trough(grove))
+  for _ in 0..20 { pile(edit world, at(18 + rng.below(4), 8 + rng.below(3)), 1 + rng.below(2)) }
+
+  (running, levels) = waterscape(world.water)
+  for cell, sticks in world.timber.dams {
+    if sticks == 0 { continue }
+    var piped = copy world
+    piped.use_tool(:pipe, cell)
+
+    var (now_running, now_levels) = waterscape(piped.water)
+    now_levels.retain((other, _) => other != cell or levels.has(cell))
+    is_lowered = now_levels.any((other, level) => {
+      grid.neighbors(cell).has(other) and levels.get(other) is some(was) and level < was
+    })
+
+    if now_running.has(cell) or is_lowered and piped.water.is_pond(cell) {
+      check(piped, cell, false)
+    } else if (now_running, now_levels) == (running, levels) {
+      check(piped, cell, true)
+    }
+  }
 }
