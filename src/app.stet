@@ -48,9 +48,12 @@ fn caution(world: World, tool: Tool, cell: Cell) -> Str? {
   match tool {
     :stone if world.loudness(cell) == 0 => "That stone is silent until water runs openly over it."
     :willow if world.growth(cell) is :too_dry => "That willow won't grow until water comes closer."
-    :pipe if not world.water.is_wet(cell) =>
-      "No water runs through that pipe. Try where it's deeper."
-    :stone | :willow | :pipe | :lift => none
+    :pipe => match world.pipe_state(cell) {
+      :working => none
+      :empty => "No water runs through that pipe. Try where it's deeper."
+      :stagnant => "That pipe doesn't lower the pond. Try where the water spills."
+    }
+    :stone | :willow | :lift => none
   }
 }
 

@@ -50,7 +50,9 @@ pub fn expect_undisturbed(before: World, after: World) {
 // whether that does any good, this passes on the valley, the pipe's cell and whether it's idle.
 pub fn try_each_pipe(seed: u64, check: fn(World, Cell, Bool)) {
   var rng = random.new(seed), world = World.new(trough(grove))
-  for _ in 0..20 { pile(edit world, at(18 + rng.below(4), 8 + rng.below(3)), 1 + rng.below(2)) }
+  for _ in 0..20 {
+    pile(edit world, at(18 + rng.below(4), 8 + rng.below(3)), 1 + rng.below(2))
+  }
 
   (running, levels) = waterscape(world.water)
   for cell, sticks in world.timber.dams {

@@ -138,11 +138,19 @@ fn describe(world: World, cell: Cell) -> Text {
   var facts = [home_name(world, cell), dam_name(world, cell)].filter_map(name => name)
   if facts.is_empty() { facts.push(land_name(world, cell)) }
   match world.water.cells[cell] {
-    :dry => if world.pipes.has(cell) { facts.push("no water runs through it") }
+    :dry => {}
     :marsh => facts.push("marshy")
     :pond(depth) => facts.push("{depth} cm deep")
     :stream(run) =>
       facts.push(if run.head is none or world.pipes.has(cell) { "running" } else { "spilling" })
+  }
+
+  if world.pipes.has(cell) {
+    match world.pipe_state(cell) {
+      :working => {}
+      :empty => facts.push("no water runs through it")
+      :stagnant => facts.push("doesn't lower the pond")
+    }
   }
 
   if world.loudness(cell) > 0 { facts.push("loudness {world.loudness(cell)}") }

@@ -10,6 +10,9 @@ const pipe_step = 5
 
 pub type Tool = stone | willow | pipe | lift
 
+// A pipe that's stagnant has water in it, but lets none out.
+pub type PipeState = working | empty | stagnant
+
 pub table Refusal | message: Str {
   in_the_way      | "Leave the lane and the lodge clear."
   no_stones       | "You're out of stones. x picks one up again."
@@ -120,6 +123,23 @@ fn World.set_pipe_below(edit self, cell: Cell, height: Int) {
   @pipes[cell] = max(height - pipe_step, @valley.ground[cell])
   @water = settle(@valley, @timber, @pipes)
   @leaks = listen(@water, @stones, @pipes)
+}
+
+// A pipe that's under water can still be working, as in a dam that's two cells thick.
+pub fn World.pipe_state(self, cell: Cell) -> PipeState {
+  require @pipes.has(cell)
+
+  if not @water.is_wet(cell) { return :empty }
+  if not @water.is_pond(cell) { return :working }
+
+  var sills = copy @water.drainage.sills
+  sills[cell] = @crest(cell)
+  unpiped = drainage.drain(sills)
+  lowers_water = grid.neighbors(cell).any(next => {
+    @water.is_wet(next) and @water.surface(next) < unpiped.brim[next]
+  })
+
+  if lowers_water { :working } else { :stagnant }
 }
 
 fn World.lift(edit self, cell: Cell) {
