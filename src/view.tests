@@ -145,6 +145,12 @@ test "all of the help fits, and its keys do nothing to the valley" {
   expect player.press("?").contains("s stone×5") and player.app.season.score.nights == 0
 }
 
+test "help that's opened from the menu goes back to the menu" {
+  var player = Player.new()
+  expect player.press("q?").contains("Esc back")
+  expect player.press("\x1b").contains("The Sound of a Leak")
+}
+
 test "a hint shows until there's something else to say" {
   var player = Player.new()
   expect player.press("").contains("Drop a stone in the stream")
