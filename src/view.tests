@@ -151,6 +151,16 @@ test "help that's opened from the menu goes back to the menu" {
   expect player.press("\x1b").contains("The Sound of a Leak")
 }
 
+test "however help is opened and closed, the game is left just as it was" {
+  var player = Player.new()
+  _ = player.press(each("", " ", "  ", "v", "n".repeat(30)) + each("", "q"))
+  before = copy player.app
+  _ = player.press("?")
+  _ = player.wait(3)
+  _ = player.press(each("\x1b", "\r", "?", "q"))
+  expect player.app == before
+}
+
 test "a hint shows until there's something else to say" {
   var player = Player.new()
   expect player.press("").contains("Drop a stone in the stream")
