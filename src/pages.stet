@@ -2,7 +2,7 @@
 import extra/term_ui as ui
 import extra/tui { Style }
 import ./aims { good_dawns_to_win, muddy_dawns_to_lose }
-import ./app { App }
+import ./app { App, Page }
 import ./levels { Level }
 
 const heading = Style { color: :cyan, bold: true }
@@ -30,7 +30,7 @@ pub fn menu(edit app: App) {
 
     ui.label("Enter go to {app.level.title}   ? help   q quit", style: heading)
     if ui.is_pressed(:enter) or ui.is_pressed(:escape) { app.page = :valley }
-    if ui.is_pressed(:char('?')) { app.page = :help }
+    if ui.is_pressed(:char('?')) { app.page = :help(:menu) }
     if ui.is_pressed(:char('q')) { ui.quit() }
   })
 }
@@ -56,12 +56,12 @@ const help_text = """
   ♣♣ aspen   ▴  stump  ψψ willow    ι  cutting
   """
 
-pub fn help(edit app: App) {
+pub fn help(edit app: App, opened_from: Page) {
   ui.dialog("help", "How to play", width: :fixed(80), () => {
     for line in help_text.lines() { ui.label(line) }
     ui.label("Esc back", style: heading, align: :right)
     for key in [tui.Key.escape, :enter, :char('?'), :char('q')] {
-      if ui.is_pressed(key) { app.page = :valley }
+      if ui.is_pressed(key) { app.page = opened_from }
     }
   })
 }

@@ -29,7 +29,7 @@ pub fn show(edit app: App) {
       ui.canvas((edit frame) => draw_centered(edit frame, app, beat))
       match app.page {
         :menu => pages.menu(edit app)
-        :help => pages.help(edit app)
+        :help(opened_from) => pages.help(edit app, opened_from)
         :valley => handle_keys(edit app)
       }
     }
@@ -53,7 +53,7 @@ fn handle_keys(edit app: App) {
   handle_tool_keys(edit app)
   handle_time_keys(edit app)
   if ui.is_pressed(:char('v')) { app.lens = lens.next(app.lens) }
-  if ui.is_pressed(:char('?')) { app.page = :help }
+  if ui.is_pressed(:char('?')) { app.page = :help(:valley) }
 
   // q is next to w, so one slip mustn't end the game.
   if ui.is_pressed(:char('q')) or ui.is_pressed(:escape) { app.page = :menu }
