@@ -168,6 +168,14 @@ test "a hint shows until there's something else to say" {
   expect player.press("w").contains("That willow won't grow")
 }
 
+test "being out of cuttings at night isn't still reported in the morning" {
+  var player = Player.new()
+  expect player.press("jjwjwjf w").contains("You're out of willow cuttings")
+  screen = player.wait(40)
+  expect screen.contains("Day 2") and screen.contains("w willow×1")
+  expect not screen.contains("You're out of willow cuttings")
+}
+
 test "every hint fits on its line" {
   expect each(advice.Advice.all).text.char_count() < screen_columns
 }
