@@ -176,6 +176,35 @@ test "being out of cuttings at night isn't still reported in the morning" {
   expect not screen.contains("You're out of willow cuttings")
 }
 
+// Returns a player who has just been refused something, early in the night.
+fn refused_player() -> Player {
+  var player = Player.new()
+  expect player.press(" s").contains("Leave the lane")
+  player
+}
+
+test "a notice lasts until the next key, whichever that is" {
+  var player = refused_player()
+  event = each(player.session.active_events())
+  player.app.notice = "An old notice"
+  player.session.send_event(event)
+  _ = player.press("")
+  expect player.app.notice != "An old notice"
+}
+
+test "with no key, a notice lasts just until dawn" {
+  var player = refused_player()
+  player.app.is_fast = each(false, true)
+  while player.app.season.phase is :night(_) {
+    expect player.press("").contains("Leave the lane")
+    _ = player.wait(1)
+  }
+
+  expect not player.press("").contains("Leave the lane")
+  _ = player.press("s")
+  expect player.wait(3).contains("Leave the lane")
+}
+
 test "every hint fits on its line" {
   expect each(advice.Advice.all).text.char_count() < screen_columns
 }
