@@ -12,6 +12,7 @@ pub data App {
   level: Level,
   season: Season,
   cursor: Cell,
+  // The answer to the last key. It lasts until the next one, or until dawn.
   notice: Text = "",
   lens: Lens? = none,
   is_paused: Bool = false,
@@ -29,12 +30,10 @@ pub fn App.start(edit self, level: Level) {
 
 // The cursor stops at the valley's edge.
 pub fn App.move_cursor(edit self, direction: Direction, cells: Int) {
-  @notice.clear()
   for _ in 0..cells { @cursor = grid.step(@cursor, direction) else return }
 }
 
 pub fn App.use_tool(edit self, tool: Tool) {
-  @notice.clear()
   @season.use_tool(tool, @cursor) catch refusal {
     @notice = refusal.message
     return
@@ -67,25 +66,23 @@ pub fn App.visit_next_leak(edit self) {
 
   next = leaks.find_where(leak => leak.cell == @cursor).map(position => position + 1) else 0
   @cursor = leaks[next % leaks.size].cell
-  @notice.clear()
 }
 
 // By day this starts the night, and by night it pauses or resumes.
 pub fn App.play_or_pause(edit self) {
-  @notice.clear()
   @is_paused = @season.phase is :night(_) and not @is_paused
   @season.begin_night()
 }
 
 pub fn App.skip_to_dawn(edit self) {
-  @notice.clear()
   @is_paused = false
   @season.skip_to_dawn()
 }
 
 pub fn App.pass_time(edit self) {
-  if @is_paused or @page is not :valley { return }
+  if @is_paused or @page is not :valley or @season.phase is not :night(_) { return }
   for _ in 0..(if @is_fast { fast_ticks } else { 1 }) { @season.tick() }
+  if @season.phase is not :night(_) { @notice.clear() }
 }
 
 const fast_ticks = 4

@@ -49,6 +49,12 @@ fn draw_centered(edit frame: Frame, app: App, beat: Int) {
 }
 
 fn handle_keys(edit app: App) {
+  // Every key clears the notice, and is then passed on.
+  ui.intercept_keys(_ => {
+    app.notice.clear()
+    false
+  })
+
   handle_cursor_keys(edit app)
   handle_tool_keys(edit app)
   handle_time_keys(edit app)
