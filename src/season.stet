@@ -46,6 +46,9 @@ spec fn Season.verdict(self) -> Phase {
 }
 
 pub fn Season.new(take valley: Valley, goal: Goal) -> Season {
+  claim result.score.nights == 0 and result.score.good_dawns == 0 and result.score.muddy_dawns == 0
+  claim result.phase == :day and result.goal == goal
+
   beavers = List.filled_by(family_size, id => Beaver.new(id, valley.entrance))
   Season { world: World.new(valley), beavers, goal }
 }
