@@ -1,7 +1,9 @@
 # Notes
 
 ## Open questions
-None.
+1. Should a loaded beaver remember a leak that it can no longer hear? Now it doesn't. If the easiest way from a tree to a faint leak leads out of earshot, it cuts a stick, takes a step and puts the stick down. That's rare, and the stick can be used later. If it remembered, it would deliver the stick, but would be taking it to a leak that it can't hear.
+2. Should beavers build on their own lodge? Now they do if a pond spills there, as in Aspen Bottom after one night with a stone just east of the entrance, and that dam can be piped. If the lodge were solid, water would have to go around it.
+3. Should a dam count as wetland because it has a pipe? Now a piped cell is marsh or pond by the height of the pipe's mouth, however high the dam is, so pipes can add up to three cells. It could go by the dam's top.
 
 ## Rules that must always hold
 1. A beaver takes its load to the loudest leak that it can hear and reach.
@@ -29,6 +31,9 @@ None.
 - Beavers recover a dam's top stick if it's under a pond or clear of the water, no pipe runs through that cell, and the water would be just as it was without it: the same cells running, the same cells under ponds, and each pond at the same level. That has to be true at the moment when it's taken. The hint about timber goes by the same rule.
 - They fetch nothing in about the last quarter of the night. One that isn't home by dawn naps where it is.
 - An aspen has 8 sticks, and doesn't grow back, but a willow can be planted on its stump. A willow gains 2 each dawn, up to 6, if it's within 2 cells of water, not under a dam and in less than 30 cm of it.
-- The player has 5 stones, 3 pipes and 2 cuttings, and gets another cutting each morning. Tools work by day or night. Stones and willows can't go on the lane, the lodge or its entrance.
-- A pipe is laid 5 cm below the water beside it, and each push lowers it 5 cm, down to the ground. It carries the whole stream. Where a cell has both, x picks up the stones before the pipe.
+- The player has 5 stones, 3 pipes and 2 cuttings, and gets another cutting each morning. Tools work by day or night. Stones and willows can't go on the lane, the lodge or its entrance, and willows can't go on a crag or the stream bed, even where it's dry.
+- A pipe is laid 5 cm below the highest water beside it, or below the dam's top if that's lower or no water is there. Each push lowers it 5 cm, down to the ground. It carries the whole stream. Where a cell has both, x picks up the stones before the pipe.
+- A pipe is shown wherever it is. If it's empty, or holds water but lowers none beside it, the player is told so on laying it and while the cursor is on it.
+- A hint that speaks of the loudest leak means the one that Tab goes to first. The hint to pipe the lodge's pond shows while the entrance is safe and that pond's spill is noisy, unless the lane is wet or all three aims are met.
+- A refusal or a warning stays until the next key or dawn. Help goes back to the page that opened it.
 - The same moves always give the same game. Nothing is saved.

@@ -25,7 +25,7 @@ It needs a terminal of at least 80 by 24. It looks best in 24-bit color, and can
 For a first pond, press `1`, move 7 cells right and 2 down to where the hillsides pinch the stream, and press `s` and then Space. After four nights the entrance is safe, and the dam needs a pipe.
 
 ## What's proved
-- **The loudest leak.** Whenever a loaded beaver acts, it picks the loudest leak in the valley that it can hear and haul to. It lays its stick if it's there, and otherwise takes a step on the easiest way. It only puts its load down if there's no such leak, and its work makes a dam grow in no other way. Which of two equally loud leaks it picks, and which stick it fetches, are only tested.
+- **The loudest leak.** Whenever a loaded beaver acts, it picks the loudest leak in the valley that it can hear and haul to. It lays its stick if it's there, and otherwise takes a step on the easiest way. It only puts its load down if there's no such leak, and its work makes a dam grow in no other way. That each beaver gets its turns, which of two equally loud leaks it picks, and which stick it fetches are only tested.
 - **Reach.** A cell is in reach exactly when some way there is within the limit for a haul, and keeps off the lane and the crags.
 - **Nothing is out of date.** After every change, the water is what settling gives for the dams and pipes as they stand. The leaks are just the cells that make a noise, each as loud as its fall, spill, springs and stones make it. Where the stream runs, how far it falls, how many springs feed it, and which cells are spills with what depth behind them are only tested.
 - **The lowest rim.** For any heights of ground, dams and pipes, water has a way out of the valley that crosses nothing above a pond's surface, and there's no lower one.
@@ -44,6 +44,7 @@ The proofs are about calls that finish, and don't rule out a crash. Indexes and 
 Everything else, including the screen and the keys. src/model.tests has a slow, plain model of the rules.
 - Random games, some of them a whole season long, check every move, tick and dawn against it: where the leaks are and how loud, what each beaver chooses with a load or without, which moves are refused, how willows grow, and the verdict. They keep their own count of sticks, stones, pipes and cuttings. So do a game that's won, and one where loads are kept overnight.
 - Random ground and dams check which hollows fill, where they spill and how loudly, and which sticks are spare.
+- Random games check the hints about piping, timber and earshot, and random dams check which pipes are called idle.
 - Each valley is played to a win, and none is won by doing nothing. test/run.stet wins the first in the built program.
 
 ## The code
