@@ -1,9 +1,7 @@
 # Notes
 
 ## Open questions
-1. Should a loaded beaver remember a leak that it can no longer hear? Now it doesn't. If the easiest way from a tree to a faint leak leads out of earshot, it cuts a stick, takes a step and puts the stick down. That's rare, and the stick can be used later. If it remembered, it would deliver the stick, but would be taking it to a leak that it can't hear.
-2. Should beavers build on their own lodge? Now they do if a pond spills there, as in Aspen Bottom after one night with a stone just east of the entrance, and that dam can be piped. If the lodge were solid, water would have to go around it.
-3. Should a dam count as wetland because it has a pipe? Now a piped cell is marsh or pond by the height of the pipe's mouth, however high the dam is, so pipes can add up to three cells. It could go by the dam's top.
+1. Should a pipe that would only work in rain be spared the advice to move it? Now it isn't. I took "a pipe that only the weather makes idle" to be one that's idle in rain or drought, and would work if it were fair.
 
 ## Rules that must always hold
 1. A beaver takes its load to the loudest leak that it can hear and reach.
@@ -11,29 +9,38 @@
 3. Every stick in a dam was cut from a tree or recovered from an earlier dam. None appears or vanishes.
 4. Water that runs through a pipe makes no noise there.
 5. Deeper water never makes timber harder to move.
-6. I only win with a broad wetland, a safe lodge entrance and a dry lane, and every valley can be won.
+6. I only win with a broad wetland, a safe lodge entrance and a dry lane, and all six games can be won, but none by doing nothing.
 7. I never lose a stone or a pipe, and a move that's refused costs me nothing.
 8. No hollow beside running water is dry.
 9. A beaver never opens a leak or lowers a pond by taking a stick from a dam.
+10. If no dam changes and I use no tool, the dawn is exactly as forecast, in every cell. Looking at the forecast changes nothing.
+11. A pond that nothing feeds never stands above its lowest rim, and its level falls only at dawn or when that rim is lowered.
 
 ## Other rules
 - Water leaves only by the east edge, and passes only between cells that share a side. A stream runs on to the neighbor where water would stand lowest.
-- A hollow that shares a side with running water is full to its lowest rim, even if the stream goes on another way. Such a side pool is still: it doesn't change the stream's course, and adds no spill or loudness anywhere. In all else it's a pond. A hollow that no running water touches is dry.
+- A hollow that shares a side with running water is full to its lowest rim, even if the stream goes on another way. Such a side pool is still: it doesn't change the stream's course, and adds no spill or loudness anywhere. In all else it's a pond. A hollow that no running water touches is dry, unless it has rain or kept water in it.
+- A pond that nothing feeds keeps its water. Each cell keeps its level, or falls at once to its lowest rim if that's lower. Kept water spreads at its level over lower cells beside it, and where two levels meet the higher holds. It falls 5 cm at each dawn, before willows grow and the dawn is judged. It has no spill, and in all else it's a pond. It's full again as soon as running water or rain feeds it.
+- Games 4 to 6 are the valleys and goals of games 1 to 3, with rain or drought on set nights. All other nights are fair, and so is day 1. Weather begins at nightfall, when the water settles at once, and lasts until the next nightfall.
+- In rain, every hollow is full, as a side pool is, and any noise is 2 louder. For water and marsh, a pipe's mouth counts as 15 cm higher, but no higher than its dam's top. It's still silent, and is laid, pushed and described by its real height.
+- In drought, the springs stop, so nothing runs and nothing is heard.
+- The three nights that are shown begin with tonight by day, and with tomorrow's by night. They stop at the season's last night, and still show once a game is over.
+- The forecast is of the coming dawn, if no dam were to change. A cell would flood if it has no stream or pond now and would have one then, and would dry if it's the other way around. The aims at the top and the line about the cursor stay those of the present.
 - Ponds fill at once. Water settles as soon as a stick is laid, and a pond grows slowly because its dam does.
-- The wetland is every cell of pond or marsh. Marsh is land beside a pond and at most 10 cm above it. A lane that's only marshy counts as dry.
+- The wetland is every cell of pond or marsh. Marsh is land beside a pond and at most 10 cm above it. A lane that's only marshy counts as dry. A piped cell is marsh or pond by the height of its mouth, however high the dam is.
 - Running water's loudness is the greater of 1 for each 6 cm that it falls and, where a pond spills, 4 plus 1 for each 10 cm of the pond's greatest depth. Each stone adds 4, and a second spring adds 1 to any noise. Ponds are silent, even with stones in them.
 - A shoal that's just awash between two hollows at one level isn't a spill. The stream spills after the last of them, and is as loud as the deepest that either spring has crossed on its way there.
 - Loudness is measured at the leak, and distance only decides whether a beaver hears it. A leak carries 4 cells for each unit of loudness. Of equally loud leaks, a beaver takes the easiest to get to.
-- There are four beavers. Each carries one stick, which raises a dam by 10 cm. They don't cross the lane or crags.
+- There are four beavers. Each carries one stick, which raises a dam by 10 cm. They don't cross the lane or crags, and may dam their own lodge.
 - A leak is in reach if the haul there is at most 6 cells of land, 8 of marsh, 10 of stream, 14 of shallow pond or 42 of pond that's 25 cm deep, or a mix of those.
-- A beaver with no load fetches a stick for the loudest leak that it hears and can supply. A loaded one listens again at each step, and puts its stick down if no leak is left. That stick can be used later.
+- A beaver with no load fetches a stick for the loudest leak that it hears and can supply. A loaded one listens again at each step, and puts its stick down if no leak is left. It forgets one that it can no longer hear. That stick can be used later.
 - It goes for the stick that takes least effort to walk to and haul, of those in earshot and reach of that leak. It keeps to that stick while it's there to take, and chooses again when it arrives. On one cell, it takes a loose stick first, then a dam's, then a tree's.
 - Beavers recover a dam's top stick if it's under a pond or clear of the water, no pipe runs through that cell, and the water would be just as it was without it: the same cells running, the same cells under ponds, and each pond at the same level. That has to be true at the moment when it's taken. The hint about timber goes by the same rule.
 - They fetch nothing in about the last quarter of the night. One that isn't home by dawn naps where it is.
 - An aspen has 8 sticks, and doesn't grow back, but a willow can be planted on its stump. A willow gains 2 each dawn, up to 6, if it's within 2 cells of water, not under a dam and in less than 30 cm of it.
 - The player has 5 stones, 3 pipes and 2 cuttings, and gets another cutting each morning. Tools work by day or night. Stones and willows can't go on the lane, the lodge or its entrance, and willows can't go on a crag or the stream bed, even where it's dry.
 - A pipe is laid 5 cm below the highest water beside it, or below the dam's top if that's lower or no water is there. Each push lowers it 5 cm, down to the ground. It carries the whole stream. Where a cell has both, x picks up the stones before the pipe.
-- A pipe is shown wherever it is. If it's empty, or holds water but lowers none beside it, the player is told so on laying it and while the cursor is on it.
-- A hint that speaks of the loudest leak means the one that Tab goes to first. The hint to pipe the lodge's pond shows while the entrance is safe and that pond's spill is noisy, unless the lane is wet or all three aims are met.
+- A pipe is shown wherever it is. If it's empty, or holds water but lowers none beside it, the player is told so on laying it and while the cursor is on it. There's no advice to move one that holds a still pond down, or that would work if the weather were fair.
+- A hint that speaks of the loudest leak means the one that Tab goes to first. The hint to pipe the lodge's pond shows while the entrance is safe and that pond's spill is noisy, unless the lane is wet or forecast wet, or all three aims are met.
+- When the lane is dry but forecast wet, that hint comes before any other. No hint asks for stones while the present weather is drought.
 - A refusal or a warning stays until the next key or dawn. Help goes back to the page that opened it.
 - The same moves always give the same game. Nothing is saved.
