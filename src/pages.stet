@@ -38,7 +38,7 @@ pub fn menu(edit app: App) {
 const help_text = """
   Meet all three aims at {good_dawns_to_win} dawns in a row. {muddy_dawns_to_lose} with a wet lane, and you lose.
   Beavers take each stick to the loudest leak that they can hear and reach.
-  They drag timber 6 cells over land, but float it 40 across deep water.
+  They drag timber 6 cells over land, but float it 42 across deep water.
 
   s  Drop a stone. It's loud in running water, and louder with more on top.
      Dams are cheapest where hillsides pinch the stream.

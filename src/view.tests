@@ -145,6 +145,11 @@ test "all of the help fits, and its keys do nothing to the valley" {
   expect player.press("?").contains("s stone×5") and player.app.season.score.nights == 0
 }
 
+test "help says how far timber floats" {
+  var player = Player.new()
+  expect player.press("?").contains("float it 42 across deep water")
+}
+
 test "help that's opened from the menu goes back to the menu" {
   var player = Player.new()
   expect player.press("q?").contains("Esc back")
