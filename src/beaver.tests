@@ -144,7 +144,11 @@ fn Beaver.work_and_check(edit self, edit world: World, edit leaks: List<Leak>, i
     @expect_fetch(was.cell, was.sticks_to_fetch(before, leaks, is_late), before, world)
   }
 
-  if world.timber.dams != before.timber.dams { leaks = model.leaks(world) }
+  if world.timber.dams != before.timber.dams {
+    model.expect_water(before, world)
+    leaks = model.leaks(world)
+  }
+
   expect world.leaks == leaks
 }
 
@@ -226,7 +230,7 @@ fn expect_settled(world: World) {
     sills[cell] = mouth
   }
 
-  expect world.water == Water.settle(sills, world.valley.springs)
+  expect world.water == Water.settle(sills, world.valley.springs, world.water.earlier)
   expect world.stones_in_hand() >= 0 and world.pipes_in_hand() >= 0
 }
 
@@ -280,6 +284,7 @@ fn Referee.use_tool(edit self, tool: Tool, cell: Cell) {
     @leaks = model.leaks(@season.world)
     expect @season.world.leaks == @leaks and @season.world.timber == before.timber
     expect_settled(@season.world)
+    model.expect_water(before, @season.world)
   } else {
     expect @season.use_tool(tool, cell) fails _
     expect @season.world == before
@@ -302,7 +307,8 @@ fn Referee.tick(edit self, tick: Int) {
     return
   }
 
-  expect @season.phase == @tally.dawn(world, @season.goal)
+  model.expect_water(world, @season.world, fall: 5)
+  expect @season.phase == @tally.dawn(world, @season.world.water, @season.goal)
   (night, day) = (world.timber, @season.world.timber)
   expect day.loads == night.loads and day.loose == night.loose and day.dams == night.dams
   expect_settled(@season.world)

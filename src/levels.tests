@@ -95,10 +95,15 @@ test "the first valley is won with two ponds in twelve nights" {
 test "the second valley is won in ten nights, with one muddy dawn" {
   season = after(:two_brooks, solution(:two_brooks) + " n n")
   expect season.phase == :over(:won) and season.score.nights == 10 and season.score.muddy_dawns == 1
-  expect Survey.of(season.world) == Survey { wetland: 288, entrance_depth: 46, is_lane_dry: true }
+  expect Survey.of(season.world) == Survey { wetland: 290, entrance_depth: 47, is_lane_dry: true }
 }
 
 test "the beavers leave a dry stick that keeps the stream on its course, and fetch others" {
   season = after(:two_brooks, "n n n p20,11 n")
   expect wetland(season) == 175 and season.world.timber.dams.sum() == 41
+}
+
+test "the lodge's pond keeps its water when the stream turns aside" {
+  season = after(:two_brooks, "n p19,9 n x19,9 n p20,10 n n s35,9 s36,9 n s30,7 n")
+  expect Survey.of(season.world) is Survey { wetland: 227, entrance_depth: 32, .. }
 }

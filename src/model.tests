@@ -1,7 +1,7 @@
 // The rules of NOTES.md, written slowly and plainly, for tests to compare the game with.
 //
 // Keep this apart from the code that it checks. It borrows `drainage` and `grid`, and apart from
-// `leaks` it takes the water as it lies, which water.tests checks.
+// `leaks` and `ponds` it takes the water as it lies, which `expect_water` checks.
 import ./aims { Goal }
 import ./drainage { Drainage, Heights }
 import ./fixtures { waterscape }
@@ -31,6 +31,51 @@ pub fn hollows_at(land: Drainage, starts: [Cell]) -> Set<Cell> {
 }
 
 fn depth(land: Drainage, cell: Cell) -> Int { land.brim[cell] - land.sills[cell] }
+
+// Where water runs, and the level of each cell of pond, given the levels that there were before.
+pub fn ponds(
+  heights: Heights,
+  springs: [Cell],
+  had: Map<Cell, Int>,
+) -> (List<Cell>, Map<Cell, Int>) {
+  land = drainage.drain(heights)
+  courses = springs.flat_map(spring => land.course(spring))
+  running = Set.of(courses.filter(cell => depth(land, cell) == 0)).keys().sorted()
+  fed = hollows_at(land, courses + running.flat_map(cell => copy grid.neighbors(cell)))
+  var levels = Map.of(fed.keys(), cell => (cell, land.brim[cell]))
+
+  // The highest kept water spreads first, and holds whatever it covers.
+  kept = had.map((cell, level) => (min(level, land.brim[cell]), cell))
+  for (level, start) in kept.sorted().reversed() {
+    var waiting: List<Cell> = [start]
+    while waiting.pop() is some(cell) {
+      if heights[cell] >= level or levels.has(cell) { continue }
+      levels[cell] = level
+      waiting.extend(grid.neighbors(cell))
+    }
+  }
+
+  (running, levels)
+}
+
+// Checks every cell after one change, in which ponds that nothing feeds should fall this far.
+pub fn expect_water(before: World, after: World, fall: Int = 0) {
+  had = Map.of_pairs(waterscape(before.water).1.map((cell, level) => (cell, level - fall)))
+  heights = sills(after)
+  (running, levels) = ponds(heights, after.valley.springs, had)
+  expect waterscape(after.water) == (running, levels)
+
+  var is_damp = [false; cell_count]
+  for cell, level in levels {
+    for next in grid.neighbors(cell) {
+      if heights[next] <= level + 10 { is_damp[next] = true }
+    }
+  }
+
+  for cell, wetness in after.water.cells {
+    expect after.water.is_wet(cell) or (wetness is :marsh) == is_damp[cell]
+  }
+}
 
 // A stream spills where it last comes out of standing water at that level. Returns 0 elsewhere.
 fn spill_loudness(land: Drainage, course: [Cell], cell: Cell) -> Int {
@@ -79,9 +124,10 @@ pub fn is_spare(world: World, dam: Cell) -> Bool {
     not world.water.is_wet(next) or lowered[next] + world.water.depth(next) < lowered[dam]
   })
 
+  now = waterscape(world.water)
   not world.pipes.has(dam)
     and (world.water.is_pond(dam) or is_clear)
-    and waterscape(Water.settle(lowered, world.valley.springs)) == waterscape(world.water)
+    and ponds(lowered, world.valley.springs, now.1) == now
 }
 
 pub fn has_stick(world: World, cell: Cell) -> Bool {
@@ -210,20 +256,20 @@ pub fn next_mouth(world: World, cell: Cell) -> Int {
   max(above - 5, world.valley.ground[cell])
 }
 
-// Returns what follows this dawn. `world` is as the night left it.
-pub fn Tally.dawn(edit self, world: World, goal: Goal) -> Phase {
+// Returns what follows this dawn. `world` is as the night left it, and `water` as the dawn has.
+pub fn Tally.dawn(edit self, world: World, water: Water, goal: Goal) -> Phase {
   cells = List.filled_by(cell_count, cell => Cell(cell))
-  wet = cells.filter(cell => world.water.is_wet(cell))
+  wet = cells.filter(cell => water.is_wet(cell))
   @cuttings += 1
   for willow in @willows {
     is_watered = wet.any(cell => grid.distance(cell, willow) <= 2)
-    if is_watered and world.timber.dams[willow] == 0 and world.water.depth(willow) < 30 {
+    if is_watered and world.timber.dams[willow] == 0 and water.depth(willow) < 30 {
       @sticks += min(2, 6 - world.timber.standing[willow])
     }
   }
 
-  wetland = cells.count(cell => world.water.depth(cell) > 0 or world.water.cells[cell] is :marsh)
-  is_good = wetland >= goal.wetland and 40 <= world.water.depth(world.valley.entrance) <= 70
+  wetland = cells.count(cell => water.depth(cell) > 0 or water.cells[cell] is :marsh)
+  is_good = wetland >= goal.wetland and 40 <= water.depth(world.valley.entrance) <= 70
   is_muddy = wet.any(cell => world.valley.terrain[cell] is :lane)
   @dawns.push(if is_muddy { :muddy } else if is_good { :good } else { :poor })
 

@@ -1,4 +1,5 @@
-// Where the water lies once it has settled: the stream, and the ponds on its way and beside it.
+// Where the water lies once it has settled: the stream, the ponds on its way and beside it, and
+// those that it has left behind.
 import ./drainage { Drainage, Heights }
 import ./grid { Cell, cell_count }
 
@@ -19,10 +20,29 @@ pub data Run {
 
 const marsh_height = 10
 
-pub type Water { pub readonly drainage: Drainage, pub readonly cells: [Wetness; cell_count] }
-  // A pond is filled to its brim, no more and no less.
+// The level of the pond on each cell, if there is one.
+pub type Levels = [Int?; cell_count]
+
+pub const no_ponds: Levels = [none; cell_count]
+
+pub type Water {
+  pub readonly drainage: Drainage,
+  // The ponds that it settled from.
+  pub readonly earlier: Levels,
+  pub readonly cells: [Wetness; cell_count] = [:dry; cell_count],
+  // Whether a cell is under a pond that nothing feeds.
+  pub readonly is_kept: [Bool; cell_count] = [false; cell_count],
+}
+  // No pond stands above its brim.
   claim every cell in 0..cell_count {
-    if @cells[cell] is :pond(depth) { @drainage.sills[cell] + depth == @drainage.brim[cell] }
+    if @cells[cell] is :pond(depth) { 0 < depth <= @drainage.brim[cell] - @drainage.sills[cell] }
+  }
+
+  // One that's fed is filled to its brim, no more and no less.
+  claim every cell in 0..cell_count {
+    if @cells[cell] is :pond(depth) and not @is_kept[cell] {
+      @drainage.sills[cell] + depth == @drainage.brim[cell]
+    }
   }
 
 // Each cell beside this one that could hold water is under a pond.
@@ -38,21 +58,26 @@ spec fn are_ponds_whole(drainage: Drainage, cells: [Wetness]) -> Bool {
   }
 }
 
-// No hollow beside running water is dry, and a pond covers the whole of its hollow.
+// No hollow beside running water is dry, and a pond that's fed covers the whole of its hollow.
 pub spec fn Water.has_no_dry_hollow_beside_it(self) -> Bool {
   every cell in 0..cell_count {
-    if @is_wet(cell) { is_full_beside(@drainage, @cells, cell) }
+    if @cells[cell] is :stream(_) or @is_pond(cell) and not @is_kept[cell] {
+      every next in grid.neighbors(cell) {
+        if @drainage.sills[next] < @drainage.brim[next] { @is_pond(next) and not @is_kept[next] }
+      }
+    }
   }
 }
 
-pub fn Water.settle(sills: Heights, springs: [Cell]) -> Water {
-  claim result.drainage.sills == sills
+pub fn Water.settle(sills: Heights, springs: [Cell], earlier: Levels = no_ponds) -> Water {
+  claim result.drainage.sills == sills and result.earlier == earlier
   claim result.has_no_dry_hollow_beside_it()
 
-  var water = Water { drainage: drainage.drain(sills), cells: [:dry; cell_count] }
+  var water = Water { drainage: drainage.drain(sills), earlier }
   for spring in springs { water.pour(spring) }
 
   water.fill_side_pools()
+  water.keep_earlier_ponds()
   for cell in 0..cell_count {
     if water.cells[cell] is :dry and water.is_soaked(cell, sills[cell]) {
       water.cells[cell] = :marsh
@@ -86,7 +111,7 @@ fn Water.pour(edit self, spring: Cell) {
 }
 
 fn Water.run_over(edit self, cell: Cell, head: Int?) {
-  fall = @drainage.outflow[cell].map(next => @surface(cell) - @surface(next)) else 0
+  fall = @drainage.outflow[cell].map(next => @drainage.brim[cell] - @drainage.brim[next]) else 0
   @cells[cell] = :stream(match @cells[cell] {
     :stream(joined) => Run { flow: joined.flow + 1, fall, head: deeper(joined.head, head) }
     else => Run { flow: 1, fall, head }
@@ -149,7 +174,7 @@ fn Water.fill_pond(edit self, inlet: Cell) -> Int {
       or waiting.has(inlet)
       or @drainage.sills[inlet] >= @drainage.brim[inlet]
 
-    depth = @surface(cell) - @drainage.sills[cell]
+    depth = @drainage.brim[cell] - @drainage.sills[cell]
     if depth > 0 and not is_filled[cell] {
       is_filled[cell] = true
       @cells[cell] = :pond(depth)
@@ -161,12 +186,40 @@ fn Water.fill_pond(edit self, inlet: Cell) -> Int {
   deepest
 }
 
+// Water stays at its level as far as the rims let it, and spreads over anything lower. What's fed
+// is already at its brim, so this leaves it alone.
+fn Water.keep_earlier_ponds(edit self) {
+  var waiting = List<(Cell, Int)>()
+  for cell, had in @earlier {
+    if had is some(level) { waiting.push((cell, level)) }
+  }
+
+  while waiting.pop() is some((cell, offered)) {
+    level = min(offered, @drainage.brim[cell])
+    if level > @surface(cell) {
+      @cells[cell] = :pond(level - @drainage.sills[cell])
+      @is_kept[cell] = true
+      for next in grid.neighbors(cell) { waiting.push((next, level)) }
+    }
+  }
+}
+
 fn Water.is_soaked(self, cell: Cell, sill: Int) -> Bool {
   grid.neighbors(cell).any(next => @is_pond(next) and sill - @surface(next) <= marsh_height)
 }
 
-// The height of the water on a wet cell.
-pub fn Water.surface(self, cell: Cell) -> Int { @drainage.brim[cell] }
+// The height of the water on a cell, or else of its sill.
+pub fn Water.surface(self, cell: Cell) -> Int { @drainage.sills[cell] + @depth(cell) }
+
+// Where the ponds would stand if each fell this far.
+pub fn Water.levels(self, fall: Int = 0) -> Levels {
+  var levels = no_ponds
+  for cell in 0..cell_count {
+    if @is_pond(cell) { levels[cell] = @surface(cell) - fall }
+  }
+
+  levels
+}
 
 // Whether the same cells are running, and the same are under ponds at the same levels.
 pub fn Water.lies_like(self, other: Water) -> Bool {

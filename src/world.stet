@@ -6,10 +6,13 @@ import ./grid { Cell, cell_count }
 import ./sound { Leak }
 import ./timber { Carrier, Timber }
 import ./valley { Valley }
-import ./water { Water }
+import ./water { Levels, Water, no_ponds }
 
 // How far one stick, with its mud, raises a dam.
 pub const stick_height = 10
+
+// How far a pond that nothing feeds falls at each dawn.
+const dawn_fall = 5
 
 const aspen_sticks = 8
 
@@ -45,7 +48,7 @@ pub type World {
       == (@pipes.get(cell) else (@valley.ground[cell] + 10 * @timber.dams[cell]))
   }
 
-  claim @water == Water.settle(@water.drainage.sills, @valley.springs)
+  claim @water == Water.settle(@water.drainage.sills, @valley.springs, @water.earlier)
   claim @water.has_no_dry_hollow_beside_it()
   // Nor are the leaks.
   claim are_all_the_leaks(@leaks, @water, @stones, @pipes)
@@ -84,7 +87,7 @@ pub fn World.new(take valley: Valley) -> World {
 
   stones: Counts = List.filled(cell_count, 0)
   pipes = Map<Cell, Int>()
-  water = settle(valley, timber, pipes)
+  water = settle(valley, timber, pipes, no_ponds)
   World { leaks: listen(water, stones, pipes), valley, timber, trees, stones, pipes, water }
 }
 
@@ -97,13 +100,13 @@ pub fn World.crest(self, cell: Cell) -> Int {
 pub fn World.sill(self, cell: Cell) -> Int { @pipes.get(cell) else @crest(cell) }
 
 // This and `listen` take the parts of a World, which isn't whole again until both have been called.
-fn settle(valley: Valley, timber: Timber, pipes: Pipes) -> Water {
+fn settle(valley: Valley, timber: Timber, pipes: Pipes, earlier: Levels) -> Water {
   claim every cell in 0..cell_count {
     result.drainage.sills[cell]
       == (pipes.get(cell) else (valley.ground[cell] + 10 * timber.dams[cell]))
   }
 
-  claim result == Water.settle(result.drainage.sills, valley.springs)
+  claim result == Water.settle(result.drainage.sills, valley.springs, earlier)
   claim result.has_no_dry_hollow_beside_it()
 
   var sills = [0; cell_count]
@@ -111,7 +114,7 @@ fn settle(valley: Valley, timber: Timber, pipes: Pipes) -> Water {
     sills[cell] = pipes.get(cell) else (valley.ground[cell] + timber.dams[cell] * stick_height)
   }
 
-  Water.settle(sills, valley.springs)
+  Water.settle(sills, valley.springs, earlier)
 }
 
 fn listen(water: Water, stones: Counts, pipes: Pipes) -> List<Leak> {
@@ -149,7 +152,7 @@ pub fn World.has_spare_stick(self, cell: Cell) -> Bool {
   if @timber.dams[cell] == 0 or @pipes.has(cell) or not @is_drowned_or_clear(cell) { return false }
   var sills = copy @water.drainage.sills
   sills[cell] -= stick_height
-  Water.settle(sills, @valley.springs).lies_like(@water)
+  Water.settle(sills, @valley.springs, @water.levels()).lies_like(@water)
 }
 
 // Whether a dam's top stick is under a pond, or clear of the water beside it.
@@ -176,7 +179,7 @@ pub fn World.take_stick(edit self, carrier: Carrier, cell: Cell) {
     @timber.pick_up(carrier, cell)
   } else if @has_spare_stick(cell) {
     @timber.recover(carrier, cell)
-    @water = settle(@valley, @timber, @pipes)
+    @water = settle(@valley, @timber, @pipes, @water.levels())
 
     // These are the heights that `has_spare_stick` tried.
     spec before = (old @water).drainage.sills
@@ -196,7 +199,7 @@ pub fn World.lay_stick(edit self, carrier: Carrier, leak: Cell) {
   claim timber.is_changed_by((old @timber).loads, @timber.loads, carrier, -1)
 
   @timber.lay(carrier, leak)
-  @water = settle(@valley, @timber, @pipes)
+  @water = settle(@valley, @timber, @pipes, @water.levels())
   @leaks = listen(@water, @stones, @pipes)
 }
 
@@ -221,6 +224,8 @@ pub fn World.begin_day(edit self) {
       <= if @trees[cell] == :willow { 2 } else { 0 }
   }
 
+  @water = settle(@valley, @timber, @pipes, @water.levels(dawn_fall))
+  @leaks = listen(@water, @stones, @pipes)
   @cuttings += 1
   for cell in 0..cell_count {
     if @trees[cell] == :willow and @growth(cell) is :growing {
