@@ -227,10 +227,11 @@ fn expect_settled(world: World) {
   for cell, mouth in world.pipes {
     expect world.valley.ground[cell] <= mouth < sills[cell]
     expect not world.leaks.any(leak => leak.cell == cell)
-    sills[cell] = mouth
   }
 
-  expect world.water == Water.settle(sills, world.valley.springs, world.water.earlier)
+  water = world.water
+  expect water
+    == Water.settle(model.sills(world), world.valley.springs, water.weather, water.earlier)
   expect world.stones_in_hand() >= 0 and world.pipes_in_hand() >= 0
 }
 

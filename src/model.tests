@@ -9,12 +9,20 @@ import ./grid { Cell, cell_count }
 import ./season { Phase }
 import ./sound { Efforts, Leak }
 import ./water { Water }
+import ./weather { Weather }
 import ./world { Tool, World }
 
 pub fn sills(world: World) -> Heights {
   var heights = world.valley.ground
   for cell, sticks in world.timber.dams { heights[cell] += sticks * 10 }
-  for cell, mouth in world.pipes { heights[cell] = mouth }
+  for cell, mouth in world.pipes {
+    heights[cell] = if world.water.weather is :rain {
+      min(mouth + 15, heights[cell])
+    } else {
+      mouth
+    }
+  }
+
   heights
 }
 
@@ -36,13 +44,17 @@ fn depth(land: Drainage, cell: Cell) -> Int { land.brim[cell] - land.sills[cell]
 pub fn ponds(
   heights: Heights,
   springs: [Cell],
+  weather: Weather,
   had: Map<Cell, Int>,
 ) -> (List<Cell>, Map<Cell, Int>) {
   land = drainage.drain(heights)
-  courses = springs.flat_map(spring => land.course(spring))
+  courses = springs.filter(_ => weather != :drought).flat_map(spring => land.course(spring))
   running = Set.of(courses.filter(cell => depth(land, cell) == 0)).keys().sorted()
   fed = hollows_at(land, courses + running.flat_map(cell => copy grid.neighbors(cell)))
   var levels = Map.of(fed.keys(), cell => (cell, land.brim[cell]))
+  for cell in 0..cell_count {
+    if weather is :rain and depth(land, cell) > 0 { levels[cell] = land.brim[cell] }
+  }
 
   // The highest kept water spreads first, and holds whatever it covers.
   kept = had.map((cell, level) => (min(level, land.brim[cell]), cell))
@@ -62,7 +74,7 @@ pub fn ponds(
 pub fn expect_water(before: World, after: World, fall: Int = 0) {
   had = Map.of_pairs(waterscape(before.water).1.map((cell, level) => (cell, level - fall)))
   heights = sills(after)
-  (running, levels) = ponds(heights, after.valley.springs, had)
+  (running, levels) = ponds(heights, after.valley.springs, after.water.weather, had)
   expect waterscape(after.water) == (running, levels)
 
   var is_damp = [false; cell_count]
@@ -87,6 +99,8 @@ fn spill_loudness(land: Drainage, course: [Cell], cell: Cell) -> Int {
 }
 
 pub fn leaks(world: World) -> List<Leak> {
+  if world.water.weather is :drought { return [] }
+  extra = if world.water.weather is :rain { 2 } else { 0 }
   land = drainage.drain(sills(world))
   courses = world.valley.springs.map(spring => land.course(spring))
   var found = List<Leak>()
@@ -98,7 +112,7 @@ pub fn leaks(world: World) -> List<Leak> {
     fall = if cell % 40 == 39 { 0 } else { land.brim[cell] - lowest }
     noise = max(fall / 6, spill) + 4 * world.stones[cell]
     if noise > 0 and depth(land, cell) == 0 and not world.pipes.has(cell) {
-      found.push(Leak { cell, loudness: noise + spills.size - 1 })
+      found.push(Leak { cell, loudness: noise + spills.size - 1 + extra })
     }
   }
 
@@ -127,7 +141,7 @@ pub fn is_spare(world: World, dam: Cell) -> Bool {
   now = waterscape(world.water)
   not world.pipes.has(dam)
     and (world.water.is_pond(dam) or is_clear)
-    and ponds(lowered, world.valley.springs, now.1) == now
+    and ponds(lowered, world.valley.springs, world.water.weather, now.1) == now
 }
 
 pub fn has_stick(world: World, cell: Cell) -> Bool {
@@ -252,7 +266,7 @@ pub fn next_mouth(world: World, cell: Cell) -> Int {
   heights = sills(world)
   wet = grid.neighbors(cell).filter(next => world.water.is_wet(next))
   water = wet.map(next => heights[next] + world.water.depth(next)).max() else heights[cell]
-  above = if world.pipes.has(cell) { heights[cell] } else { min(water, heights[cell]) }
+  above = world.pipes.get(cell) else min(water, heights[cell])
   max(above - 5, world.valley.ground[cell])
 }
 

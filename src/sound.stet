@@ -1,6 +1,7 @@
 // How loud running water is, and which leak a beaver answers.
 import ./grid { Cell, cell_count }
 import ./water { Wetness }
+import ./weather { Weather }
 
 pub data Leak { cell: Cell, loudness: Int }
 
@@ -13,25 +14,31 @@ const spill_loudness = 4
 const head_per_loudness = 10
 
 const stone_loudness = 4
+const rain_loudness = 2
 
 // How many cells a sound carries for each unit of loudness.
 const carry = 4
 
 // The rule for loudness, in the numbers that NOTES.md gives.
-pub spec fn noise(wetness: Wetness, stones: Int) -> Int {
+pub spec fn noise(wetness: Wetness, stones: Int, weather: Weather) -> Int {
   :stream(run) = wetness else return 0
   alone = 4 * stones + max(run.fall / 6, if run.head is some(head) { 4 + head / 10 } else { 0 })
-  if alone > 0 { alone + run.flow - 1 } else { 0 }
+  if alone > 0 {
+    alone + run.flow - 1 + (if weather is :rain { 2 } else { 0 })
+  } else {
+    0
+  }
 }
 
-// Only running water makes a noise, and where two springs have met it makes a little more.
-pub fn loudness(wetness: Wetness, stones: Size) -> Int {
-  claim result == noise(wetness, stones)
+// Only running water makes a noise, and it makes more in rain, or where two springs have met.
+pub fn loudness(wetness: Wetness, stones: Size, weather: Weather = :fair) -> Int {
+  claim result == noise(wetness, stones, weather)
 
   :stream(run) = wetness else return 0
   spill = run.head.map(head => spill_loudness + head / head_per_loudness) else 0
   splash = max(run.fall / fall_per_loudness, spill) + stones * stone_loudness
-  if splash > 0 { splash + run.flow - 1 } else { 0 }
+  swell = if weather is :rain { rain_loudness } else { 0 }
+  if splash > 0 { splash + run.flow - 1 + swell } else { 0 }
 }
 
 pub fn Leak.earshot(self) -> Int { @loudness * carry }

@@ -121,7 +121,7 @@ fn World.set_pipe_below(edit self, cell: Cell, height: Int) {
   proved require @pipes.has(cell) or @pipes.size < 3
 
   @pipes[cell] = max(height - pipe_step, @valley.ground[cell])
-  @water = settle(@valley, @timber, @pipes, @water.levels())
+  @water = settle(@valley, @timber, @pipes, @water.weather, @water.levels())
   @leaks = listen(@water, @stones, @pipes)
 }
 
@@ -147,7 +147,7 @@ fn World.lift(edit self, cell: Cell) {
     @stones[cell] -= 1
   } else if @pipes.has(cell) {
     _ = @pipes.swap_remove(cell)
-    @water = settle(@valley, @timber, @pipes, @water.levels())
+    @water = settle(@valley, @timber, @pipes, @water.weather, @water.levels())
   } else {
     fail Refusal.nothing_to_lift
   }

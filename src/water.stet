@@ -2,6 +2,7 @@
 // those that it has left behind.
 import ./drainage { Drainage, Heights }
 import ./grid { Cell, cell_count }
+import ./weather { Weather }
 
 pub type Wetness =
   | dry
@@ -27,7 +28,8 @@ pub const no_ponds: Levels = [none; cell_count]
 
 pub type Water {
   pub readonly drainage: Drainage,
-  // The ponds that it settled from.
+  // The weather that it settled in, and the ponds that it settled from.
+  pub readonly weather: Weather,
   pub readonly earlier: Levels,
   pub readonly cells: [Wetness; cell_count] = [:dry; cell_count],
   // Whether a cell is under a pond that nothing feeds.
@@ -69,14 +71,22 @@ pub spec fn Water.has_no_dry_hollow_beside_it(self) -> Bool {
   }
 }
 
-pub fn Water.settle(sills: Heights, springs: [Cell], earlier: Levels = no_ponds) -> Water {
-  claim result.drainage.sills == sills and result.earlier == earlier
+pub fn Water.settle(
+  sills: Heights,
+  springs: [Cell],
+  weather: Weather = :fair,
+  earlier: Levels = no_ponds,
+) -> Water {
+  claim result.drainage.sills == sills and result.weather == weather and result.earlier == earlier
   claim result.has_no_dry_hollow_beside_it()
 
-  var water = Water { drainage: drainage.drain(sills), earlier }
-  for spring in springs { water.pour(spring) }
+  var water = Water { drainage: drainage.drain(sills), weather, earlier }
+  if weather is not :drought {
+    for spring in springs { water.pour(spring) }
+  }
 
   water.fill_side_pools()
+  if weather is :rain { water.fill_every_hollow() }
   water.keep_earlier_ponds()
   for cell in 0..cell_count {
     if water.cells[cell] is :dry and water.is_soaked(cell, sills[cell]) {
@@ -146,6 +156,13 @@ fn Water.fill_side_pools(edit self) {
 
       if not @is_pond(next) { _ = @fill_pond(next) }
     }
+  }
+}
+
+fn Water.fill_every_hollow(edit self) {
+  for cell in 0..cell_count {
+    depth = @drainage.brim[cell] - @drainage.sills[cell]
+    if depth > 0 { @cells[cell] = :pond(depth) }
   }
 }
 

@@ -134,18 +134,18 @@ fn ditch(floor: [Int]) -> Heights {
 test "kept water spreads over lower cells, and the higher of two levels holds" {
   var earlier = no_ponds
   (earlier[at(10, 5)], earlier[at(12, 5)]) = each((60, 40), (40, 60))
-  water = Water.settle(ditch([20, 30, 20, 60, 0]), [], earlier)
+  water = Water.settle(ditch([20, 30, 20, 60, 0]), [], :fair, earlier)
   expect water.cells[at(10, 5)..at(15, 5)] == [:pond(40), :pond(30), :pond(40), :marsh, :dry]
 }
 
 test "kept water falls to its lowest rim, and nothing runs over that" {
   var earlier = no_ponds
   earlier[at(10, 5)] = 130
-  water = Water.settle(ditch([20]), [], earlier)
+  water = Water.settle(ditch([20]), [], :fair, earlier)
   expect fixtures.waterscape(water) == ([], Map.of_pairs([(at(10, 5), 100)]))
 }
 
-test "whatever water there was, it's kept as in a plain model" (seed: u64) {
+test "whatever water there was, it settles as in a plain model, in any weather" (seed: u64) {
   sills = rough_trough(seed)
   var rng = random.new(~seed), earlier = no_ponds, had = Map<Cell, Int>()
   for _ in 0..100 {
@@ -155,7 +155,8 @@ test "whatever water there was, it's kept as in a plain model" (seed: u64) {
     had[cell] = level
   }
 
-  water = Water.settle(sills, two_springs, earlier)
-  expect fixtures.waterscape(water) == model.ponds(sills, two_springs, had)
-  expect spills(water) == spills(Water.settle(sills, two_springs))
+  weather = each(Weather.all)
+  water = Water.settle(sills, two_springs, weather, earlier)
+  expect fixtures.waterscape(water) == model.ponds(sills, two_springs, weather, had)
+  expect spills(water) == spills(Water.settle(sills, two_springs, weather))
 }

@@ -7,12 +7,16 @@ import ./sound { Leak }
 import ./timber { Carrier, Timber }
 import ./valley { Valley }
 import ./water { Levels, Water, no_ponds }
+import ./weather { Weather }
 
 // How far one stick, with its mud, raises a dam.
 pub const stick_height = 10
 
 // How far a pond that nothing feeds falls at each dawn.
 const dawn_fall = 5
+
+// Rain backs up a pipe, as if its mouth were this much higher.
+const rain_backup = 15
 
 const aspen_sticks = 8
 
@@ -45,10 +49,11 @@ pub type World {
   // The water is never out of date. It has settled over the dams and pipes as they are now.
   claim every cell in 0..cell_count {
     @water.drainage.sills[cell]
-      == (@pipes.get(cell) else (@valley.ground[cell] + 10 * @timber.dams[cell]))
+      == sill_in(@water.weather, @valley.ground[cell] + 10 * @timber.dams[cell], @pipes.get(cell))
   }
 
-  claim @water == Water.settle(@water.drainage.sills, @valley.springs, @water.earlier)
+  claim @water
+    == Water.settle(@water.drainage.sills, @valley.springs, @water.weather, @water.earlier)
   claim @water.has_no_dry_hollow_beside_it()
   // Nor are the leaks.
   claim are_all_the_leaks(@leaks, @water, @stones, @pipes)
@@ -66,6 +71,11 @@ pub type World {
   claim every method except [begin_day] { @timber.total() == (old @timber).total() }
   claim every method { @valley == old @valley }
 
+spec fn sill_in(weather: Weather, crest: Int, pipe: Int?) -> Int {
+  mouth = pipe else return crest
+  if weather is :rain { min(mouth + 15, crest) } else { mouth }
+}
+
 // Every cell that makes a noise is listed, with its loudness, and no other is.
 spec fn are_all_the_leaks(leaks: [Leak], water: Water, stones: Counts, pipes: Pipes) -> Bool {
   are_true = every leak in leaks { 0 < leak.loudness == noise(water, stones, pipes, leak.cell) }
@@ -75,7 +85,7 @@ spec fn are_all_the_leaks(leaks: [Leak], water: Water, stones: Counts, pipes: Pi
 }
 
 spec fn noise(water: Water, stones: Counts, pipes: Pipes, cell: Cell) -> Int {
-  if pipes.has(cell) { 0 } else { sound.noise(water.cells[cell], stones[cell]) }
+  if pipes.has(cell) { 0 } else { sound.noise(water.cells[cell], stones[cell], water.weather) }
 }
 
 pub fn World.new(take valley: Valley) -> World {
@@ -87,7 +97,7 @@ pub fn World.new(take valley: Valley) -> World {
 
   stones: Counts = List.filled(cell_count, 0)
   pipes = Map<Cell, Int>()
-  water = settle(valley, timber, pipes, no_ponds)
+  water = settle(valley, timber, pipes, :fair, no_ponds)
   World { leaks: listen(water, stones, pipes), valley, timber, trees, stones, pipes, water }
 }
 
@@ -96,25 +106,33 @@ pub fn World.crest(self, cell: Cell) -> Int {
   @valley.ground[cell] + @timber.dams[cell] * stick_height
 }
 
-// The height that water has to reach to cross a cell.
+// The height that water has to reach to cross a cell, unless rain has backed up its pipe.
 pub fn World.sill(self, cell: Cell) -> Int { @pipes.get(cell) else @crest(cell) }
 
 // This and `listen` take the parts of a World, which isn't whole again until both have been called.
-fn settle(valley: Valley, timber: Timber, pipes: Pipes, earlier: Levels) -> Water {
+fn settle(
+  valley: Valley,
+  timber: Timber,
+  pipes: Pipes,
+  weather: Weather,
+  earlier: Levels,
+) -> Water {
   claim every cell in 0..cell_count {
     result.drainage.sills[cell]
-      == (pipes.get(cell) else (valley.ground[cell] + 10 * timber.dams[cell]))
+      == sill_in(weather, valley.ground[cell] + 10 * timber.dams[cell], pipes.get(cell))
   }
 
-  claim result == Water.settle(result.drainage.sills, valley.springs, earlier)
+  claim result == Water.settle(result.drainage.sills, valley.springs, weather, earlier)
   claim result.has_no_dry_hollow_beside_it()
 
   var sills = [0; cell_count]
   for cell in 0..cell_count {
-    sills[cell] = pipes.get(cell) else (valley.ground[cell] + timber.dams[cell] * stick_height)
+    crest = valley.ground[cell] + timber.dams[cell] * stick_height
+    sill = pipes.get(cell) else crest
+    sills[cell] = if weather is :rain { min(sill + rain_backup, crest) } else { sill }
   }
 
-  Water.settle(sills, valley.springs, earlier)
+  Water.settle(sills, valley.springs, weather, earlier)
 }
 
 fn listen(water: Water, stones: Counts, pipes: Pipes) -> List<Leak> {
@@ -122,7 +140,7 @@ fn listen(water: Water, stones: Counts, pipes: Pipes) -> List<Leak> {
 
   var leaks = List<Leak>()
   for cell in 0..cell_count {
-    loudness = sound.loudness(water.cells[cell], stones[cell])
+    loudness = sound.loudness(water.cells[cell], stones[cell], water.weather)
     if loudness > 0 and not pipes.has(cell) { leaks.push(Leak { cell, loudness }) }
   }
 
@@ -135,7 +153,11 @@ pub fn World.loudness(self, cell: Cell) -> Int {
   claim if @pipes.has(cell) { result == 0 }
   claim result == @noise_at(cell)
 
-  if @pipes.has(cell) { 0 } else { sound.loudness(@water.cells[cell], @stones[cell]) }
+  if @pipes.has(cell) {
+    0
+  } else {
+    sound.loudness(@water.cells[cell], @stones[cell], @water.weather)
+  }
 }
 
 // Beavers are never drawn to a pipe, a pond or dry land.
@@ -152,7 +174,7 @@ pub fn World.has_spare_stick(self, cell: Cell) -> Bool {
   if @timber.dams[cell] == 0 or @pipes.has(cell) or not @is_drowned_or_clear(cell) { return false }
   var sills = copy @water.drainage.sills
   sills[cell] -= stick_height
-  Water.settle(sills, @valley.springs, @water.levels()).lies_like(@water)
+  Water.settle(sills, @valley.springs, @water.weather, @water.levels()).lies_like(@water)
 }
 
 // Whether a dam's top stick is under a pond, or clear of the water beside it.
@@ -179,7 +201,7 @@ pub fn World.take_stick(edit self, carrier: Carrier, cell: Cell) {
     @timber.pick_up(carrier, cell)
   } else if @has_spare_stick(cell) {
     @timber.recover(carrier, cell)
-    @water = settle(@valley, @timber, @pipes, @water.levels())
+    @water = settle(@valley, @timber, @pipes, @water.weather, @water.levels())
 
     // These are the heights that `has_spare_stick` tried.
     spec before = (old @water).drainage.sills
@@ -199,7 +221,7 @@ pub fn World.lay_stick(edit self, carrier: Carrier, leak: Cell) {
   claim timber.is_changed_by((old @timber).loads, @timber.loads, carrier, -1)
 
   @timber.lay(carrier, leak)
-  @water = settle(@valley, @timber, @pipes, @water.levels())
+  @water = settle(@valley, @timber, @pipes, @water.weather, @water.levels())
   @leaks = listen(@water, @stones, @pipes)
 }
 
@@ -214,6 +236,11 @@ pub fn World.growth(self, cell: Cell) -> Growth {
   :too_dry
 }
 
+pub fn World.begin_night(edit self, weather: Weather) {
+  @water = settle(@valley, @timber, @pipes, weather, @water.levels())
+  @leaks = listen(@water, @stones, @pipes)
+}
+
 pub fn World.begin_day(edit self) {
   // The only new sticks are on willows, and none is moved or lost.
   claim @timber.dams == old @timber.dams and @timber.loose == old @timber.loose
@@ -224,7 +251,7 @@ pub fn World.begin_day(edit self) {
       <= if @trees[cell] == :willow { 2 } else { 0 }
   }
 
-  @water = settle(@valley, @timber, @pipes, @water.levels(dawn_fall))
+  @water = settle(@valley, @timber, @pipes, @water.weather, @water.levels(dawn_fall))
   @leaks = listen(@water, @stones, @pipes)
   @cuttings += 1
   for cell in 0..cell_count {

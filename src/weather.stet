@@ -1,0 +1,3 @@
+// Weather begins at nightfall, and lasts until the next.
+
+pub type Weather = fair | rain | drought
