@@ -20,7 +20,7 @@ pub data App {
 }
 
 pub fn App.new(level: Level) -> App {
-  season = Season.new(level.valley(), level.goal())
+  season = Season.new(level.valley(), level.goal(), level.calendar())
   App { level, cursor: season.world.valley.entrance, season }
 }
 

@@ -8,6 +8,7 @@ import ./season { Season }
 import ./timber { family_size }
 import ./valley { Valley }
 import ./water { Water }
+import ./weather { Calendar, always_fair }
 import ./world { Tool }
 
 // Returns a beaver that has worked from the lodge until it first holds a stick.
@@ -256,8 +257,8 @@ test "the rules hold whatever the player does" (seed: u64, level: Level) {
 // Plays a Season, and checks each move, tick and dawn against the model.
 type Referee { season: Season, tally: Tally, leaks: List<Leak> }
 
-fn Referee.new(valley: Valley, goal: Goal) -> Referee {
-  season = Season.new(valley, goal)
+fn Referee.new(valley: Valley, goal: Goal, calendar: Calendar = always_fair) -> Referee {
+  season = Season.new(valley, goal, calendar)
   Referee {
     tally: Tally { sticks: 8 * valley.aspens.size },
     leaks: model.leaks(season.world),
@@ -319,7 +320,10 @@ fn Referee.tick(edit self, tick: Int) {
 // `meddle` gets a turn before each tick.
 fn Referee.play_night(edit self, meddle: fn(edit Referee, Int)) {
   places = @season.beavers.map(member => member.cell)
+  day = copy @season.world
   @season.begin_night()
+  model.expect_water(day, @season.world)
+  @leaks = model.leaks(@season.world)
   expect @season.beavers.map(member => member.cell) == places
   expect @season.beavers.map(member => Int(member.id)) == [0, 1, 2, 3]
   @expect_nothing_lost()
@@ -350,14 +354,19 @@ fn Referee.play_at_random(edit self, seed: u64) {
 
 test "they hold through late nights and dawns, and nothing is lost" (seed: u64, level: Level) {
   set_time_limit(120s)
-  var referee = Referee.new(level.valley(), Goal { ..level.goal(), nights: 3 })
+
+  // A level's own weather begins too late for three nights.
+  (rain, drought) = if seed % 2 == 0 { (2, 3) } else { (3, 2) }
+  early = Calendar { rain: [rain], drought: [drought] }
+  calendar = if level.calendar() == always_fair { always_fair } else { early }
+  var referee = Referee.new(level.valley(), Goal { ..level.goal(), nights: 3 }, calendar)
   referee.play_at_random(seed)
 }
 
 test "they hold to the end of a whole season" {
   set_time_limit(120s)
   level = each(Level.all)
-  var referee = Referee.new(level.valley(), level.goal())
+  var referee = Referee.new(level.valley(), level.goal(), level.calendar())
   referee.play_at_random(u64(each(0..4)))
 }
 

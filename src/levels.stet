@@ -1,11 +1,15 @@
-// The valleys that can be played. valley.stet says what the marks on a map mean.
+// The games that can be played. valley.stet says what the marks on a map mean.
 import ./aims { Goal }
 import ./valley { Valley }
+import ./weather { Calendar, always_fair }
 
-pub table Level | title: Str     | wetland: Int | nights: Int | map: Str {
-  aspen_bottom  | "Aspen Bottom" | 220          | 20          | aspen_bottom_map
-  two_brooks    | "Two Brooks"   | 280          | 20          | two_brooks_map
-  bare_moor     | "Bare Moor"    | 230          | 24          | bare_moor_map
+pub table Level           | title: Str     | wetland: Int | nights: Int | map: Str {
+  aspen_bottom            | "Aspen Bottom" | 220          | 20          | aspen_bottom_map
+  two_brooks              | "Two Brooks"   | 280          | 20          | two_brooks_map
+  bare_moor               | "Bare Moor"    | 230          | 24          | bare_moor_map
+  aspen_bottom_in_weather | "Aspen Bottom" | 220          | 20          | aspen_bottom_map
+  two_brooks_in_weather   | "Two Brooks"   | 280          | 20          | two_brooks_map
+  bare_moor_in_weather    | "Bare Moor"    | 230          | 24          | bare_moor_map
 }
 
 pub fn Level.blurb(self) -> Str {
@@ -13,6 +17,17 @@ pub fn Level.blurb(self) -> Str {
     :aspen_bottom => "Two meadows, and timber to spare."
     :two_brooks => "A loud meeting of waters, and a low lane."
     :bare_moor => "Hardly a tree. You'll need willows."
+    :aspen_bottom_in_weather | :two_brooks_in_weather | :bare_moor_in_weather =>
+      "With rain and drought."
+  }
+}
+
+pub fn Level.calendar(self) -> Calendar {
+  match self {
+    :aspen_bottom | :two_brooks | :bare_moor => always_fair
+    :aspen_bottom_in_weather => Calendar { rain: [6, 9, 15, 18], drought: [11, 12, 16, 20] }
+    :two_brooks_in_weather => Calendar { rain: [4, 9, 10, 15, 18], drought: [6, 12, 13, 17] }
+    :bare_moor_in_weather => Calendar { rain: [5, 11, 17, 22], drought: [8, 13, 14, 19, 20, 24] }
   }
 }
 

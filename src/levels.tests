@@ -1,7 +1,8 @@
 import ./aims { Outcome, Survey }
+import ./games { after, figures, go_on, opening }
 import ./grid { at }
 import ./season { Season }
-import ./world { Tool }
+import ./fixtures
 
 test "a new valley drains everywhere, and its lodge is beside its entrance" {
   valley = each(Level.all).valley()
@@ -9,22 +10,6 @@ test "a new valley drains everywhere, and its lodge is beside its entrance" {
   for cell, height in valley.ground {
     expect height == 0 or grid.neighbors(cell).any(next => valley.ground[next] < height)
   }
-}
-
-// In `moves`, n is a night, and s30,9 is the key s at column 30 of row 9.
-fn after(level: Level, moves: Str) -> Season {
-  var season = Season.new(level.valley(), level.goal())
-  for move in moves.words() {
-    if move == "n" {
-      season.skip_to_dawn()
-      continue
-    }
-
-    [x, y] = move[1..].split(',').filter_map(number => number.to_int()) else panic("a bad move")
-    season.use_tool(tool_for(move[0]) else panic("a bad key"), at(x, y))
-  }
-
-  season
 }
 
 // Makes the moves, and then lets nights pass until the season ends.
@@ -36,31 +21,38 @@ fn play(level: Level, moves: Str) -> Outcome {
   }
 }
 
-table tool_for(key: u8) -> Tool? {
-  's'  => :stone
-  'w'  => :willow
-  'p'  => :pipe
-  'x'  => :lift
-  else => none
+table solution(level: Level) -> Str {
+  :aspen_bottom            => "s30,9 n n n n p30,9 x30,9 s12,8 s12,8"
+  :two_brooks              => "s35,9 s35,9 n n n n p35,9 p35,9 x35,9 x35,9 s20,8 n n n n x20,8 p20,8"
+  :bare_moor               => bare_moor_solution
+  :aspen_bottom_in_weather => aspen_weather_solution
+  :two_brooks_in_weather   => brooks_weather_solution
+  :bare_moor_in_weather    => moor_weather_solution
 }
 
-table solution(level: Level) -> Str {
-  :aspen_bottom => "s30,9 n n n n p30,9 x30,9 s12,8 s12,8"
-  :two_brooks   => "s35,9 s35,9 n n n n p35,9 p35,9 x35,9 x35,9 s20,8 n n n n x20,8 p20,8"
-  :bare_moor    => bare_moor_solution
-}
+const aspen_weather_solution = """
+  {opening} p30,9 p30,9 p30,9 n
+  n x30,9 p30,9 p30,9 n p30,9 n x30,9 p30,9 n x30,9 n
+  """
+
+const brooks_weather_solution = """
+  s35,9 s35,9 n n n n p35,9 p35,9 x35,9 x35,9 s20,8 n n
+  p35,9 p35,9 p35,9 n n n p20,8 n x35,9 p35,9 n
+  """
+
+const moor_weather_solution = "{bare_moor_solution}{" n".repeat(16)} x31,9 n"
 
 const bare_moor_solution = """
   s31,9 w27,11 w29,6 n w25,12 n w24,5 n w22,10 n w22,6 n n n
   x31,9 p31,9 s11,5 s11,5 s11,5
   """
 
-test "every valley can be won" {
+test "every game can be won" {
   level = each(Level.all)
   expect play(level, solution(level)) == :won
 }
 
-test "no valley is won by leaving the beavers alone" { expect play(each(Level.all), "") != :won }
+test "no game is won by leaving the beavers alone" { expect play(each(Level.all), "") != :won }
 
 test "a pond that's never piped floods the lane" { expect play(:aspen_bottom, "s30,9") == :evicted }
 
@@ -106,4 +98,89 @@ test "the beavers leave a dry stick that keeps the stream on its course, and fet
 test "the lodge's pond keeps its water when the stream turns aside" {
   season = after(:two_brooks, "n p19,9 n x19,9 n p20,10 n n s35,9 s36,9 n s30,7 n")
   expect Survey.of(season.world) is Survey { wetland: 227, entrance_depth: 32, .. }
+}
+
+test "games 4 to 6 have the valleys and goals of games 1 to 3" {
+  first = each(0..3)
+  (fair, other) = (Level.all[first], Level.all[first + 3])
+  expect other.title == fair.title and other.map == fair.map and other.goal() == fair.goal()
+}
+
+test "each night brings its game's weather, which lasts until the next nightfall" {
+  (level, nights) = each(
+    (Level.aspen_bottom, "ffffffffffffffffffff"),
+    (Level.two_brooks, "ffffffffffffffffffff"),
+    (Level.bare_moor, "ffffffffffffffffffffffff"),
+    (Level.aspen_bottom_in_weather, "fffffrffrfddffrdfrfd"),
+    (Level.two_brooks_in_weather, "fffrfdffrrfddfrfdrff"),
+    (Level.bare_moor_in_weather, "ffffrffdffrfddffrfddfrfd"),
+  )
+
+  // Nothing happens in the trough, so the game lasts the whole season.
+  var season = Season.new(fixtures.trough(), level.goal(), level.calendar()), present = nights[0]
+  for initial in nights.bytes {
+    expect season.world.water.weather.name[0] == present
+    season.begin_night()
+    expect season.world.water.weather.name[0] == initial
+    season.skip_to_dawn()
+    present = initial
+  }
+
+  expect season.phase == :over(:out_of_time) and season.score.nights == nights.size
+}
+
+test "the beavers build in the rain, and flood the lane" {
+  var season = after(:aspen_bottom_in_weather, opening)
+  expect figures(season.world) == "157 46 dry"
+  go_on(edit season, "n")
+  expect figures(season.world) == "181 53 wet"
+}
+
+test "ponds fall in a drought and fill after it, and waiting out the weather loses" {
+  var season = after(:aspen_bottom_in_weather, "{opening} n n n n n")
+  expect figures(season.world) == "207 46 dry"
+  for expected in ["191 41 dry", "163 36 dry"] {
+    go_on(edit season, "n")
+    expect figures(season.world) == expected and season.world.leaks.is_empty()
+    expect not season.world.water.cells.any(wetness => wetness is :stream(_))
+  }
+
+  go_on(edit season, "n")
+  expect figures(season.world) == "209 46 dry"
+  go_on(edit season, "n n n n n")
+  expect season.phase == :over(:evicted) and season.score.nights == 18
+}
+
+test "water that a pipe lets out in a drought doesn't come back when it's picked up" {
+  var season = after(:aspen_bottom_in_weather, "{opening} n n n n n n")
+  for (move, depth) in [("p30,9", 41), ("p30,9", 36), ("x30,9", 36), ("n", 31)] {
+    go_on(edit season, move)
+    expect Survey.of(season.world).entrance_depth == depth
+  }
+}
+
+test "a pond that's lowered before the rain keeps off the lane" {
+  var season = after(:aspen_bottom_in_weather, "{opening} p30,9 p30,9 p30,9")
+  expect Survey.of(season.world).entrance_depth == 31 and season.world.loudness(at(35, 10)) == 3
+  go_on(edit season, "n")
+  expect figures(season.world) == "187 46 dry" and season.world.loudness(at(35, 10)) == 5
+}
+
+test "games 4 and 5 are won in eleven nights" {
+  (level, expected, muddy_dawns) = each(
+    (Level.aspen_bottom_in_weather, "223 45 dry", 0),
+    (Level.two_brooks_in_weather, "280 47 dry", 1),
+  )
+  season = after(level, solution(level))
+  expect season.phase == :over(:won) and season.score.nights == 11
+  expect figures(season.world) == expected and season.score.muddy_dawns == muddy_dawns
+}
+
+test "the moor's last drought loses the game, unless the pipe is picked up first" {
+  var season = after(:bare_moor_in_weather, bare_moor_solution + " n".repeat(16))
+  var waited = copy season
+  go_on(edit waited, "n")
+  expect waited.phase == :over(:out_of_time)
+  go_on(edit season, "x31,9 n")
+  expect season.phase == :over(:won) and figures(season.world) == "234 63 dry"
 }

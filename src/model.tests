@@ -251,7 +251,7 @@ pub fn Tally.use_tool(edit self, world: World, tool: Tool, cell: Cell) -> Bool {
       @cuttings -= 1
       @willows.push(cell)
     }
-    :pipe if @pipes.has(cell) => return sills(world)[cell] > valley.ground[cell]
+    :pipe if @pipes.has(cell) => return world.pipes.get(cell) != valley.ground[cell]
     :pipe if has_dam and @pipes.size < 3 => @pipes.push(cell)
     :lift if @stones.find(cell) is some(position) => _ = @stones.remove(position)
     :lift if @pipes.find(cell) is some(position) => _ = @pipes.remove(position)

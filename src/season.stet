@@ -4,6 +4,7 @@ import ./beaver { Beaver }
 import ./grid { Cell }
 import ./timber { family_size }
 import ./valley { Valley }
+import ./weather { Calendar, always_fair }
 import ./world { Tool, World }
 
 pub const night_ticks = 130
@@ -17,6 +18,7 @@ pub type Season {
   pub readonly world: World,
   pub readonly beavers: List<Beaver>,
   pub readonly goal: Goal,
+  pub readonly calendar: Calendar,
   pub readonly score: Score = Score.new(),
   pub readonly phase: Phase = :day,
 }
@@ -24,7 +26,7 @@ pub type Season {
   claim if @phase == :over(:won) { @score.good_dawns >= 3 and aims.are_all_met(@world, @goal) }
   // No game goes on after it should have been won or lost.
   claim @phase is :over(_) or @score.good_dawns < 3 and @score.muddy_dawns < 3
-  claim every method { @goal == old @goal }
+  claim every method { @goal == old @goal and @calendar == old @calendar }
   claim every method except [tick, skip_to_dawn, dawn] { @score == old @score }
   claim every method except [use_tool] {
     @world.stones == (old @world).stones and identical(@world.pipes, (old @world).pipes)
@@ -45,12 +47,16 @@ spec fn Season.verdict(self) -> Phase {
   if @score.nights >= @goal.nights { :over(:out_of_time) } else { :day }
 }
 
-pub fn Season.new(take valley: Valley, goal: Goal) -> Season {
+pub fn Season.new(
+  take valley: Valley,
+  goal: Goal,
+  take calendar: Calendar = always_fair,
+) -> Season {
   claim result.score.nights == 0 and result.score.good_dawns == 0 and result.score.muddy_dawns == 0
-  claim result.phase == :day and result.goal == goal
+  claim result.phase == :day and result.goal == goal and result.calendar == calendar
 
   beavers = List.filled_by(family_size, id => Beaver.new(id, valley.entrance))
-  Season { world: World.new(valley), beavers, goal }
+  Season { world: World.new(valley), beavers, goal, calendar }
 }
 
 spec fn things_on(world: World, cell: Cell) -> Int {
@@ -71,6 +77,7 @@ pub fn Season.use_tool(edit self, tool: Tool, cell: Cell) {
 pub fn Season.begin_night(edit self) {
   if @phase is not :day { return }
   @phase = :night(0)
+  @world.begin_night(@calendar.weather_on(@score.nights + 1))
   for edit beaver in @beavers { beaver = Beaver.new(beaver.id, beaver.cell) }
 }
 

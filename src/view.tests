@@ -1,5 +1,6 @@
 // A Session runs the view with no terminal.
 import ./advice
+import ./levels
 
 type Player { app: App, session: ui.Session }
 
@@ -136,6 +137,15 @@ test "the menu starts any valley afresh" {
   var player = Player.new()
   expect player.press("nq3").contains("Bare Moor  Day 1 ")
   expect player.press("nq1").contains("Aspen Bottom  Day 1 ")
+}
+
+test "keys 1 to 6 in the menu start the six games" {
+  var player = Player.new()
+  position = each(0..6)
+  level = levels.Level.all[position]
+  expect player.press("nq").contains("{position + 1}  {level.title.pad_end(12)}  {level.blurb()}")
+  expect player.press("{position + 1}").contains("{level.title}  Day 1 ")
+  expect player.app.season.calendar == level.calendar()
 }
 
 test "all of the help fits, and its keys do nothing to the valley" {

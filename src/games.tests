@@ -1,0 +1,41 @@
+// Games that are written out as moves. n is a night, and s30,9 is the key s at column 30 of row 9.
+import ./aims { Survey }
+import ./grid { at }
+import ./levels { Level }
+import ./season { Season }
+import ./world { Tool, World }
+
+// Five nights in Aspen Bottom, which leave the lodge's pond piped and a second one begun.
+pub const opening = "s30,9 n n n n p30,9 x30,9 s12,8 s12,8 n"
+
+pub fn after(level: Level, moves: Str) -> Season {
+  var season = Season.new(level.valley(), level.goal(), level.calendar())
+  go_on(edit season, moves)
+  season
+}
+
+pub fn go_on(edit season: Season, moves: Str) {
+  for move in moves.words() {
+    if move == "n" {
+      season.skip_to_dawn()
+      continue
+    }
+
+    [x, y] = move[1..].split(',').filter_map(number => number.to_int()) else panic("a bad move")
+    season.use_tool(tool_for(move[0]) else panic("a bad key"), at(x, y))
+  }
+}
+
+table tool_for(key: u8) -> Tool? {
+  's'  => :stone
+  'w'  => :willow
+  'p'  => :pipe
+  'x'  => :lift
+  else => none
+}
+
+// The wetland, the entrance's depth and the lane, as in "157 46 dry".
+pub fn figures(world: World) -> Text {
+  survey = Survey.of(world)
+  "{survey.wetland} {survey.entrance_depth} {if survey.is_lane_dry { "dry" } else { "wet" }}"
+}
