@@ -255,13 +255,20 @@ test "the rules hold whatever the player does" (seed: u64, level: Level) {
 }
 
 // Plays a Season, and checks each move, tick and dawn against the model.
-type Referee { season: Season, tally: Tally, leaks: List<Leak> }
+type Referee {
+  season: Season,
+  tally: Tally,
+  leaks: List<Leak>,
+  // This is only asked for again after a dawn, a move or a change to a dam.
+  forecast: World?,
+}
 
 fn Referee.new(valley: Valley, goal: Goal, calendar: Calendar = always_fair) -> Referee {
   season = Season.new(valley, goal, calendar)
   Referee {
     tally: Tally { sticks: 8 * valley.aspens.size },
     leaks: model.leaks(season.world),
+    forecast: season.forecast(),
     season,
   }
 }
@@ -287,6 +294,7 @@ fn Referee.use_tool(edit self, tool: Tool, cell: Cell) {
     expect @season.world.leaks == @leaks and @season.world.timber == before.timber
     expect_settled(@season.world)
     model.expect_water(before, @season.world)
+    @forecast = @season.forecast()
   } else {
     expect @season.use_tool(tool, cell) fails _
     expect @season.world == before
@@ -302,12 +310,17 @@ fn Referee.tick(edit self, tick: Int) {
   var world = copy @season.world, family = copy @season.beavers
   for edit member in family { member.work_and_check(edit world, edit @leaks, tick >= 100) }
 
+  is_dam_changed = world.timber.dams != @season.world.timber.dams
   @season.tick()
   expect @season.beavers == family
   if tick < 129 {
     expect @season.world == world
+    if is_dam_changed { @forecast = @season.forecast() }
     return
   }
+
+  expect is_dam_changed or @forecast?.water == @season.world.water
+  @forecast = @season.forecast()
 
   model.expect_water(world, @season.world, fall: 5)
   expect @season.phase == @tally.dawn(world, @season.world.water, @season.goal)

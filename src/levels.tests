@@ -129,17 +129,22 @@ test "each night brings its game's weather, which lasts until the next nightfall
   expect season.phase == :over(:out_of_time) and season.score.nights == nights.size
 }
 
-test "the beavers build in the rain, and flood the lane" {
+fn forecast(season: Season) -> Text { figures(season.forecast() else panic("the game is over")) }
+
+test "the beavers build in the rain, and flood a lane that was forecast dry" {
   var season = after(:aspen_bottom_in_weather, opening)
-  expect figures(season.world) == "157 46 dry"
+  expect figures(season.world) == "157 46 dry" and forecast(season) == "172 50 dry"
   go_on(edit season, "n")
   expect figures(season.world) == "181 53 wet"
 }
 
 test "ponds fall in a drought and fill after it, and waiting out the weather loses" {
-  var season = after(:aspen_bottom_in_weather, "{opening} n n n n n")
+  var season = after(:aspen_bottom_in_weather, "{opening} n n n")
+  expect Survey.of(season.world).is_lane_dry and forecast(season) == "214 53 wet"
+  go_on(edit season, "n n")
   expect figures(season.world) == "207 46 dry"
   for expected in ["191 41 dry", "163 36 dry"] {
+    expect forecast(season) == expected
     go_on(edit season, "n")
     expect figures(season.world) == expected and season.world.leaks.is_empty()
     expect not season.world.water.cells.any(wetness => wetness is :stream(_))
@@ -157,11 +162,14 @@ test "water that a pipe lets out in a drought doesn't come back when it's picked
     go_on(edit season, move)
     expect Survey.of(season.world).entrance_depth == depth
   }
+
+  expect forecast(season) == "237 54 dry"
 }
 
 test "a pond that's lowered before the rain keeps off the lane" {
   var season = after(:aspen_bottom_in_weather, "{opening} p30,9 p30,9 p30,9")
   expect Survey.of(season.world).entrance_depth == 31 and season.world.loudness(at(35, 10)) == 3
+  expect forecast(season) == "157 46 dry"
   go_on(edit season, "n")
   expect figures(season.world) == "187 46 dry" and season.world.loudness(at(35, 10)) == 5
 }
@@ -178,6 +186,7 @@ test "games 4 and 5 are won in eleven nights" {
 
 test "the moor's last drought loses the game, unless the pipe is picked up first" {
   var season = after(:bare_moor_in_weather, bare_moor_solution + " n".repeat(16))
+  expect forecast(season) == "211 55 dry"
   var waited = copy season
   go_on(edit waited, "n")
   expect waited.phase == :over(:out_of_time)

@@ -81,6 +81,15 @@ pub fn Season.begin_night(edit self) {
   for edit beaver in @beavers { beaver = Beaver.new(beaver.id, beaver.cell) }
 }
 
+// The valley at the coming dawn, if no dam were to change.
+pub fn Season.forecast(self) -> World? {
+  if @phase is :over(_) { return none }
+  var world = copy @world
+  if @phase is :day { world.begin_night(@calendar.weather_on(@score.nights + 1)) }
+  world.begin_day()
+  world
+}
+
 pub fn Season.tick(edit self) {
   claim match old @phase {
     :night(tick) if tick + 1 < night_ticks => @phase == :night(tick + 1) and @score == old @score
