@@ -5,6 +5,7 @@ import ./aims { Outcome, Survey }
 import ./app { App }
 import ./grid { Cell }
 import ./season { Season, night_ticks }
+import ./weather { Weather, always_fair }
 import ./world { Growth, World }
 
 pub const header_rows = 2
@@ -26,29 +27,53 @@ pub fn draw(edit frame: Frame, app: App) {
 
   frame.put(1, footer_top, describe(app.season.world, app.cursor), plain)
   put_message(edit frame, footer_top + 1, app)
+
+  has_weather = app.season.calendar != always_fair
+  if has_weather { put_weather(edit frame, app.season) }
   if app.season.phase is :over(_) {
-    put_keys(edit frame, footer_top + 3, [("q", "menu, to play this valley again or another")])
+    row = footer_top + if has_weather { 2 } else { 3 }
+    put_keys(edit frame, row, [("q", "menu, to play this valley again or another")])
   } else {
-    put_playing_keys(edit frame, app)
+    put_playing_keys(edit frame, app, has_weather)
   }
 }
 
-fn put_playing_keys(edit frame: Frame, app: App) {
-  put_keys(edit frame, footer_top + 2, [
+fn put_playing_keys(edit frame: Frame, app: App, has_weather: Bool) {
+  var upper: List<(Str, Text)> = [
     ("s", "stone×{app.season.world.stones_in_hand()}"),
     ("w", "willow×{app.season.world.cuttings}"),
     ("p", "pipe×{app.season.world.pipes_in_hand()}"),
     ("x", "pick up"),
-    ("Tab", "next leak"),
+    ("Tab", if has_weather { "leaks" } else { "next leak" }),
     ("v", "view"),
-  ])
-  put_keys(edit frame, footer_top + 3, [
+  ]
+  var lower: List<(Str, Text)> = [
     ("Space", space_action(app)),
     ("n", "to dawn"),
     ("f", if app.is_fast { "slow" } else { "fast" }),
-    ("?", "help"),
-    ("q", "menu"),
-  ])
+  ]
+
+  // The weather takes the rest of the lower row.
+  edit roomier = if has_weather { upper } else { lower }
+  roomier.append([("?", "help"), ("q", "menu")])
+  put_keys(edit frame, footer_top + 2, upper)
+  put_keys(edit frame, footer_top + 3, lower)
+}
+
+fn put_weather(edit frame: Frame, season: Season) {
+  now = season.world.water.weather
+  frame.put(39, footer_top + 3, "Now: ", plain)
+  frame.append(now.name, weather_style(now))
+  for position, weather in season.outlook() {
+    frame.append(if position == 0 { "  Next: " } else { ", " }, plain)
+    frame.append(weather.name, weather_style(weather))
+  }
+}
+
+table weather_style(weather: Weather) -> Style {
+  :fair    => strong
+  :rain    => Style { color: :cyan, bold: true, reverse: true }
+  :drought => Style { color: :yellow, bold: true, reverse: true }
 }
 
 fn put_message(edit frame: Frame, row: Int, app: App) {

@@ -4,13 +4,16 @@ import ./beaver { Beaver }
 import ./grid { Cell }
 import ./timber { family_size }
 import ./valley { Valley }
-import ./weather { Calendar, always_fair }
+import ./weather { Calendar, Weather, always_fair }
 import ./world { Tool, World }
 
 pub const night_ticks = 130
 
 // From this tick the beavers head for home. One that doesn't get there naps where it is.
 const late_tick = 100
+
+// How many nights ahead the weather is known.
+const outlook_nights = 3
 
 pub type Phase = day | night(tick: Int) | over(Outcome)
 
@@ -79,6 +82,13 @@ pub fn Season.begin_night(edit self) {
   @phase = :night(0)
   @world.begin_night(@calendar.weather_on(@score.nights + 1))
   for edit beaver in @beavers { beaver = Beaver.new(beaver.id, beaver.cell) }
+}
+
+// The weather of the next few nights that haven't begun, as far as the season goes.
+pub fn Season.outlook(self) -> List<Weather> {
+  begun = @score.nights + if @phase is :night(_) { 1 } else { 0 }
+  count = min(outlook_nights, @goal.nights - begun)
+  List.filled_by(count, ahead => @calendar.weather_on(begun + 1 + ahead))
 }
 
 // The valley at the coming dawn, if no dam were to change.

@@ -1,6 +1,7 @@
 // A Session runs the view with no terminal.
 import ./advice
-import ./levels
+import ./games { opening }
+import ./levels { Level }
 
 type Player { app: App, session: ui.Session }
 
@@ -142,7 +143,7 @@ test "the menu starts any valley afresh" {
 test "keys 1 to 6 in the menu start the six games" {
   var player = Player.new()
   position = each(0..6)
-  level = levels.Level.all[position]
+  level = Level.all[position]
   expect player.press("nq").contains("{position + 1}  {level.title.pad_end(12)}  {level.blurb()}")
   expect player.press("{position + 1}").contains("{level.title}  Day 1 ")
   expect player.app.season.calendar == level.calendar()
@@ -230,6 +231,41 @@ test "v goes through the lenses, and back to the plain picture" {
   screen = player.press("v")
   expect screen.contains("no higher than the cursor") and screen.contains("░░")
   expect not player.press("v").contains("░░")
+}
+
+fn Player.after(level: Level, moves: Str) -> Player {
+  var player = Player.new()
+  player.app.start(level)
+  games.go_on(edit player.app.season, moves)
+  player
+}
+
+test "the weather is shown with the next three nights', by day and by night" {
+  var player = Player.after(:aspen_bottom_in_weather, opening)
+  expect player.press("").trim().ends_with("Now: fair  Next: rain, fair, fair")
+  expect player.press(" ").trim().ends_with("Now: rain  Next: fair, fair, rain")
+  expect player.press("n").trim().ends_with("Now: rain  Next: fair, fair, rain")
+}
+
+test "the nights that are shown stop with the season" {
+  var player = Player.after(:bare_moor_in_weather, "s31,9" + " n".repeat(22))
+  expect player.press("").trim().ends_with("Now: rain  Next: fair, drought")
+  expect player.press("n").trim().ends_with("Now: fair  Next: drought")
+  expect player.press(each(" ", "n")).trim().ends_with("Now: drought")
+}
+
+test "the weather and the keys fit on every day, and games 1 to 3 show no weather" {
+  set_time_limit(120s)
+  number = each(1..=6)
+  var player = Player.new(), screen = player.press("q{number}")
+  loop {
+    season = player.app.season
+    last = season.outlook().last() else season.world.water.weather
+    expect screen.trim().ends_with(last.name) == (number > 3) and screen.contains("q menu")
+    if season.phase is :over(_) { return }
+    expect screen.contains("f fast  ") and screen.contains("? help")
+    screen = player.press("n")
+  }
 }
 
 test "no keys upset the screen, at any size" (choices: List<u8>, columns: u8, rows: u8) {
