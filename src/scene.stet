@@ -18,7 +18,8 @@ pub fn draw(edit frame: Frame, app: App, beat: Int) {
   darkness = darkness_at(app.season.phase)
   picked = app.lens.map(lens => lens.picks(world, app.cursor))
   for cell in 0..cell_count {
-    var tile = with_sound(tile_at(world, cell).darkened(darkness), world, cell, beat)
+    var tile = with_weather(tile_at(world, cell), world, cell, beat)
+    tile = with_sound(tile.darkened(darkness), world, cell, beat)
     if app.season.beavers.first_where(beaver => beaver.cell == cell) is some(beaver) {
       tile = with_beaver(tile, world, beaver)
     }
@@ -82,6 +83,36 @@ fn tile_at(world: World, cell: Cell) -> Tile {
   } else {
     below
   }
+}
+
+// Whether a tile shows just the land or the water, with nothing on it.
+fn is_bare(tile: Tile, world: World, cell: Cell) -> Bool {
+  tile.glyph == with_water(land(world.valley, cell), world, cell).glyph
+}
+
+// Raindrops and dust are only drawn on bare grass, so that they hide nothing.
+fn with_weather(below: Tile, world: World, cell: Cell, beat: Int) -> Tile {
+  is_grass = world.water.cells[cell] is :dry and world.valley.terrain[cell] is :meadow | :slope
+  (mark, ink, paper) = match world.water.weather {
+    :fair => return below
+    :rain => {
+      // The pattern falls by a row at every other beat.
+      source = (cell - beat / 2 * grid.width).floor_mod(cell_count)
+      drop = texture(source, ["¦ ", "", "", " ¦", "", "", ""])
+      (drop, rgb(176, 206, 236), below.paper.toward(rgb(56, 70, 92), 30))
+    }
+    :drought if is_grass => {
+      dust = texture(cell, ["∴ ", "", "", " ∴", "", "", ""])
+      (dust, rgb(112, 78, 40), below.paper.toward(rgb(190, 148, 76), 45))
+    }
+    :drought => return below
+  }
+
+  if mark.is_empty() or not is_grass or not is_bare(below, world, cell) {
+    return Tile { ..below, paper }
+  }
+
+  Tile { glyph: mark, ink, paper }
 }
 
 const foam = rgb(236, 250, 255)

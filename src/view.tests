@@ -268,6 +268,14 @@ test "the weather and the keys fit on every day, and games 1 to 3 show no weathe
   }
 }
 
+test "rain and drought show in the picture, without color" {
+  (nights, is_rain, is_drought) = each((0, false, false), (1, true, false), (6, false, true))
+  var player = Player.after(:aspen_bottom_in_weather, opening + " n".repeat(nights))
+  screen = player.press("")
+  expect screen.contains("¦") == is_rain and screen.contains("∴") == is_drought
+  expect screen.contains("~~") != is_drought
+}
+
 test "no keys upset the screen, at any size" (choices: List<u8>, columns: u8, rows: u8) {
   set_time_limit(120s)
   var player = Player.new((80, 24))
