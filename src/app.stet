@@ -68,6 +68,21 @@ pub fn App.visit_next_leak(edit self) {
   @cursor = leaks[next % leaks.size].cell
 }
 
+pub fn App.next_lens(edit self) {
+  @lens = lens.next(@lens)
+  @close_spent_forecast()
+}
+
+// A game that's over has no coming dawn.
+fn App.close_spent_forecast(edit self) {
+  if @lens == :forecast and @season.phase is :over(_) { @lens = none }
+}
+
+// The coming dawn, if the player is looking at it.
+pub fn App.shown_forecast(self) -> World? {
+  if @lens == :forecast { @season.forecast() } else { none }
+}
+
 // By day this starts the night, and by night it pauses or resumes.
 pub fn App.play_or_pause(edit self) {
   @is_paused = @season.phase is :night(_) and not @is_paused
@@ -77,12 +92,14 @@ pub fn App.play_or_pause(edit self) {
 pub fn App.skip_to_dawn(edit self) {
   @is_paused = false
   @season.skip_to_dawn()
+  @close_spent_forecast()
 }
 
 pub fn App.pass_time(edit self) {
   if @is_paused or @page is not :valley or @season.phase is not :night(_) { return }
   for _ in 0..(if @is_fast { fast_ticks } else { 1 }) { @season.tick() }
   if @season.phase is not :night(_) { @notice.clear() }
+  @close_spent_forecast()
 }
 
 const fast_ticks = 4

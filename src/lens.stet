@@ -1,4 +1,5 @@
-// Ways to pick out part of the valley, measured from the cursor, for what the picture can't show.
+// Ways to see what the plain picture can't show. Two pick out part of the valley, measured from the
+// cursor, and the third looks ahead to dawn.
 import ./grid { Cell, cell_count }
 import ./routes { Routes }
 import ./world { World }
@@ -6,12 +7,14 @@ import ./world { World }
 pub table Lens | caption: Str {
   timber       | "Showing where timber can be hauled to the cursor from."
   height       | "Showing the ground that's no higher than the cursor."
+  forecast     | "Dawn forecast, without beavers' work"
 }
 
 pub table next(lens: Lens?) -> Lens? {
-  none          => :timber
-  some(:timber) => :height
-  some(:height) => none
+  none            => :timber
+  some(:timber)   => :height
+  some(:height)   => :forecast
+  some(:forecast) => none
 }
 
 pub fn Lens.picks(self, world: World, cursor: Cell) -> List<Bool> {
@@ -22,5 +25,6 @@ pub fn Lens.picks(self, world: World, cursor: Cell) -> List<Bool> {
       Routes.hauling(world, cursor).efforts.map(effort => is_open and effort is not none)
     }
     :height => List.filled_by(cell_count, cell => world.crest(cell) <= world.crest(cursor))
+    :forecast => List.filled(cell_count, true)
   }
 }

@@ -4,7 +4,9 @@ import ./advice
 import ./aims { Outcome, Survey }
 import ./app { App }
 import ./grid { Cell }
+import ./lens { Lens }
 import ./season { Season, night_ticks }
+import ./water { Change }
 import ./weather { Weather, always_fair }
 import ./world { Growth, World }
 
@@ -25,8 +27,12 @@ pub fn draw(edit frame: Frame, app: App) {
   put_score(edit frame, app.season)
   put_aims(edit frame, app.season)
 
-  frame.put(1, footer_top, describe(app.season.world, app.cursor), plain)
-  put_message(edit frame, footer_top + 1, app)
+  if app.shown_forecast() is some(dawn) {
+    put_forecast(edit frame, app, dawn)
+  } else {
+    frame.put(1, footer_top, describe(app.season.world, app.cursor), plain)
+    put_message(edit frame, footer_top + 1, app)
+  }
 
   has_weather = app.season.calendar != always_fair
   if has_weather { put_weather(edit frame, app.season) }
@@ -86,6 +92,32 @@ fn put_message(edit frame: Frame, row: Int, app: App) {
   } else if advice.for_season(app.season) is some(next) {
     frame.put(1, row, next.text, hint)
   }
+}
+
+// The figures have to follow the tools, so a notice covers the line about the cursor instead.
+fn put_forecast(edit frame: Frame, app: App, dawn: World) {
+  if app.notice.is_empty() {
+    change = app.season.world.water.change_to(dawn.water, app.cursor)
+    frame.put(1, footer_top, change_words(change), strong)
+    frame.append(describe(app.season.world, app.cursor), plain)
+  } else {
+    frame.put(1, footer_top, app.notice, warning)
+  }
+
+  survey = Survey.of(dawn)
+  frame.put(1, footer_top + 1, "{Lens.forecast.caption}: ", key_style)
+  frame.append("wetland {survey.wetland}, entrance {survey.entrance_depth} cm, ", strong)
+  if survey.is_lane_dry {
+    frame.append("lane dry", strong)
+  } else {
+    frame.append("lane WET", alarm)
+  }
+}
+
+table change_words(change: Change?) -> Str {
+  none          => ""
+  some(:floods) => "Would flood · "
+  some(:dries)  => "Would dry · "
 }
 
 table ending(outcome: Outcome) -> Str {

@@ -7,6 +7,7 @@ import ./grid { Cell, cell_count }
 import ./paint { Rgb, Tile, rgb, tile_width }
 import ./season { Phase, night_ticks }
 import ./valley { Valley }
+import ./water { Change }
 import ./world { Tree, World }
 
 const black = rgb(0, 0, 0)
@@ -14,7 +15,7 @@ const white = rgb(255, 255, 255)
 
 // `beat` counts up with time, and only animates.
 pub fn draw(edit frame: Frame, app: App, beat: Int) {
-  world = app.season.world
+  world = app.shown_forecast() else app.season.world
   darkness = darkness_at(app.season.phase)
   picked = app.lens.map(lens => lens.picks(world, app.cursor))
   for cell in 0..cell_count {
@@ -22,6 +23,10 @@ pub fn draw(edit frame: Frame, app: App, beat: Int) {
     tile = with_sound(tile.darkened(darkness), world, cell, beat)
     if app.season.beavers.first_where(beaver => beaver.cell == cell) is some(beaver) {
       tile = with_beaver(tile, world, beaver)
+    }
+
+    if app.season.world.water.change_to(world.water, cell) is some(change) {
+      tile = marked(tile, change, is_bare(tile, world, cell))
     }
 
     if picked is some(cells) and not cells[cell] { tile = veiled(tile) }
@@ -38,6 +43,17 @@ const cursor_style = Style {
 }
 
 fn veiled(tile: Tile) -> Tile { Tile { ..tile, glyph: "░░" }.darkened(65) }
+
+// Whatever is on the cell keeps half of its glyph, so that it can still be found.
+fn marked(tile: Tile, change: Change, is_empty: Bool) -> Tile {
+  (mark, paper) = match change {
+    :floods => ('▲', rgb(96, 240, 255))
+    :dries => ('▼', rgb(255, 140, 72))
+  }
+
+  left = if is_empty { mark } else { tile.glyph.char_list()[0] }
+  Tile { glyph: "{left}{mark}", ink: black, paper }
+}
 
 const deepest_dark = 42
 

@@ -3,7 +3,6 @@ import extra/term_ui as ui
 import extra/tui { Frame }
 import ./app { App }
 import ./grid { Direction }
-import ./lens
 import ./pages
 import ./panels
 import ./scene
@@ -58,7 +57,7 @@ fn handle_keys(edit app: App) {
   handle_cursor_keys(edit app)
   handle_tool_keys(edit app)
   handle_time_keys(edit app)
-  if ui.is_pressed(:char('v')) { app.lens = lens.next(app.lens) }
+  if ui.is_pressed(:char('v')) { app.next_lens() }
   if ui.is_pressed(:char('?')) { app.page = :help(:valley) }
 
   // q is next to w, so one slip mustn't end the game.

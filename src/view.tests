@@ -1,6 +1,7 @@
 // A Session runs the view with no terminal.
 import ./advice
 import ./games { opening }
+import ./lens
 import ./levels { Level }
 
 type Player { app: App, session: ui.Session }
@@ -230,7 +231,9 @@ test "v goes through the lenses, and back to the plain picture" {
   expect player.press("v").contains("where timber can be hauled")
   screen = player.press("v")
   expect screen.contains("no higher than the cursor") and screen.contains("░░")
-  expect not player.press("v").contains("░░")
+  forecast = player.press("v")
+  expect forecast.contains("Dawn forecast") and not forecast.contains("░░")
+  expect not player.press("v").contains("░░") and player.app.lens is none
 }
 
 fn Player.after(level: Level, moves: Str) -> Player {
@@ -274,6 +277,61 @@ test "rain and drought show in the picture, without color" {
   screen = player.press("")
   expect screen.contains("¦") == is_rain and screen.contains("∴") == is_drought
   expect screen.contains("~~") != is_drought
+}
+
+test "the forecast gives its figures, and follows a tool even if there's a notice" {
+  var player = Player.after(:aspen_bottom_in_weather, opening)
+  expect player.press("vvv")
+    .contains("without beavers' work: wetland 172, entrance 50 cm, lane dry")
+  expect player.press_at(30, 9, "ppp").contains("wetland 157, entrance 46 cm, lane dry")
+  screen = player.press("w")
+  expect screen.contains("A willow needs") and screen.contains("wetland 157, entrance 46 cm")
+
+  player = Player.after(:aspen_bottom_in_weather, "{opening} n n n")
+  expect player.press("vvv").contains("wetland 214, entrance 53 cm, lane WET")
+}
+
+test "the forecast marks just the cells that would flood or dry, and still shows the pipe" {
+  var player = Player.after(:aspen_bottom_in_weather, opening + " n".repeat(each(0, 5, 7)))
+  now = copy player.app.season.world.water
+  dawn = player.app.season.forecast() else panic("the game is over")
+  screen = player.press("vvv")
+  rows = screen.lines().map(line => line.pad_end(80).char_list())
+  for cell in 0..grid.cell_count {
+    mark = rows[2 + grid.row(cell)][2 * grid.column(cell) + 1]
+    expect (mark == '▲') == (dawn.water.is_wet(cell) and not now.is_wet(cell))
+    expect (mark == '▼') == (now.is_wet(cell) and not dawn.water.is_wet(cell))
+  }
+
+  expect screen.contains("╞") and (screen.contains("▲▲") or screen.contains("▼▼"))
+}
+
+test "the forecast says what would become of the cell under the cursor" {
+  (nights, words) = each((5, "Would dry · Stream bed"), (7, "Would flood · Stream bed"))
+  var player = Player.after(:aspen_bottom_in_weather, opening + " n".repeat(nights))
+  expect player.press_at(39, 11, "vvv").contains(words)
+}
+
+test "looking at the forecast changes nothing, by day or by night" {
+  var player = Player.after(:aspen_bottom_in_weather, opening + " n".repeat(each(0, 5)))
+  _ = player.press(each("", " "))
+  before = copy player.app
+  expect player.press("vvv").contains("Dawn forecast")
+  _ = player.press("v")
+  expect player.app == before
+}
+
+test "the forecast closes when the game ends, and then v has two views" {
+  var player = Player.after(:bare_moor, "s31,9" + " n".repeat(23))
+  _ = player.press("vvvf" + each(" ", "n"))
+  expect player.wait(40).contains("The frost has come") and player.app.lens is none
+  for expected in [lens.Lens.timber, :height] {
+    _ = player.press("v")
+    expect player.app.lens == expected
+  }
+
+  _ = player.press("v")
+  expect player.app.lens is none
 }
 
 test "no keys upset the screen, at any size" (choices: List<u8>, columns: u8, rows: u8) {

@@ -248,6 +248,13 @@ pub fn Water.lies_like(self, other: Water) -> Bool {
   true
 }
 
+pub type Change = floods | dries
+
+pub fn Water.change_to(self, later: Water, cell: Cell) -> Change? {
+  if @is_wet(cell) == later.is_wet(cell) { return none }
+  if later.is_wet(cell) { :floods } else { :dries }
+}
+
 // Where the pond on this cell spills. It may have other rims that are as low, so this follows the
 // springs that cross it.
 pub fn Water.spills_from(self, cell: Cell, springs: [Cell]) -> List<Cell> {
