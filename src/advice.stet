@@ -8,9 +8,11 @@ import ./sound { Efforts, Leak }
 import ./world { World }
 
 pub table Advice      | text: Str {
+  heed_the_forecast   | "The lane is forecast to be wet at dawn! Lower that pond. v shows the forecast."
   drain_the_lane      | "Water is on the lane! Lower that pond with a pipe through its dam."
   drain_the_lodge     | "The lodge is flooding. Lower its pond with a pipe through the dam."
   hold_steady         | "All three aims are met. Keep it so, and pipe any dam that's still growing."
+  wait_for_water      | "The drought has stopped the springs. The beavers hear nothing until it ends."
   make_a_start        | "Drop a stone in the stream below the lodge, where the hillsides pinch it."
   make_a_noise        | "The beavers hear nothing from the lodge. Drop stones in running water."
   make_it_louder      | "The beavers can't hear the loudest leak from the lodge. Drop stones on it."
@@ -22,8 +24,13 @@ pub fn for_season(season: Season) -> Advice? {
   world = season.world
   survey = Survey.of(world)
   if not survey.is_lane_dry { return :drain_the_lane }
+  if season.forecast() is some(dawn) and not Survey.of(dawn).is_lane_dry {
+    return :heed_the_forecast
+  }
+
   if survey.lodge() is :flooded { return :drain_the_lodge }
   if survey.meets(season.goal) { return :hold_steady }
+  if world.water.weather is :drought { return :wait_for_water }
   if season.score.nights == 0 and season.phase is :day and world.stones.sum() == 0 {
     return :make_a_start
   }

@@ -1,5 +1,6 @@
 import random
 import ./fixtures
+import ./games { after, go_on, opening }
 import ./grid { at }
 import ./levels { Level }
 import ./model
@@ -60,9 +61,28 @@ test "it doesn't ask for willows by a leak that has aspens, and is just too far 
   expect season.world.timber.dams[at(3, 6)] > 0
 }
 
+test "a lane that's forecast wet is warned of until its pond is lowered" {
+  var season = after(:aspen_bottom_in_weather, "{opening} n n n")
+  expect for_season(season) == :heed_the_forecast
+  go_on(edit season, "p30,9 p30,9 p30,9")
+  expect for_season(season) != :heed_the_forecast
+}
+
+test "that warning comes even when all three aims are met" {
+  season = after(:aspen_bottom_in_weather, opening + " n".repeat(12))
+  expect Survey.of(season.world).meets(season.goal) and for_season(season) == :heed_the_forecast
+}
+
+test "it puts a drought's silence down to the drought, by night and by day" {
+  var season = after(:aspen_bottom_in_weather, "{opening} n n n n n")
+  season.begin_night()
+  expect for_season(season) == :wait_for_water
+  expect after_nights(edit season, each(1, 2)) == :wait_for_water
+}
+
 // Begins a dam somewhere below the lodge, and then often pipes the loudest leak or adds a stone.
 fn play_at_random(level: Level, seed: u64, check: fn(Season)) {
-  var rng = random.new(seed), season = Season.new(level.valley(), level.goal())
+  var rng = random.new(seed), season = Season.new(level.valley(), level.goal(), level.calendar())
   below = season.world.water.drainage.course(season.world.valley.entrance)
   season.use_tool(:stone, below[1 + rng.below(8)])
   for _ in 0..8 {
@@ -81,11 +101,19 @@ fn play_at_random(level: Level, seed: u64, check: fn(Season)) {
   }
 }
 
+fn is_lane_at_risk(season: Season) -> Bool {
+  dawn = season.forecast() else return false
+  Survey.of(season.world).is_lane_dry and not Survey.of(dawn).is_lane_dry
+}
+
 test "it says to pipe the lodge's pond just when that's safe and leaking" {
   set_time_limit(120s)
   play_at_random(each(Level.all), u64(each(0..12)), season => {
     (world, survey) = (season.world, Survey.of(season.world))
-    is_due = survey.lodge() is :safe and survey.is_lane_dry and not survey.meets(season.goal)
+    is_due = survey.lodge() is :safe
+      and survey.is_lane_dry
+      and not survey.meets(season.goal)
+      and not is_lane_at_risk(season)
     is_leaking = model.is_pond_leaking(world, world.valley.entrance)
     expect (for_season(season) == :pipe_the_lodge_pond) == (is_due and is_leaking)
   })
@@ -113,6 +141,13 @@ test "idle beavers always get a hint, and it's true of the leak that Tab goes to
 fn expect_true_hint(season: Season) {
   (world, hint) = (season.world, for_season(season))
   leaks = model.leaks(world).sorted_by(leak => -leak.loudness)
+  expect (hint == :heed_the_forecast) == is_lane_at_risk(season)
+  if world.water.weather is :drought {
+    expect hint is some(advice) and not advice.text.contains("stone")
+  } else {
+    expect hint != :wait_for_water
+  }
+
   if hint == :find_timber { expect not has_timber(world, leaks[0]) }
   if hint == :make_it_louder {
     expect grid.distance(leaks[0].cell, world.valley.entrance) > 4 * leaks[0].loudness
