@@ -49,7 +49,10 @@ fn caution(world: World, tool: Tool, cell: Cell) -> Str? {
     :willow if world.growth(cell) is :too_dry => "That willow won't grow until water comes closer."
     :pipe => match world.pipe_state(cell) {
       :working => none
+      :holding => "No water runs through that pipe, now that it has let the pond down."
+      :waiting => "That pipe is idle in this weather, but will work when it's fair."
       :empty => "No water runs through that pipe. Try where it's deeper."
+      :stagnant if world.water.is_kept[cell] => "That pipe doesn't lower the pond. Try at its rim."
       :stagnant => "That pipe doesn't lower the pond. Try where the water spills."
     }
     :stone | :willow | :lift => none

@@ -205,7 +205,8 @@ fn describe(world: World, cell: Cell) -> Text {
   if world.pipes.has(cell) {
     match world.pipe_state(cell) {
       :working => {}
-      :empty => facts.push("no water runs through it")
+      :waiting => facts.push("idle in this weather")
+      :holding | :empty => facts.push("no water runs through it")
       :stagnant => facts.push("doesn't lower the pond")
     }
   }

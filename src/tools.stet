@@ -10,8 +10,12 @@ const pipe_step = 5
 
 pub type Tool = stone | willow | pipe | lift
 
-// A pipe that's stagnant has water in it, but lets none out.
-pub type PipeState = working | empty | stagnant
+pub type PipeState =
+  | working
+  | holding  // It's empty, but a still pond could stand higher without it.
+  | waiting  // It's idle in this weather, but wouldn't be if it were fair.
+  | empty
+  | stagnant  // It has water in it, but lets none out.
 
 pub table Refusal | message: Str {
   in_the_way      | "Leave the lane and the lodge clear."
@@ -125,21 +129,34 @@ fn World.set_pipe_below(edit self, cell: Cell, height: Int) {
   @leaks = listen(@water, @stones, @pipes)
 }
 
-// A pipe that's under water can still be working, as in a dam that's two cells thick.
 pub fn World.pipe_state(self, cell: Cell) -> PipeState {
   require @pipes.has(cell)
 
-  if not @water.is_wet(cell) { return :empty }
-  if not @water.is_pond(cell) { return :working }
+  state = @pipe_state_in(@water, cell)
+  if state is :working | :holding or @water.weather is :fair { return state }
+  fair = settle(@valley, @timber, @pipes, :fair, @water.levels())
+  if @pipe_state_in(fair, cell) is :working | :holding { :waiting } else { state }
+}
 
-  var sills = copy @water.drainage.sills
+// A pipe that's under water can still be working, as in a dam that's two cells thick.
+fn World.pipe_state_in(self, water: Water, cell: Cell) -> PipeState {
+  if water.cells[cell] is :stream(_) { return :working }
+
+  var sills = copy water.drainage.sills
   sills[cell] = @crest(cell)
   unpiped = drainage.drain(sills)
+
+  // Kept water that's below its brim isn't held there by any pipe.
   lowers_water = grid.neighbors(cell).any(next => {
-    @water.is_wet(next) and @water.surface(next) < unpiped.brim[next]
+    water.is_wet(next) and water.surface(next) == water.drainage.brim[next] < unpiped.brim[next]
   })
 
-  if lowers_water { :working } else { :stagnant }
+  match (water.is_pond(cell), lowers_water) {
+    (true, true) => :working
+    (true, false) => :stagnant
+    (false, true) => :holding
+    (false, false) => :empty
+  }
 }
 
 fn World.lift(edit self, cell: Cell) {
