@@ -5,7 +5,7 @@ import ./levels { Level }
 import ./season { Season }
 import ./world { Tool, World }
 
-pub type Page = menu | help(opened_from: Page) | valley
+pub type Page = menu | help(opened_from: Page) | weather_help(opened_from: Page) | valley
 
 pub data App {
   page: Page = :menu,

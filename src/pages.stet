@@ -46,7 +46,8 @@ const help_text = """
      holds the pond just below where it was. Press again to lower the pond.
   w  Plant a willow within 2 cells of water. It grows back when it's cut.
   x  Pick up a stone or a pipe.
-  v  View the timber in reach of the cursor, or the ground below its height.
+  v  View the timber in reach of the cursor, the ground below its height, or
+     the forecast for dawn.
 
   Arrows or h j k l move, and Shift strides. Tab visits the leaks.
   Space starts or pauses the night, f speeds it up and n skips to dawn.
@@ -56,12 +57,41 @@ const help_text = """
   ♣♣ aspen   ▴  stump  ψψ willow    ι  cutting
   """
 
+const weather_text = """
+  Games 4 to 6 have weather. It begins at nightfall and lasts until the next.
+  The bottom line shows the present weather, and that of the next 3 nights.
+
+  Rain      backs up the pipes. Each mouth counts as 15 cm higher, up to its
+            dam's top. Any noise is 2 louder, and every hollow fills.
+  Drought   stops the springs, so nothing runs and nothing is heard.
+
+  In every game, a pond that nothing feeds keeps its water, up to its lowest
+  rim. It falls 5 cm at each dawn, until running water or rain fills it.
+
+  v's third view is the forecast: the water at the coming dawn, if no dam were
+  to change. It follows your tools, but leaves out the beavers' work.
+
+  ▲▲ would flood   ▼▼ would dry   ¦ rain   ∴ parched ground   .. dry bed
+  """
+
 pub fn help(edit app: App, opened_from: Page) {
   ui.dialog("help", "How to play", width: :fixed(80), () => {
-    for line in help_text.lines() { ui.label(line) }
-    ui.label("Esc back", style: heading, align: :right)
-    for key in [tui.Key.escape, :enter, :char('?'), :char('q')] {
-      if ui.is_pressed(key) { app.page = opened_from }
-    }
+    help_page(edit app, help_text, "rain, drought and the forecast", opened_from)
+    if ui.is_pressed(:char(' ')) { app.page = :weather_help(opened_from) }
   })
+}
+
+pub fn weather_help(edit app: App, opened_from: Page) {
+  ui.dialog("weather", "Rain, drought and the forecast", width: :fixed(80), () => {
+    help_page(edit app, weather_text, "how to play", opened_from)
+    if ui.is_pressed(:char(' ')) { app.page = :help(opened_from) }
+  })
+}
+
+fn help_page(edit app: App, text: Str, other_topic: Str, opened_from: Page) {
+  for line in text.lines() { ui.label(line) }
+  ui.label("Space {other_topic}   Esc back", style: heading, align: :right)
+  for key in [tui.Key.escape, :enter, :char('?'), :char('q')] {
+    if ui.is_pressed(key) { app.page = opened_from }
+  }
 }

@@ -29,6 +29,7 @@ pub fn show(edit app: App) {
       match app.page {
         :menu => pages.menu(edit app)
         :help(opened_from) => pages.help(edit app, opened_from)
+        :weather_help(opened_from) => pages.weather_help(edit app, opened_from)
         :valley => handle_keys(edit app)
       }
     }

@@ -157,6 +157,14 @@ test "all of the help fits, and its keys do nothing to the valley" {
   expect player.press("?").contains("s stone×5") and player.app.season.score.nights == 0
 }
 
+test "Space turns to the help on weather, which fits too, and back" {
+  var player = Player.new()
+  screen = player.press("? ")
+  expect screen.contains("Drought   stops the springs") and screen.contains("▲▲ would flood")
+  expect screen.contains("Esc back") and not screen.contains("…")
+  expect player.press(" ").contains("How to play")
+}
+
 test "help says how far timber floats" {
   var player = Player.new()
   expect player.press("?").contains("float it 42 across deep water")
@@ -172,7 +180,7 @@ test "however help is opened and closed, the game is left just as it was" {
   var player = Player.new()
   _ = player.press(each("", " ", "  ", "v", "n".repeat(30)) + each("", "q"))
   before = copy player.app
-  _ = player.press("?")
+  _ = player.press(each("?", "? "))
   _ = player.wait(3)
   _ = player.press(each("\x1b", "\r", "?", "q"))
   expect player.app == before
