@@ -107,6 +107,9 @@ pub fn Season.tick(edit self) {
     :day | :over(_) => identical(self, old self)
   }
 
+  // Ponds have their dawn's fall just once a night.
+  claim World.begin_day.calls.size == @score.nights - (old @score).nights
+
   :night(tick) = @phase else return
   for edit beaver in @beavers { beaver.work(edit @world, tick >= late_tick) }
   if tick + 1 < night_ticks { @phase = :night(tick + 1) } else { @dawn() }

@@ -71,6 +71,26 @@ pub spec fn Water.has_no_dry_hollow_beside_it(self) -> Bool {
   }
 }
 
+// Water stands at least at these levels, or else at its lowest rim.
+pub spec fn Water.holds(self, levels: Levels) -> Bool {
+  every cell in 0..cell_count {
+    if levels[cell] is some(level) { @height(cell) >= min(level, @drainage.brim[cell]) }
+  }
+}
+
+// No pond has fallen by more than this, except to its lowest rim.
+pub spec fn Water.has_fallen_at_most(self, fall: Int, before: Water) -> Bool {
+  every cell in 0..cell_count {
+    if before.is_pond(cell) {
+      @height(cell) >= min(before.height(cell) - fall, @drainage.brim[cell])
+    }
+  }
+}
+
+spec fn Water.height(self, cell: Cell) -> Int {
+  @drainage.sills[cell] + if @cells[cell] is :pond(depth) { depth } else { 0 }
+}
+
 pub fn Water.settle(
   sills: Heights,
   springs: [Cell],
@@ -79,6 +99,7 @@ pub fn Water.settle(
 ) -> Water {
   claim result.drainage.sills == sills and result.weather == weather and result.earlier == earlier
   claim result.has_no_dry_hollow_beside_it()
+  claim result.holds(earlier)
 
   var water = Water { drainage: drainage.drain(sills), weather, earlier }
   if weather is not :drought {
@@ -160,6 +181,10 @@ fn Water.fill_side_pools(edit self) {
 }
 
 fn Water.fill_every_hollow(edit self) {
+  claim every cell in 0..cell_count {
+    if @drainage.sills[cell] < @drainage.brim[cell] { @is_pond(cell) }
+  }
+
   for cell in 0..cell_count {
     depth = @drainage.brim[cell] - @drainage.sills[cell]
     if depth > 0 { @cells[cell] = :pond(depth) }
@@ -206,12 +231,32 @@ fn Water.fill_pond(edit self, inlet: Cell) -> Int {
 // Water stays at its level as far as the rims let it, and spreads over anything lower. What's fed
 // is already at its brim, so this leaves it alone.
 fn Water.keep_earlier_ponds(edit self) {
+  claim every cell in 0..cell_count {
+    if (old self).height(cell) >= @drainage.brim[cell] or not @is_kept[cell] {
+      @cells[cell] == (old @cells)[cell] and @is_kept[cell] == (old @is_kept)[cell]
+    } else {
+      @cells[cell] == (old @cells)[cell] or @is_pond(cell)
+    }
+  }
+
+  claim @holds(@earlier)
+
   var waiting = List<(Cell, Int)>()
   for cell, had in @earlier {
+    invariant every c in 0..cell {
+      if @earlier[c] is some(was) { waiting.has((c, was)) }
+    }
+
     if had is some(level) { waiting.push((cell, level)) }
   }
 
   while waiting.pop() is some((cell, offered)) {
+    invariant every c in 0..cell_count {
+      if @earlier[c] is some(was) {
+        waiting.has((c, was)) or @height(c) >= min(was, @drainage.brim[c])
+      }
+    }
+
     level = min(offered, @drainage.brim[cell])
     if level > @surface(cell) {
       @cells[cell] = :pond(level - @drainage.sills[cell])
@@ -230,6 +275,14 @@ pub fn Water.surface(self, cell: Cell) -> Int { @drainage.sills[cell] + @depth(c
 
 // Where the ponds would stand if each fell this far.
 pub fn Water.levels(self, fall: Int = 0) -> Levels {
+  claim every cell in 0..cell_count {
+    if @is_pond(cell) {
+      result[cell] is some(level) and level == @height(cell) - fall
+    } else {
+      result[cell] is none
+    }
+  }
+
   var levels = no_ponds
   for cell in 0..cell_count {
     if @is_pond(cell) { levels[cell] = @surface(cell) - fall }

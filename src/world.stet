@@ -70,6 +70,8 @@ pub type World {
   }
   claim every method except [begin_day] { @timber.total() == (old @timber).total() }
   claim every method { @valley == old @valley }
+  // Except at dawn, a pond only falls if its rim is lowered, and then only to that rim.
+  claim every method except [begin_day] { @water.has_fallen_at_most(0, old @water) }
 
 spec fn sill_in(weather: Weather, crest: Int, pipe: Int?) -> Int {
   mouth = pipe else return crest
@@ -123,7 +125,7 @@ fn settle(
   }
 
   claim result == Water.settle(result.drainage.sills, valley.springs, weather, earlier)
-  claim result.has_no_dry_hollow_beside_it()
+  claim result.has_no_dry_hollow_beside_it() and result.holds(earlier)
 
   var sills = [0; cell_count]
   for cell in 0..cell_count {
@@ -242,6 +244,8 @@ pub fn World.begin_night(edit self, weather: Weather) {
 }
 
 pub fn World.begin_day(edit self) {
+  claim @water.has_fallen_at_most(5, old @water)
+
   // The only new sticks are on willows, and none is moved or lost.
   claim @timber.dams == old @timber.dams and @timber.loose == old @timber.loose
   claim @timber.loads == old @timber.loads
