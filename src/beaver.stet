@@ -32,6 +32,7 @@ pub fn Beaver.work(edit self, edit world: World, is_late: Bool) {
   claim is_delivering
     or every cell in 0..cell_count { world.timber.dams[cell] <= (old world).timber.dams[cell] }
 
+  claim if timber.no_dam_changed() { world.water == (old world).water }
   claim world.timber.total() == (old world).timber.total()
   claim world.stones == (old world).stones and identical(world.pipes, (old world).pipes)
 

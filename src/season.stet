@@ -78,6 +78,10 @@ pub fn Season.use_tool(edit self, tool: Tool, cell: Cell) {
 }
 
 pub fn Season.begin_night(edit self) {
+  claim if (old self).forecast() is some(dawn) {
+    dawn.water == @world.water.at_dawn(@world.valley.springs)
+  }
+
   if @phase is not :day { return }
   @phase = :night(0)
   @world.begin_night(@calendar.weather_on(@score.nights + 1))
@@ -93,6 +97,9 @@ pub fn Season.outlook(self) -> List<Weather> {
 
 // The valley at the coming dawn, if no dam were to change.
 pub fn Season.forecast(self) -> World? {
+  claim (result is none) == (@phase is :over(_))
+  claim if @phase is :night(_) { result?.water == @world.water.at_dawn(@world.valley.springs) }
+
   if @phase is :over(_) { return none }
   var world = copy @world
   if @phase is :day { world.begin_night(@calendar.weather_on(@score.nights + 1)) }
@@ -107,6 +114,15 @@ pub fn Season.tick(edit self) {
     :day | :over(_) => identical(self, old self)
   }
 
+  // If no dam changes, neither does the water, until it becomes what `forecast` says.
+  claim if timber.no_dam_changed() and old @phase is :night(_) {
+    if @phase is :night(_) {
+      @world.water == (old @world).water
+    } else {
+      @world.water == (old @world).water.at_dawn(@world.valley.springs)
+    }
+  }
+
   // Ponds have their dawn's fall just once a night.
   claim World.begin_day.calls.size == @score.nights - (old @score).nights
 
@@ -118,11 +134,21 @@ pub fn Season.tick(edit self) {
 // Plays the rest of this night, or by day the whole of the next.
 pub fn Season.skip_to_dawn(edit self) {
   claim old @phase is :over(_) or @is_judged_since(old @score)
+  claim if timber.no_dam_changed() and (old self).forecast() is some(dawn) {
+    @world.water == dawn.water
+  }
 
   @begin_night()
   while @phase is :night(_) {
     invariant old @phase is :over(_)
       or if @phase is :night(_) { @score == old @score } else { @is_judged_since(old @score) }
+    invariant if timber.no_dam_changed() and (old self).forecast() is some(dawn) {
+      if @phase is :night(_) {
+        @world.water.at_dawn(@world.valley.springs) == dawn.water
+      } else {
+        @world.water == dawn.water
+      }
+    }
 
     @tick()
   }

@@ -30,6 +30,9 @@ pub spec fn is_changed_by(before: [Size], after: [Size], at: Int, change: Int) -
   }
 }
 
+// No stick was added to a dam or taken from one, even for a moment.
+pub spec fn no_dam_changed() -> Bool { Timber.lay never called and Timber.recover never called }
+
 // Every stick in the valley, whether or not it has been cut.
 pub spec fn Timber.total(self) -> Int {
   @standing.sum() + @dams.sum() + @loose.sum() + @loads.sum()

@@ -21,6 +21,9 @@ pub data Run {
 
 const marsh_height = 10
 
+// How far a pond that nothing feeds falls at each dawn.
+const dawn_fall = 5
+
 // The level of the pond on each cell, if there is one.
 pub type Levels = [Int?; cell_count]
 
@@ -116,6 +119,10 @@ pub fn Water.settle(
   }
 
   water
+}
+
+pub fn Water.at_dawn(self, springs: [Cell]) -> Water {
+  Water.settle(@drainage.sills, springs, @weather, @levels(dawn_fall))
 }
 
 // The stream goes down in level stretches. A pond spills at the end of its stretch, and not at a

@@ -12,9 +12,6 @@ import ./weather { Weather }
 // How far one stick, with its mud, raises a dam.
 pub const stick_height = 10
 
-// How far a pond that nothing feeds falls at each dawn.
-const dawn_fall = 5
-
 // Rain backs up a pipe, as if its mouth were this much higher.
 const rain_backup = 15
 
@@ -244,6 +241,7 @@ pub fn World.begin_night(edit self, weather: Weather) {
 }
 
 pub fn World.begin_day(edit self) {
+  claim @water == (old @water).at_dawn(@valley.springs)
   claim @water.has_fallen_at_most(5, old @water)
 
   // The only new sticks are on willows, and none is moved or lost.
@@ -255,7 +253,7 @@ pub fn World.begin_day(edit self) {
       <= if @trees[cell] == :willow { 2 } else { 0 }
   }
 
-  @water = settle(@valley, @timber, @pipes, @water.weather, @water.levels(dawn_fall))
+  @water = @water.at_dawn(@valley.springs)
   @leaks = listen(@water, @stones, @pipes)
   @cuttings += 1
   for cell in 0..cell_count {
