@@ -1,6 +1,7 @@
 // Types into the built program, PROGRAM, on a terminal of its own, and checks what it draws.
 //
-// It plays one game. Single screens and keys are tested with a ui.Session.
+// It plays a game without weather, and one with it. Single screens and keys are tested with a
+// ui.Session.
 import exec
 import net
 import settings
@@ -39,6 +40,14 @@ fn main() {
   terminal.add(" ".bytes)
   wait_for(terminal, edit screen, "Day 3 of")
   terminal.add("nnxpHHHhhhkssnnnnnnnn".bytes)
+  wait_for(terminal, edit screen, "The wetland holds.")
+
+  // The pond is lowered for the rain with the forecast open, and raised for the drought.
+  terminal.add("q4LlljjsnnnnpxHHHhhhkssnvvv".bytes)
+  wait_for(terminal, edit screen, "wetland 172, entrance 50 cm, lane dry")
+  wait_for(terminal, edit screen, "Now: fair  Next: rain, fair, fair")
+  terminal.add("LLLllljpppnnxppnpnxpnxn".bytes)
+  wait_for(terminal, edit screen, "After 11 nights")
   wait_for(terminal, edit screen, "The wetland holds.")
   terminal.add("qq".bytes)
 
