@@ -2,7 +2,22 @@
 
 A terminal game about beavers that build wherever they hear running water. You can't give them orders. You drop stones to make the stream noisy, lay pipes to make it quiet, and plant willows for timber. They pile sticks on the loudest leak, the pond rises until it spills somewhere else, and they pile sticks on that.
 
-To win, have a broad wetland, a lodge entrance that's 40 to 70 cm under water and a dry lane, at three dawns in a row. You lose at the third dawn with water on the lane, or when the season ends. There are three valleys.
+To win, have a broad wetland, a lodge entrance that's 40 to 70 cm under water and a dry lane, at three dawns in a row. You lose at the third dawn with water on the lane, or when the season ends. There are three valleys. Games 1 to 3 have them in fair weather, and games 4 to 6 with rain and drought.
+
+## Weather and the forecast
+| Game | Rainy nights | Drought nights |
+|-|-|-|
+| 4, Aspen Bottom | 6, 9, 15, 18 | 11, 12, 16, 20 |
+| 5, Two Brooks | 4, 9, 10, 15, 18 | 6, 12, 13, 17 |
+| 6, Bare Moor | 5, 11, 17, 22 | 8, 13, 14, 19, 20, 24 |
+
+Weather begins at nightfall and lasts until the next. The bottom line shows the present weather, and that of the next three nights.
+- **Rain** (`¦`) backs up the pipes, so each mouth counts as 15 cm higher, up to its dam's top. Any noise is 2 louder, and every hollow fills.
+- **Drought** (`∴`) stops the springs, so nothing runs and nothing is heard.
+
+In all six games, a pond that nothing feeds keeps its water, up to its lowest rim. It falls 5 cm at each dawn, and is full again as soon as running water or rain feeds it.
+
+The third press of `v` shows the forecast, which is the water at the coming dawn if no dam were to change. It gives that dawn's wetland, entrance and lane, and marks the cells that would flood (`▲`) or dry (`▼`). It follows your tools as you use them, but leaves out the beavers' work.
 
 ## Running it
     stet build
@@ -18,18 +33,20 @@ It needs a terminal of at least 80 by 24. It looks best in 24-bit color, and can
 | `p` | Lay a silent pipe through a dam, or push it lower |
 | `w` | Plant a willow |
 | `x` | Pick up a stone or a pipe |
-| `v` | Show the timber in reach of the cursor, or the ground below its height |
+| `v` | Show the timber in reach of the cursor, the ground below its height, or the forecast |
 | Space, `f`, `n` | Start or pause the night, speed it up, skip to dawn |
-| `?`, `q` | Help, and the menu, where a second `q` quits |
+| `?`, `q` | Help, where Space turns the page, and the menu, where a second `q` quits |
 
 For a first pond, press `1`, move 7 cells right and 2 down to where the hillsides pinch the stream, and press `s` and then Space. After four nights the entrance is safe, and the dam needs a pipe.
 
 ## What's proved
 - **The loudest leak.** Whenever a loaded beaver acts, it picks the loudest leak in the valley that it can hear and haul to. It lays its stick if it's there, and otherwise takes a step on the easiest way. It only puts its load down if there's no such leak, and its work makes a dam grow in no other way. That each beaver gets its turns, which of two equally loud leaks it picks, and which stick it fetches are only tested.
 - **Reach.** A cell is in reach exactly when some way there is within the limit for a haul, and keeps off the lane and the crags.
-- **Nothing is out of date.** After every change, the water is what settling gives for the dams and pipes as they stand. The leaks are just the cells that make a noise, each as loud as its fall, spill, springs and stones make it. Where the stream runs, how far it falls, how many springs feed it, and which cells are spills with what depth behind them are only tested.
-- **The lowest rim.** For any heights of ground, dams and pipes, water has a way out of the valley that crosses nothing above a pond's surface, and there's no lower one.
-- **Side pools.** Every hollow beside running water is always full to its lowest rim. That other hollows stay dry and that a side pool adds no noise are only tested.
+- **Nothing is out of date.** After every change, the water is what settling gives for the dams and pipes as they stand, with the weather and the earlier ponds that it was given. The leaks are just the cells that make a noise, each as loud as its fall, spill, springs, stones and the rain make it. Where the stream runs, how far it falls, how many springs feed it, and which cells are spills with what depth behind them are only tested.
+- **The lowest rim.** For any heights of ground, dams and pipes, water has a way out of the valley that crosses nothing above the surface of a pond that's fed, and there's no lower one.
+- **Side pools.** Every hollow beside running water is always full to its lowest rim. What's in the other hollows, and that a side pool adds no noise, are only tested.
+- **Kept water.** No pond ever stands above its lowest rim. No move, stick or nightfall makes one fall, except to a rim that's now lower. Dawn comes once a night, and takes at most 5 cm. Which ponds are fed, that the others do fall by those 5 cm, and how they spread are only tested.
+- **The forecast.** If you skip to dawn, by day or by night, and no stick is laid on a dam or taken from one, every cell's water is just as forecast. The same holds tick by tick. That the screen shows that forecast, and that looking at it changes nothing, are only tested.
 - **Every stick.** The sticks in dams, on the ground and being carried always add up to those cut from trees. Each is moved from one place to one other. Your moves touch none, and a dawn only adds up to two to each willow. Which willows grow, and by how much, is only tested.
 - **Taking a stick** leaves the same cells running, the same cells under ponds and each pond at the same level. That it opens no leak, and that the sticks which hold nothing back are still recovered, are only tested.
 - **Pipes.** A cell with a pipe is never among the leaks that beavers hear, and a pipe is always inside its dam.
@@ -41,11 +58,11 @@ For a first pond, press `1`, move 7 cells right and 2 down to where the hillside
 The proofs are about calls that finish, and don't rule out a crash. Indexes and arithmetic that the compiler hasn't proved safe are checked at run time. Those about reach and side pools rely on a table of which cells are side by side, which is tested for every pair.
 
 ## What's only tested
-Everything else, including the screen and the keys. src/model.tests has a slow, plain model of the rules.
-- Random games, some of them a whole season long, check every move, tick and dawn against it: where the leaks are and how loud, what each beaver chooses with a load or without, which moves are refused, how willows grow, and the verdict. They keep their own count of sticks, stones, pipes and cuttings. So do a game that's won, and one where loads are kept overnight.
-- Random ground and dams check which hollows fill, where they spill and how loudly, and which sticks are spare.
-- Random games check the hints about piping, timber and earshot, and random dams check which pipes are called idle.
-- Each valley is played to a win, and none is won by doing nothing. test/run.stet wins the first in the built program.
+Everything else, including the screen, the keys, which night has which weather, and that drought stops the springs. src/model.tests has a slow, plain model of the rules.
+- Random games, some of them a whole season long, check every move, tick and dawn against it: the water and marsh in every cell, where the leaks are and how loud, what each beaver chooses with a load or without, which moves are refused, how willows grow, and the verdict. They keep their own count of sticks, stones, pipes and cuttings. So do a game that's won, and one where loads are kept overnight.
+- Random ground and dams check which hollows fill in each weather, what water is kept, where ponds spill and how loudly, and which sticks are spare.
+- Random games check the hints about piping, timber, earshot, drought and the forecast, and random dams check which pipes are called idle.
+- Each of the six games is played to a win, and none is won by doing nothing. test/run.stet wins games 1 and 4 in the built program.
 
 ## The code
 | In src/ | What it has |
