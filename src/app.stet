@@ -49,7 +49,7 @@ fn caution(world: World, tool: Tool, cell: Cell) -> Str? {
     :willow if world.growth(cell) is :too_dry => "That willow won't grow until water comes closer."
     :pipe => match world.pipe_state(cell) {
       :working => none
-      :holding => "No water runs through that pipe, now that it has let the pond down."
+      :holding => "No water runs through that pipe now, but it holds the pond at this level."
       :waiting => "That pipe is idle in this weather, but will work when it's fair."
       :empty => "No water runs through that pipe. Try where it's deeper."
       :stagnant if world.water.is_kept[cell] => "That pipe doesn't lower the pond. Try at its rim."

@@ -9,6 +9,12 @@ test "a new pipe gets a warning if it does nothing, and not if it works" (seed: 
   })
 }
 
+test "so does one that joins kept water to a pond at the same level, and lowers neither" {
+  try_each_pipe(each(1439, 2083, 2623), (world, cell, is_idle) => {
+    expect (caution(world, :pipe, cell) is not none) == is_idle
+  })
+}
+
 test "a pipe that works when it's fair is never said to be in the wrong place" (seed: u64) {
   set_time_limit(120s)
   try_each_pipe(seed, (fair, cell, is_idle) => if not is_idle {

@@ -66,8 +66,16 @@ pub fn try_each_pipe(seed: u64, check: fn(World, Cell, Bool)) {
       grid.neighbors(cell).has(other) and levels.get(other) is some(was) and level < was
     })
 
-    if now_running.has(cell) or is_lowered and piped.water.is_pond(cell) {
+    if now_running.has(cell) {
       check(piped, cell, false)
+    } else if is_lowered and piped.water.is_pond(cell) {
+      // One that has let out kept water has no more to do, and can be picked up to no effect.
+      var lifted = copy piped
+      lifted.use_tool(:lift, cell)
+      (then_running, then_levels) = waterscape(lifted.water)
+      has_risen =
+        then_levels.any((other, level) => other != cell and now_levels.get(other) != level)
+      check(piped, cell, then_running == now_running and not has_risen)
     } else if (now_running, now_levels) == (running, levels) {
       check(piped, cell, true)
     }

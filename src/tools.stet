@@ -12,7 +12,7 @@ pub type Tool = stone | willow | pipe | lift
 
 pub type PipeState =
   | working
-  | holding  // It's empty, but a still pond could stand higher without it.
+  | holding  // No water runs through it, but a still pond has no room to rise.
   | waiting  // It's idle in this weather, but wouldn't be if it were fair.
   | empty
   | stagnant  // It has water in it, but lets none out.
@@ -144,19 +144,27 @@ fn World.pipe_state_in(self, water: Water, cell: Cell) -> PipeState {
 
   var sills = copy water.drainage.sills
   sills[cell] = @crest(cell)
-  unpiped = drainage.drain(sills)
+  unpiped = Water.settle(sills, @valley.springs, water.weather, water.levels())
 
   // Kept water that's below its brim isn't held there by any pipe.
-  lowers_water = grid.neighbors(cell).any(next => {
-    water.is_wet(next) and water.surface(next) == water.drainage.brim[next] < unpiped.brim[next]
+  sets_level = grid.neighbors(cell).any(next => {
+    water.is_wet(next)
+      and water.surface(next) == water.drainage.brim[next] < unpiped.drainage.brim[next]
   })
 
-  match (water.is_pond(cell), lowers_water) {
-    (true, true) => :working
-    (true, false) => :stagnant
-    (false, true) => :holding
-    (false, false) => :empty
+  if not water.is_pond(cell) {
+    return if sets_level { :holding } else { :empty }
   }
+
+  if not sets_level { return :stagnant }
+  for other in 0..cell_count {
+    if other == cell { continue }
+    if unpiped.depth(other) != water.depth(other) or unpiped.is_wet(other) != water.is_wet(other) {
+      return :working
+    }
+  }
+
+  :holding
 }
 
 fn World.lift(edit self, cell: Cell) {

@@ -346,7 +346,7 @@ test "a pipe that a drought leaves dry is put down to the weather" {
   var player = Player.after(:aspen_bottom_in_weather, opening + " n".repeat(6))
   expect player.press_at(30, 9, "").contains("idle in this weather")
   screen = player.press("pp")
-  expect screen.contains("it has let the pond down") and not screen.contains("Try")
+  expect screen.contains("it holds the pond at this level") and not screen.contains("Try")
 }
 
 test "no keys upset the screen, at any size" (choices: List<u8>, columns: u8, rows: u8) {
