@@ -39,7 +39,7 @@
 - An aspen has 8 sticks, and doesn't grow back, but a willow can be planted on its stump. A willow gains 2 each dawn, up to 6, if it's within 2 cells of water, not under a dam and in less than 30 cm of it.
 - The player has 5 stones, 3 pipes and 2 cuttings, and gets another cutting each morning. Tools work by day or night. Stones and willows can't go on the lane, the lodge or its entrance, and willows can't go on a crag or the stream bed, even where it's dry.
 - A pipe is laid 5 cm below the highest water beside it, or below the dam's top if that's lower or no water is there. Each push lowers it 5 cm, down to the ground. It carries the whole stream. Where a cell has both, x picks up the stones before the pipe.
-- A pipe is shown wherever it is. If it's empty, or holds water but lowers none beside it, the player is told so on laying it and while the cursor is on it. There's no advice to move one that holds a still pond down, or that would work if the weather were fair.
+- A pipe is shown wherever it is. If it's empty, or holds water but lowers none beside it, the player is told so on laying it and while the cursor is on it. One that only holds a still pond at its level is said to have no water running through it. There's no advice to move that one, or one that would work if the weather were fair.
 - A hint that speaks of the loudest leak means the one that Tab goes to first. The hint to pipe the lodge's pond shows while the entrance is safe and that pond's spill is noisy, unless the lane is wet or forecast wet, or all three aims are met.
 - When the lane is dry but forecast wet, that hint comes before any other. No hint asks for stones while the present weather is drought.
 - A refusal or a warning stays until the next key or dawn. Help goes back to the page that opened it.
