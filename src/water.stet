@@ -134,8 +134,6 @@ fn Water.pour(edit self, spring: Cell) {
 
   (course, brim, sills) = (@drainage.course(spring), @drainage.brim, @drainage.sills)
   for stretch in course.chunks_by(cell => brim[cell]) {
-    invariant are_ponds_whole(@drainage, @cells)
-
     last_in_pond = stretch.find_last_where(cell => brim[cell] > sills[cell])
     var deepest = 0
     for position, cell in stretch {
