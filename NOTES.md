@@ -1,7 +1,7 @@
 # Notes
 
 ## Open questions
-1. Should a pipe that would only work in rain be spared the advice to move it? Now it isn't. I took "a pipe that only the weather makes idle" to be one that's idle in rain or drought, and would work if it were fair.
+1. What should `u` do with the sticks on a willow that has grown? They can't go with it, since rule 3 says that no stick vanishes. Now they're cut off and left loose on its cell, so I keep both them and the cutting. The other way would be to refuse `u` while it has any.
 
 ## Rules that must always hold
 1. A beaver takes its load to the loudest leak that it can hear and reach.
@@ -15,6 +15,8 @@
 9. A beaver never opens a leak or lowers a pond by taking a stick from a dam.
 10. If no dam changes and I use no tool, the dawn is exactly as forecast, in every cell. Looking at the forecast changes nothing.
 11. A pond that nothing feeds never stands above its lowest rim, and its level falls only at dawn or when that rim is lowered.
+12. A move that I take back at once leaves my supplies, and every stone, pipe and tree, exactly as before it.
+13. `u` never changes the time or the dawns that have been counted.
 
 ## Other rules
 - Water leaves only by the east edge, and passes only between cells that share a side. A stream runs on to the neighbor where water would stand lowest.
@@ -39,7 +41,10 @@
 - An aspen has 8 sticks, and doesn't grow back, but a willow can be planted on its stump. A willow gains 2 each dawn, up to 6, if it's within 2 cells of water, not under a dam and in less than 30 cm of it.
 - The player has 5 stones, 3 pipes and 2 cuttings, and gets another cutting each morning. Tools work by day or night. Stones and willows can't go on the lane, the lodge or its entrance, and willows can't go on a crag or the stream bed, even where it's dry.
 - A pipe is laid 5 cm below the highest water beside it, or below the dam's top if that's lower or no water is there. Each push lowers it 5 cm, down to the ground. It carries the whole stream. Where a cell has both, x picks up the stones before the pipe.
-- A pipe is shown wherever it is. If it's empty, or holds water but lowers none beside it, the player is told so on laying it and while the cursor is on it. One that only holds a still pond at its level is said to have no water running through it. There's no advice to move that one, or one that would work if the weather were fair.
+- A pipe is shown wherever it is. If it's empty, or holds water but lowers none beside it, the player is told so on laying it and while the cursor is on it. One that only holds a still pond at its level is said to have no water running through it. There's no advice to move that one, or one that would work if the weather were fair. One that would work only in rain still gets that advice.
+- `u` takes back the last move with `s`, `p`, `w` or `x`, by day or night, however long ago it was made. Only one is remembered, and neither a refused move nor `u` counts. The cursor goes to its cell, a notice says what was taken back, and the water settles as after any move. Once the game is over, `u` does nothing.
+- A stone or a pipe that was put down is then back in hand, and one that was picked up or pushed is back where it was. A willow is a cutting again, and any stump that it stood on is back. Its sticks are left loose on its cell, and those already cut from it stay where they are.
+- `u` is refused if there's nothing to take back, or if a pipe that was picked up has no dam standing above its old height. It says why and changes nothing, so that pipe can still be put back if the dam grows again.
 - A hint that speaks of the loudest leak means the one that Tab goes to first. The hint to pipe the lodge's pond shows while the entrance is safe and that pond's spill is noisy, unless the lane is wet or forecast wet, or all three aims are met.
 - When the lane is dry but forecast wet, that hint comes before any other. No hint asks for stones while the present weather is drought.
 - A refusal or a warning stays until the next key or dawn. Help goes back to the page that opened it.
