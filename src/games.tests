@@ -1,4 +1,5 @@
-// Games that are written out as moves. n is a night, and s30,9 is the key s at column 30 of row 9.
+// Games that are written out as moves. n is a night, u takes back a move, and s30,9 is the key s at
+// column 30 of row 9.
 import ./aims { Survey }
 import ./grid { at }
 import ./levels { Level }
@@ -18,6 +19,11 @@ pub fn go_on(edit season: Season, moves: Str) {
   for move in moves.words() {
     if move == "n" {
       season.skip_to_dawn()
+      continue
+    }
+
+    if move == "u" {
+      season.take_back()
       continue
     }
 

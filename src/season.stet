@@ -77,6 +77,10 @@ pub fn Season.use_tool(edit self, tool: Tool, cell: Cell) {
   if @phase is not :over(_) { @world.use_tool(tool, cell) }
 }
 
+pub fn Season.take_back(edit self) {
+  if @phase is not :over(_) { @world.take_back() }
+}
+
 pub fn Season.begin_night(edit self) {
   claim if (old self).forecast() is some(dawn) {
     dawn.water == @world.water.at_dawn(@world.valley.springs)

@@ -17,15 +17,17 @@ pub type PipeState =
   | empty
   | stagnant  // It has water in it, but lets none out.
 
-pub table Refusal | message: Str {
-  in_the_way      | "Leave the lane and the lodge clear."
-  no_stones       | "You're out of stones. x picks one up again."
-  no_cuttings     | "You're out of willow cuttings. You get one each morning."
-  no_room         | "A willow needs open ground that isn't under water."
-  no_pipes        | "You're out of pipes. x picks one up again."
-  no_dam          | "A pipe has to go through a dam."
-  pipe_at_bottom  | "That pipe is already on the ground."
-  nothing_to_lift | "There's nothing of yours here to pick up."
+pub table Refusal      | message: Str {
+  in_the_way           | "Leave the lane and the lodge clear."
+  no_stones            | "You're out of stones. x picks one up again."
+  no_cuttings          | "You're out of willow cuttings. You get one each morning."
+  no_room              | "A willow needs open ground that isn't under water."
+  no_pipes             | "You're out of pipes. x picks one up again."
+  no_dam               | "A pipe has to go through a dam."
+  pipe_at_bottom       | "That pipe is already on the ground."
+  nothing_to_lift      | "There's nothing of yours here to pick up."
+  nothing_to_take_back | "There's nothing to take back."
+  dam_too_low          | "That pipe can't go back. Its dam no longer stands above the height it had."
 }
 
 pub fn World.stones_in_hand(self) -> Int {
@@ -86,6 +88,7 @@ fn World.drop_stone(edit self, cell: Cell) {
   if @is_reserved(cell) { fail Refusal.in_the_way }
   if @stones_in_hand() == 0 { fail Refusal.no_stones }
   @stones[cell] += 1
+  @last_move = Move { cell, deed: :dropped_stone }
   @leaks = listen(@water, @stones, @pipes)
 }
 
@@ -94,6 +97,7 @@ fn World.plant_willow(edit self, cell: Cell) {
   if not @is_plantable(cell) { fail Refusal.no_room }
   if @cuttings == 0 { fail Refusal.no_cuttings }
   @cuttings -= 1
+  @last_move = none
   @trees[cell] = :willow
 }
 
@@ -124,6 +128,8 @@ fn World.set_pipe_below(edit self, cell: Cell, height: Int) {
   proved require @timber.dams[cell] > 0 and height <= @valley.ground[cell] + 10 * @timber.dams[cell]
   proved require @pipes.has(cell) or @pipes.size < 3
 
+  deed: Deed = if @pipes.get(cell) is some(mouth) { :pushed_pipe(mouth) } else { :laid_pipe }
+  @last_move = Move { cell, deed }
   @pipes[cell] = max(height - pipe_step, @valley.ground[cell])
   @water = settle(@valley, @timber, @pipes, @water.weather, @water.levels())
   @leaks = listen(@water, @stones, @pipes)
@@ -170,8 +176,10 @@ fn World.pipe_state_in(self, water: Water, cell: Cell) -> PipeState {
 fn World.lift(edit self, cell: Cell) {
   if @stones[cell] > 0 {
     @stones[cell] -= 1
-  } else if @pipes.has(cell) {
+    @last_move = Move { cell, deed: :lifted_stone }
+  } else if @pipes.get(cell) is some(mouth) {
     _ = @pipes.swap_remove(cell)
+    @last_move = Move { cell, deed: :lifted_pipe(mouth) }
     @water = settle(@valley, @timber, @pipes, @water.weather, @water.levels())
   } else {
     fail Refusal.nothing_to_lift

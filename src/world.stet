@@ -1,5 +1,5 @@
 // The valley as it stands now. Whatever changes a dam settles the water again at once.
-part tools
+part tools, undo
 
 import ./drainage { Heights }
 import ./grid { Cell, cell_count }
@@ -42,6 +42,8 @@ pub type World {
   pub readonly cuttings: Size = first_cuttings,
   pub readonly water: Water,
   pub readonly leaks: List<Leak>,
+  // The move that can be taken back.
+  pub readonly last_move: Move? = none,
 }
   // The water is never out of date. It has settled over the dams and pipes as they are now.
   claim every cell in 0..cell_count {

@@ -1,0 +1,31 @@
+// Taking back the player's last move. Whatever else has happened since then stays as it is.
+part of world
+
+pub data Move { cell: Cell, deed: Deed }
+
+// What a move did, with all that's needed to reverse it.
+pub type Deed =
+  | dropped_stone
+  | lifted_stone
+  | laid_pipe
+  | pushed_pipe(from: Int)
+  | lifted_pipe(from: Int)
+
+pub fn World.take_back(edit self) {
+  Move { cell, deed } = @last_move else fail Refusal.nothing_to_take_back
+  if deed is :lifted_pipe(height) and @crest(cell) <= height { fail Refusal.dam_too_low }
+
+  match deed {
+    :dropped_stone => @stones[cell] -= 1
+    :lifted_stone => @stones[cell] += 1
+    :laid_pipe => _ = @pipes.swap_remove(cell)
+    :pushed_pipe(height) | :lifted_pipe(height) => @pipes[cell] = height
+  }
+
+  if deed is :laid_pipe | :pushed_pipe(_) | :lifted_pipe(_) {
+    @water = settle(@valley, @timber, @pipes, @water.weather, @water.levels())
+  }
+
+  @leaks = listen(@water, @stones, @pipes)
+  @last_move = none
+}
