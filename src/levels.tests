@@ -235,3 +235,13 @@ test "a pipe can't go back once the beavers have taken its dam away" {
   expect season.take_back() fails :dam_too_low
   expect season == before and season.world.pipes_in_hand() == 2
 }
+
+test "a willow that's taken back is a cutting again, and leaves the stump or the bare hillside" {
+  bottom = after(:aspen_bottom, "{opening} w29,12 u").world
+  expect bottom.trees[at(29, 12)] == :aspen and bottom.timber.standing[at(29, 12)] == 0
+  expect bottom.cuttings == 7
+
+  moor = after(:bare_moor, "w10,15 n u").world
+  expect moor.trees[at(10, 15)] is none and moor.timber.loose[at(10, 15)] == 0
+  expect moor.cuttings == 3
+}

@@ -65,6 +65,18 @@ pub fn Timber.cut(edit self, carrier: Carrier, tree: Cell) {
   @felled += 1
 }
 
+// Cuts all of a tree's sticks, and leaves them where it stands.
+pub fn Timber.strip(edit self, tree: Cell) {
+  claim is_changed_by(old @standing, @standing, tree, -(old @standing)[tree])
+  claim is_changed_by(old @loose, @loose, tree, (old @standing)[tree])
+  claim @dams == old @dams and @loads == old @loads
+
+  sticks = @standing[tree]
+  @standing[tree] = 0
+  @loose[tree] += sticks
+  @felled += sticks
+}
+
 pub fn Timber.lay(edit self, carrier: Carrier, dam: Cell) {
   require @loads[carrier] > 0
 

@@ -97,7 +97,7 @@ fn World.plant_willow(edit self, cell: Cell) {
   if not @is_plantable(cell) { fail Refusal.no_room }
   if @cuttings == 0 { fail Refusal.no_cuttings }
   @cuttings -= 1
-  @last_move = none
+  @last_move = Move { cell, deed: :planted_willow(@trees[cell]) }
   @trees[cell] = :willow
 }
 

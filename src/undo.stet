@@ -10,6 +10,7 @@ pub type Deed =
   | laid_pipe
   | pushed_pipe(from: Int)
   | lifted_pipe(from: Int)
+  | planted_willow(stump: Tree?)
 
 pub fn World.take_back(edit self) {
   Move { cell, deed } = @last_move else fail Refusal.nothing_to_take_back
@@ -20,6 +21,12 @@ pub fn World.take_back(edit self) {
     :lifted_stone => @stones[cell] += 1
     :laid_pipe => _ = @pipes.swap_remove(cell)
     :pushed_pipe(height) | :lifted_pipe(height) => @pipes[cell] = height
+    :planted_willow(stump) => {
+      // No stick may vanish, so any that it has grown are left behind.
+      @timber.strip(cell)
+      @trees[cell] = stump
+      @cuttings += 1
+    }
   }
 
   if deed is :laid_pipe | :pushed_pipe(_) | :lifted_pipe(_) {

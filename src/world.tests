@@ -305,3 +305,19 @@ test "a pipe that was picked up only goes back while its dam stands above its he
   world.take_back()
   expect world.pipes.get(dam) == world.valley.ground[dam] + 10
 }
+
+test "a willow that's taken back leaves its sticks on the ground, and none on the stump" {
+  willow = at(20, 7)
+  var world = World.new(trough([willow]))
+  pile(edit world, at(5, 2), 8)
+  world.use_tool(:willow, willow)
+  for _ in 0..2 { world.begin_day() }
+  world.take_stick(0, willow)
+  world.take_back()
+  expect world.trees[willow] == :aspen and world.cuttings == 4
+  expect world.timber.standing[willow] == 0 and world.timber.loose[willow] == 3
+  expect world.timber.is_loaded(0) and world.timber.felled == 12
+
+  world.begin_day()
+  expect world.timber.standing[willow] == 0
+}
