@@ -33,11 +33,14 @@ It needs a terminal of at least 80 by 24. It looks best in 24-bit color, and can
 | `p` | Lay a silent pipe through a dam, or push it lower |
 | `w` | Plant a willow |
 | `x` | Pick up a stone or a pipe |
+| `u` | Take back your last move with `s`, `p`, `w` or `x` |
 | `v` | Show the timber in reach of the cursor, the ground below its height, or the forecast |
 | Space, `f`, `n` | Start or pause the night, speed it up, skip to dawn |
 | `?`, `q` | Help, where Space turns the page, and the menu, where a second `q` quits |
 
 For a first pond, press `1`, move 7 cells right and 2 down to where the hillsides pinch the stream, and press `s` and then Space. After four nights the entrance is safe, and the dam needs a pipe.
+
+`u` remembers one move, and works wherever the cursor is, even after nights have passed. Time doesn't go back, so dams stay built, dawns stay counted, and a pond that nothing feeds doesn't refill. A willow becomes a cutting again, and leaves any sticks that it has grown on the ground. A pipe that you picked up only goes back if its dam still stands above the height that it had.
 
 ## What's proved
 - **The loudest leak.** Whenever a loaded beaver acts, it picks the loudest leak in the valley that it can hear and haul to. It lays its stick if it's there, and otherwise takes a step on the easiest way. It only puts its load down if there's no such leak, and its work makes a dam grow in no other way. That each beaver gets its turns, which of two equally loud leaks it picks, and which stick it fetches are only tested.

@@ -3,7 +3,7 @@ import ./grid { Cell, Direction }
 import ./lens { Lens }
 import ./levels { Level }
 import ./season { Season }
-import ./world { Tool, World }
+import ./world { Deed, Tool, World }
 
 pub type Page = menu | help(opened_from: Page) | weather_help(opened_from: Page) | valley
 
@@ -56,6 +56,30 @@ fn caution(world: World, tool: Tool, cell: Cell) -> Str? {
       :stagnant => "That pipe doesn't lower the pond. Try where the water spills."
     }
     :stone | :willow | :lift => none
+  }
+}
+
+pub fn App.take_back(edit self) {
+  last_move = @season.world.last_move
+  @season.take_back() catch refusal {
+    @notice = refusal.message
+    return
+  }
+
+  if last_move is some(move) and @season.phase is not :over(_) {
+    @cursor = move.cell
+    @notice = taken_back(move.deed)
+  }
+}
+
+fn taken_back(deed: Deed) -> Text {
+  match deed {
+    :dropped_stone => "Took back the stone that you dropped."
+    :lifted_stone => "Put back the stone that you picked up."
+    :laid_pipe => "Took back the pipe that you laid."
+    :pushed_pipe(height) => "Took back your push. The pipe is at {height} cm again."
+    :lifted_pipe(height) => "Put back the pipe that you picked up, at {height} cm."
+    :planted_willow(_) => "Took back the willow that you planted."
   }
 }
 

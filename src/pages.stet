@@ -46,8 +46,8 @@ const help_text = """
      holds the pond just below where it was. Press again to lower the pond.
   w  Plant a willow within 2 cells of water. It grows back when it's cut.
   x  Pick up a stone or a pipe.
-  v  View the timber in reach of the cursor, the ground below its height, or
-     the forecast for dawn.
+  u  Take back your last move with s, p, w or x. Time doesn't go back.
+  v  View timber in reach of the cursor, ground below it, or the forecast.
 
   Arrows or h j k l move, and Shift strides. Tab visits the leaks.
   Space starts or pauses the night, f speeds it up and n skips to dawn.

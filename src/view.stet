@@ -89,6 +89,7 @@ fn handle_tool_keys(edit app: App) {
   if ui.is_pressed(:char('w')) { app.use_tool(:willow) }
   if ui.is_pressed(:char('p')) { app.use_tool(:pipe) }
   if ui.is_pressed(:char('x')) { app.use_tool(:lift) }
+  if ui.is_pressed(:char('u')) { app.take_back() }
 }
 
 fn handle_time_keys(edit app: App) {
