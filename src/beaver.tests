@@ -290,16 +290,47 @@ fn Referee.use_tool(edit self, tool: Tool, cell: Cell) {
       expect @season.world.pipes.get(cell) == model.next_mouth(before, cell)
     }
 
-    @leaks = model.leaks(@season.world)
-    expect @season.world.leaks == @leaks and @season.world.timber == before.timber
-    expect_settled(@season.world)
-    model.expect_water(before, @season.world)
-    @forecast = @season.forecast()
+    expect @season.world.timber == before.timber
+    @follow_change(before)
   } else {
     expect @season.use_tool(tool, cell) fails _
     expect @season.world == before
   }
 
+  @expect_nothing_lost()
+}
+
+fn Referee.follow_change(edit self, before: World) {
+  @leaks = model.leaks(@season.world)
+  expect @season.world.leaks == @leaks
+  expect_settled(@season.world)
+  model.expect_water(before, @season.world)
+  @forecast = @season.forecast()
+}
+
+fn Referee.take_back(edit self) {
+  before = copy @season
+  layout = @tally.take_back(before.world) else {
+    expect @season.take_back() fails _
+    expect @season == before
+    return
+  }
+
+  @season.take_back()
+  expect @season.world.pipes == layout.mouths and @season.world.trees == layout.trees
+  expect @season.phase == before.phase and @season.score == before.score
+  expect @season.beavers == before.beavers
+
+  // The only sticks that move are those of a willow that's gone, which fall where it stood.
+  (was, now) = (before.world.timber, @season.world.timber)
+  expect now.dams == was.dams and now.loads == was.loads
+  for cell, tree in before.world.trees {
+    fallen = if tree == layout.trees[cell] { 0 } else { was.standing[cell] }
+    expect now.standing[cell] == was.standing[cell] - fallen
+    expect now.loose[cell] == was.loose[cell] + fallen
+  }
+
+  @follow_change(before.world)
   @expect_nothing_lost()
 }
 
@@ -381,6 +412,56 @@ test "they hold to the end of a whole season" {
   level = each(Level.all)
   var referee = Referee.new(level.valley(), level.goal(), level.calendar())
   referee.play_at_random(u64(each(0..4)))
+}
+
+// `meddle` seldom pushes a pipe or picks one up, so this often goes for the dams and pipes.
+fn Referee.dither(edit self, edit rng: random.Rng) {
+  dams = List
+    .filled_by(cell_count, cell => Cell(cell))
+    .filter(cell => @season.world.timber.dams[cell] > 0)
+  match (rng.below(6), rng.choice(dams), rng.choice(@tally.pipes)) {
+    (0 | 1, _, _) => @take_back()
+    (2, some(dam), _) => @use_tool(:pipe, dam)
+    (3, _, some(pipe)) => @use_tool(if rng.below(2) == 0 { :pipe } else { :lift }, pipe)
+    else => @meddle(edit rng)
+  }
+}
+
+test "they hold when moves are taken back, at once or long afterward" {
+  set_time_limit(120s)
+  level = each(Level.all.first_items(3))
+  early = Calendar { rain: [2, 6], drought: [3, 4] }
+  var referee = Referee.new(level.valley(), Goal { ..level.goal(), nights: 7 }, early)
+  var rng = random.new(u64(each(0..4)))
+  while referee.season.phase is :day {
+    referee.take_back()
+    for _ in 0..20 { referee.dither(edit rng) }
+    referee.play_night((edit game, _) => if rng.below(100) == 0 { game.dither(edit rng) })
+  }
+}
+
+test "they hold when a willow is taken back while the beavers are cutting it" {
+  var referee = Referee.new(trough(), Goal { wetland: 100, nights: 5 })
+  referee.use_tool(:stone, at(22, 9))
+  referee.use_tool(:willow, at(21, 7))
+  referee.play_night((edit _, _) => {})
+  when = each(0, 3, 6, 9, 12, 30)
+  referee.play_night((edit game, tick) => if tick == when { game.take_back() })
+  expect referee.season.world.timber.dams.sum() == 2 and referee.season.world.cuttings == 4
+}
+
+test "they hold when the beavers take away the dam that a pipe was in" {
+  set_time_limit(120s)
+  var referee = Referee.new(Level.aspen_bottom.valley(), Level.aspen_bottom.goal())
+  for _ in 0..3 {
+    referee.play_night((edit _, _) => {})
+  }
+
+  referee.use_tool(:pipe, at(33, 8))
+  for tool in [Tool.pipe, :lift] { referee.use_tool(tool, at(30, 10)) }
+  referee.play_night((edit _, _) => {})
+  referee.take_back()
+  expect referee.tally.before_last_move is not none
 }
 
 // Random play hardly ever wins.

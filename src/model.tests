@@ -10,7 +10,7 @@ import ./season { Phase }
 import ./sound { Efforts, Leak }
 import ./water { Water }
 import ./weather { Weather }
-import ./world { Tool, World }
+import ./world { Tool, Tree, World }
 
 pub fn sills(world: World) -> Heights {
   var heights = world.valley.ground
@@ -234,6 +234,15 @@ pub data Tally {
   // All that have ever grown.
   sticks: Int,
   dawns: List<Dawn> = [],
+  before_last_move: Layout? = none,
+}
+
+// Where the player's things were, and every tree.
+pub data Layout {
+  stones: List<Cell>,
+  mouths: Map<Cell, Int>,
+  willows: List<Cell>,
+  trees: [Tree?; cell_count],
 }
 
 pub type Dawn = good | poor | muddy
@@ -245,20 +254,37 @@ pub fn Tally.use_tool(edit self, world: World, tool: Tool, cell: Cell) -> Bool {
   is_open =
     valley.terrain[cell] is :meadow | :slope and not world.water.is_wet(cell) and not has_dam
   has_tree = world.timber.standing[cell] > 0 or @willows.has(cell)
+  layout = Layout { stones: @stones, mouths: world.pipes, willows: @willows, trees: world.trees }
   match tool {
     :stone if is_free and @stones.size < 5 => @stones.push(cell)
     :willow if is_free and is_open and not has_tree and @cuttings > 0 => {
       @cuttings -= 1
       @willows.push(cell)
     }
-    :pipe if @pipes.has(cell) => return world.pipes.get(cell) != valley.ground[cell]
+    :pipe if @pipes.has(cell) => if world.pipes.get(cell) == valley.ground[cell] { return false }
     :pipe if has_dam and @pipes.size < 3 => @pipes.push(cell)
     :lift if @stones.find(cell) is some(position) => _ = @stones.remove(position)
     :lift if @pipes.find(cell) is some(position) => _ = @pipes.remove(position)
     :stone | :willow | :pipe | :lift => return false
   }
 
+  @before_last_move = layout
   true
+}
+
+// Returns where things should be once the last move is taken back, unless that's refused.
+pub fn Tally.take_back(edit self, world: World) -> Layout? {
+  layout = try copy @before_last_move
+  for cell, mouth in layout.mouths {
+    if world.valley.ground[cell] + 10 * world.timber.dams[cell] <= mouth { return none }
+  }
+
+  @cuttings += @willows.size - layout.willows.size
+  @stones = layout.stones
+  @pipes = layout.mouths.keys()
+  @willows = layout.willows
+  @before_last_move = none
+  layout
 }
 
 // Where a pipe's mouth is once it has been laid or pushed.
