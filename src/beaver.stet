@@ -35,6 +35,7 @@ pub fn Beaver.work(edit self, edit world: World, is_late: Bool) {
   claim if timber.no_dam_changed() { world.water == (old world).water }
   claim world.timber.total() == (old world).timber.total()
   claim world.stones == (old world).stones and identical(world.pipes, (old world).pipes)
+  claim world.last_move == (old world).last_move
 
   if @busy_ticks > 0 {
     @busy_ticks -= 1

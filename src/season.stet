@@ -31,9 +31,12 @@ pub type Season {
   claim @phase is :over(_) or @score.good_dawns < 3 and @score.muddy_dawns < 3
   claim every method { @goal == old @goal and @calendar == old @calendar }
   claim every method except [tick, skip_to_dawn, dawn] { @score == old @score }
-  claim every method except [use_tool] {
+  claim every method except [use_tool, take_back] {
     @world.stones == (old @world).stones and identical(@world.pipes, (old @world).pipes)
   }
+
+  // The last move is remembered through any number of nights.
+  claim every method except [use_tool, take_back] { @world.last_move == (old @world).last_move }
 
 // One more night has been scored, by the valley as it is now.
 spec fn Season.is_judged_since(self, before: Score) -> Bool {
@@ -56,6 +59,7 @@ pub fn Season.new(
   take calendar: Calendar = always_fair,
 ) -> Season {
   claim result.score.nights == 0 and result.score.good_dawns == 0 and result.score.muddy_dawns == 0
+  claim result.world.last_move is none
   claim result.phase == :day and result.goal == goal and result.calendar == calendar
 
   beavers = List.filled_by(family_size, id => Beaver.new(id, valley.entrance))
@@ -78,7 +82,29 @@ pub fn Season.use_tool(edit self, tool: Tool, cell: Cell) {
 }
 
 pub fn Season.take_back(edit self) {
+  claim @phase == old @phase and @score == old @score
+  claim if fails or old @phase is :over(_) { identical(self, old self) }
+  claim if old @phase is not :over(_) and (old @world).last_move is some(move) {
+    succeeds == (old @world).can_take_back()
+      and if succeeds { @world.has_reversed(move, old @world) }
+  }
+
   if @phase is not :over(_) { @world.take_back() }
+}
+
+// Any move can be taken back at once, and that leaves the supplies, and every stone, pipe, tree and
+// stick, exactly as before it. This is only here to be proved.
+pub fn is_undone_at_once(before: Season, tool: Tool, cell: Cell) -> Bool {
+  claim succeeds and result
+
+  var season = copy before
+  season.use_tool(tool, cell) catch _ { return true }
+  season.take_back()
+  season.world.stones == before.world.stones
+    and season.world.pipes == before.world.pipes
+    and season.world.cuttings == before.world.cuttings
+    and season.world.trees == before.world.trees
+    and season.world.timber == before.world.timber
 }
 
 pub fn Season.begin_night(edit self) {

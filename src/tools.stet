@@ -46,6 +46,11 @@ pub fn World.use_tool(edit self, tool: Tool, cell: Cell) {
   claim if fails { identical(self, old self) }
   claim @timber == old @timber
 
+  // The move is remembered, and reversing it gives what was there before.
+  claim if succeeds {
+    @last_move is some(move) and move.cell == cell and (old self).has_reversed(move, self)
+  }
+
   // A move puts down or picks up one stone or one pipe at most, and only on its own cell.
   spec lifts_stone = tool is :lift and (old @stones)[cell] > 0
   spec lifts_pipe = tool is :lift and (old @stones)[cell] == 0 and (old @pipes).has(cell)

@@ -63,10 +63,30 @@ pub type World {
     @valley.ground[cell] <= mouth < @valley.ground[cell] + 10 * @timber.dams[cell]
   }
 
-  // Only the player moves stones and pipes, only a new day adds sticks, and nothing moves the land.
-  claim every method except [use_tool, drop_stone, lay_pipe, lower_pipe, set_pipe_below, lift] {
-    @stones == old @stones and identical(@pipes, old @pipes)
+  // What the last move did is still there to be reversed, however much time has passed.
+  claim if @last_move is some(Move { cell, deed }) {
+    match deed {
+      :dropped_stone => @stones[cell] > 0
+      :lifted_stone => @stones.sum() < 5
+      :laid_pipe => @pipes.has(cell)
+      :pushed_pipe(height) => @pipes.has(cell)
+        and @valley.ground[cell] <= height < @valley.ground[cell] + 10 * @timber.dams[cell]
+      :lifted_pipe(height) =>
+        not @pipes.has(cell) and @pipes.size < 3 and @valley.ground[cell] <= height
+      :planted_willow(stump) => @trees[cell] == :willow and stump != :willow
+    }
   }
+
+  // Only the player moves stones and pipes, only a new day adds sticks, and nothing moves the land.
+  claim every method except [
+    use_tool,
+    drop_stone,
+    lay_pipe,
+    lower_pipe,
+    set_pipe_below,
+    lift,
+    take_back,
+  ] { @stones == old @stones and identical(@pipes, old @pipes) }
   claim every method except [begin_day] { @timber.total() == (old @timber).total() }
   claim every method { @valley == old @valley }
   // Except at dawn, a pond only falls if its rim is lowered, and then only to that rim.
