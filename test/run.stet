@@ -46,7 +46,13 @@ fn main() {
   terminal.add("q4LlljjsnnnnpxHHHhhhkssnvvv".bytes)
   wait_for(terminal, edit screen, "wetland 172, entrance 50 cm, lane dry")
   wait_for(terminal, edit screen, "Now: fair  Next: rain, fair, fair")
-  terminal.add("LLLllljpppnnxppnpnxpnxn".bytes)
+  terminal.add("LLLllljppp".bytes)
+
+  // The pipe is picked up by mistake, and put back from elsewhere.
+  terminal.add("xHKu".bytes)
+  wait_for(terminal, edit screen, "Put back the pipe that you picked up, at 125 cm.")
+  wait_for(terminal, edit screen, "wetland 157, entrance 46 cm, lane dry")
+  terminal.add("nnxppnpnxpnxn".bytes)
   wait_for(terminal, edit screen, "After 11 nights")
   wait_for(terminal, edit screen, "The wetland holds.")
   terminal.add("qq".bytes)
