@@ -50,11 +50,12 @@ For a first pond, press `1`, move 7 cells right and 2 down to where the hillside
 - **Side pools.** Every hollow beside running water is always full to its lowest rim. What's in the other hollows, and that a side pool adds no noise, are only tested.
 - **Kept water.** No pond ever stands above its lowest rim. No move, stick or nightfall makes one fall, except to a rim that's now lower. Dawn comes once a night, and takes at most 5 cm. Which ponds are fed, that the others do fall by those 5 cm, and how they spread are only tested.
 - **The forecast.** If you skip to dawn, by day or by night, and no stick is laid on a dam or taken from one, every cell's water is just as forecast. The same holds tick by tick. That the screen shows that forecast, and that looking at it changes nothing, are only tested.
-- **Every stick.** The sticks in dams, on the ground and being carried always add up to those cut from trees. Each is moved from one place to one other. Your moves touch none, and a dawn only adds up to two to each willow. Which willows grow, and by how much, is only tested.
+- **Every stick.** The sticks in dams, on the ground and being carried always add up to those cut from trees. Each is moved from one place to one other. Your moves touch none, taking back a willow only leaves its own on the ground, and a dawn only adds up to two to each willow. Which willows grow, and by how much, is only tested.
 - **Taking a stick** leaves the same cells running, the same cells under ponds and each pond at the same level. That it opens no leak, and that the sticks which hold nothing back are still recovered, are only tested.
 - **Pipes.** A cell with a pipe is never among the leaks that beavers hear, and a pipe is always inside its dam.
 - **Deep water.** If no cell has less water than it had, every haul is still possible, and takes no more effort.
 - **Stones and pipes.** Your five stones and three pipes are always in hand or in the valley, and only you move them, one at a time. Whatever you've put down can be picked up again while the game lasts, even from under a dam or a pond.
+- **Taking back a move.** Any move can be taken back at once, which leaves your supplies, and every stone, pipe and tree, exactly as before it. While the game lasts, it can be taken back later too, unless it picked up a pipe whose dam no longer stands above that height. That reverses just that move, and can't be done twice. It never changes the time or the dawns that have been counted, and if it's refused or the game is over, it changes nothing. The key itself, the cursor, the notice, and that a paused night stays paused are only tested.
 - **The verdict.** Each night ends with one judgment, of the valley as it then stands. It's a win exactly when that dawn is the third in a row to meet all three aims, and a wet cell anywhere on the lane spoils it. Which land is marsh is only tested.
 - **A refused move** leaves the valley and your supplies as they were.
 
@@ -62,17 +63,17 @@ The proofs are about calls that finish, and don't rule out a crash. Indexes and 
 
 ## What's only tested
 Everything else, including the screen, the keys, which night has which weather, and that drought stops the springs. src/model.tests has a slow, plain model of the rules.
-- Random games, some of them a whole season long, check every move, tick and dawn against it: the water and marsh in every cell, where the leaks are and how loud, what each beaver chooses with a load or without, which moves are refused, how willows grow, and the verdict. They keep their own count of sticks, stones, pipes and cuttings. So do a game that's won, and one where loads are kept overnight.
+- Random games, some of them a whole season long, check every move, tick and dawn against it: the water and marsh in every cell, where the leaks are and how loud, what each beaver chooses with a load or without, which moves are refused, what taking one back does, how willows grow, and the verdict. They keep their own count of sticks, stones, pipes and cuttings. So do a game that's won, and one where loads are kept overnight.
 - Random ground and dams check which hollows fill in each weather, what water is kept, where ponds spill and how loudly, and which sticks are spare.
 - Random games check the hints about piping, timber, earshot, drought and the forecast, and random dams check which pipes are called idle.
-- Each of the six games is played to a win, and none is won by doing nothing. test/run.stet wins games 1 and 4 in the built program.
+- Each of the six games is played to a win, and none is won by doing nothing. test/run.stet wins games 1 and 4 in the built program, and takes back a move on the way.
 
 ## The code
 | In src/ | What it has |
 |-|-|
 | grid, valley, levels | The cells, the land, and the three maps |
 | drainage, water, sound | Where water goes, where it lies, and how loud it is |
-| timber, world, tools | Every stick, the valley as it stands, and the player's moves |
+| timber, world, tools, undo | Every stick, the valley as it stands, the player's moves, and taking one back |
 | routes, beaver | Hauling, and what a beaver does next |
 | proofs/routes | Why the search for routes is right |
 | season, aims, advice | Days and nights, winning and losing, and hints |
