@@ -34,6 +34,7 @@ pub fn App.move_cursor(edit self, direction: Direction, cells: Int) {
 }
 
 pub fn App.use_tool(edit self, tool: Tool) {
+  if @season.phase is :over(_) { return }
   @season.use_tool(tool, @cursor) catch refusal {
     @notice = refusal.message
     return

@@ -125,6 +125,13 @@ test "the aims are shown, and so is how the game ended" {
   expect ended.contains("After ") and ended.contains("The f")
 }
 
+test "the tools do nothing once the game is over" {
+  var player = Player.after(:aspen_bottom, " n".repeat(20))
+  before = copy player.app
+  _ = player.press(each("s", "p", "w", "x"))
+  expect player.app == before and player.app.season.phase is :over(_)
+}
+
 test "q opens the menu, where the night waits, and a second q quits" {
   var player = Player.new()
   expect player.press(" q").contains("The Sound of a Leak") and not player.session.has_quit()
