@@ -44,22 +44,23 @@ For a first pond, press `1`, move 7 cells right and 2 down to where the hillside
 
 ## What's proved
 - **The loudest leak.** Whenever a loaded beaver acts, it picks the loudest leak in the valley that it can hear and haul to. It lays its stick if it's there, and otherwise takes a step on the easiest way. It only puts its load down if there's no such leak, and its work makes a dam grow in no other way. That each beaver gets its turns, which of two equally loud leaks it picks, and which stick it fetches are only tested.
-- **Reach.** A cell is in reach exactly when some way there is within the limit for a haul, and keeps off the lane and the crags.
-- **Nothing is out of date.** After every change, the water is what settling gives for the dams and pipes as they stand, with the weather and the earlier ponds that it was given. The leaks are just the cells that make a noise, each as loud as its fall, spill, springs, stones and the rain make it. Where the stream runs, how far it falls, how many springs feed it, and which cells are spills with what depth behind them are only tested.
-- **The lowest rim.** For any heights of ground, dams and pipes, water has a way out of the valley that crosses nothing above the surface of a pond that's fed, and there's no lower one.
+- **Reach.** A beaver can haul a stick to a cell exactly when there's a way there that's short enough, and keeps off the lane and the crags.
+- **Nothing is out of date.** The water always fits the dams and pipes as they now stand. The leaks are just the cells that make a noise, each as loud as its fall, spill, springs, stones and the rain make it. Where the stream runs, how far it falls, how many springs feed it, where a pond spills and the depth behind that spill are only tested.
+- **The lowest rim.** A pond that's fed stands exactly at its lowest rim. Water at that level has a way out of the valley, and at any lower level it has none.
 - **Side pools.** Every hollow beside running water is always full to its lowest rim. What's in the other hollows, and that a side pool adds no noise, are only tested.
-- **Kept water.** No pond ever stands above its lowest rim. No move, stick or nightfall makes one fall, except to a rim that's now lower. Dawn comes once a night, and takes at most 5 cm. Which ponds are fed, that the others do fall by those 5 cm, and how they spread are only tested.
-- **The forecast.** If you skip to dawn, by day or by night, and no stick is laid on a dam or taken from one, every cell's water is just as forecast. The same holds tick by tick. That the screen shows that forecast, and that looking at it changes nothing, are only tested.
-- **Every stick.** The sticks in dams, on the ground and being carried always add up to those cut from trees. Each is moved from one place to one other. Your moves touch none, taking back a willow only leaves its own on the ground, and a dawn only adds up to two to each willow. Which willows grow, and by how much, is only tested.
+- **Kept water.** No pond ever stands above its lowest rim. No move, stick or nightfall makes one fall, except to a rim that's now lower. Each dawn lowers a pond by at most 5 cm. Which ponds are fed, that the others do fall by those 5 cm, and how they spread are only tested.
+- **The forecast.** If you use no tool, and no stick is laid on a dam or taken from one, every cell's water at dawn is just as forecast. That holds whether you watch the night or skip it. That the screen shows that forecast, and that looking at it changes nothing, are only tested.
+- **Every stick.** The sticks in dams, on the ground and being carried always add up to those cut from trees. Each is moved from one place to one other. Your moves touch none, except that a willow that's taken back leaves its sticks on the ground. New sticks grow only on willows, at most two on each at a dawn. Which willows grow, and by how much, is only tested.
 - **Taking a stick** leaves the same cells running, the same cells under ponds and each pond at the same level. That it opens no leak, and that the sticks which hold nothing back are still recovered, are only tested.
 - **Pipes.** A cell with a pipe is never among the leaks that beavers hear, and a pipe is always inside its dam.
 - **Deep water.** If no cell has less water than it had, every haul is still possible, and takes no more effort.
 - **Stones and pipes.** Your five stones and three pipes are always in hand or in the valley, and only you move them, one at a time. Whatever you've put down can be picked up again while the game lasts, even from under a dam or a pond.
-- **Taking back a move.** Any move can be taken back at once, which leaves your supplies, and every stone, pipe and tree, exactly as before it. While the game lasts, it can be taken back later too, unless it picked up a pipe whose dam no longer stands above that height. That reverses just that move, and can't be done twice. It never changes the time or the dawns that have been counted, and if it's refused or the game is over, it changes nothing. The key itself, the cursor, the notice, and that a paused night stays paused are only tested.
-- **The verdict.** Each night ends with one judgment, of the valley as it then stands. It's a win exactly when that dawn is the third in a row to meet all three aims, and a wet cell anywhere on the lane spoils it. Which land is marsh is only tested.
+- **Taking back a move.** A move that's taken back at once leaves your supplies, and every stone, pipe and tree, exactly as before it. The water may not be as it was.
+- **Taking it back later.** Your last move can be taken back until you make another or the game ends, unless it picked up a pipe whose dam no longer stands above that height. That reverses just that move, and can't be done twice. It never changes the time or the dawns that have been counted, and if it's refused or the game is over, it changes nothing. The key itself, the cursor, the notice, and that a paused night stays paused are only tested.
+- **The verdict.** Each night ends with one judgment, of the valley as it then stands. It's a win exactly when that dawn is the third in a row to meet all three aims, and a stream or pond anywhere on the lane spoils it. A lane that's only marshy counts as dry. Which land is marsh is only tested.
 - **A refused move** leaves the valley and your supplies as they were.
 
-The proofs are about calls that finish, and don't rule out a crash. Indexes and arithmetic that the compiler hasn't proved safe are checked at run time. Those about reach and side pools rely on a table of which cells are side by side, which is tested for every pair.
+The proofs are about calls that finish, and don't rule out a crash. Indexes and arithmetic that the compiler hasn't proved safe are checked at run time. Those about hauling and side pools rely on a table of which cells are side by side, which is tested for every pair.
 
 ## What's only tested
 Everything else, including the screen, the keys, which night has which weather, and that drought stops the springs. src/model.tests has a slow, plain model of the rules.
