@@ -1,8 +1,5 @@
 # Notes
 
-## Open questions
-1. What should `u` do with the sticks on a willow that has grown? They can't go with it, since rule 3 says that no stick vanishes. Now they're cut off and left loose on its cell, so I keep both them and the cutting. The other way would be to refuse `u` while it has any.
-
 ## Rules that must always hold
 1. A beaver takes its load to the loudest leak that it can hear and reach.
 2. A pond spills at its lowest rim, wherever that now lies.
