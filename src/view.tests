@@ -440,3 +440,30 @@ test "no keys upset the screen, at any size" (choices: List<u8>, columns: u8, ro
   player.session.resize((Int(columns), Int(rows)))
   _ = player.press("")
 }
+
+test "a stone on a spring is refused, costs nothing and isn't a move to take back" {
+  (level, x, y) = each(
+    (Level.bare_moor, 0, 6),
+    (Level.aspen_bottom, 0, 6),
+    (Level.two_brooks, 5, 0),
+    (Level.two_brooks, 0, 11),
+  )
+  var player = Player.after(level, "")
+  screen = player.press_at(x, y, "s")
+  expect screen.contains("That's a spring.") and screen.contains("s stone×5")
+  expect player.press("u").contains("There's nothing to take back.")
+}
+
+test "stones beside a spring start a dam, and one on the spring is still refused under its pond" {
+  var player = Player.after(:bare_moor, "s1,6 s1,6 n")
+  expect player.press_at(1, 6, "").contains("Dam of 6 sticks")
+  expect player.press("h").contains("Stream bed · 48 cm deep")
+  screen = player.press("s")
+  expect screen.contains("That's a spring.") and screen.contains("s stone×3")
+}
+
+test "trying stones on a spring raises no tower there" {
+  var player = Player.after(:bare_moor, "")
+  _ = player.press_at(0, 6, "ssnxxnnnn")
+  expect player.app.season.world.timber.dams[grid.at(0, 6)] == 0
+}
