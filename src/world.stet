@@ -58,6 +58,8 @@ pub type World {
   claim are_all_the_leaks(@leaks, @water, @stones, @pipes)
   // The valley never has more stones or pipes than the player was given.
   claim @stones.sum() <= 5 and @pipes.size <= 3
+  // No dam stands on a spring, which it would only lift, and no stone lies on one.
+  claim every spring in @valley.springs { @timber.dams[spring] == 0 and @stones[spring] == 0 }
   // A pipe is always inside its dam.
   claim every cell, mouth in @pipes {
     @valley.ground[cell] <= mouth < @valley.ground[cell] + 10 * @timber.dams[cell]
