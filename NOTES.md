@@ -14,6 +14,7 @@
 11. A pond that nothing feeds never stands above its lowest rim, and its level falls only at dawn or when that rim is lowered.
 12. A move that I take back at once leaves my supplies, and every stone, pipe and tree, exactly as before it.
 13. `u` never changes the time or the dawns that have been counted.
+14. No dam ever stands on a spring.
 
 ## Other rules
 - Water leaves only by the east edge, and passes only between cells that share a side. A stream runs on to the neighbor where water would stand lowest.
@@ -26,7 +27,7 @@
 - The forecast is of the coming dawn, if no dam were to change. A cell would flood if it has no stream or pond now and would have one then, and would dry if it's the other way around. The aims at the top and the line about the cursor stay those of the present.
 - Ponds fill at once. Water settles as soon as a stick is laid, and a pond grows slowly because its dam does.
 - The wetland is every cell of pond or marsh. Marsh is land beside a pond and at most 10 cm above it. A lane that's only marshy counts as dry. A piped cell is marsh or pond by the height of its mouth, however high the dam is.
-- Running water's loudness is the greater of 1 for each 6 cm that it falls and, where a pond spills, 4 plus 1 for each 10 cm of the pond's greatest depth. Each stone adds 4, and a second spring adds 1 to any noise. Ponds are silent, even with stones in them.
+- Running water's loudness is the greater of 1 for each 6 cm that it falls and, where a pond spills, 4 plus 1 for each 10 cm of the pond's greatest depth. Each stone adds 4, and a second spring adds 1 to any noise. Ponds are silent, even with stones in them, and so is a spring itself.
 - A shoal that's just awash between two hollows at one level isn't a spill. The stream spills after the last of them, and is as loud as the deepest that either spring has crossed on its way there.
 - Loudness is measured at the leak, and distance only decides whether a beaver hears it. A leak carries 4 cells for each unit of loudness. Of equally loud leaks, a beaver takes the easiest to get to.
 - There are four beavers. Each carries one stick, which raises a dam by 10 cm. They don't cross the lane or crags, and may dam their own lodge.
@@ -37,6 +38,7 @@
 - They fetch nothing in about the last quarter of the night. One that isn't home by dawn naps where it is.
 - An aspen has 8 sticks, and doesn't grow back, but a willow can be planted on its stump. A willow gains 2 each dawn, up to 6, if it's within 2 cells of water, not under a dam and in less than 30 cm of it.
 - The player has 5 stones, 3 pipes and 2 cuttings, and gets another cutting each morning. Tools work by day or night. Stones and willows can't go on the lane, the lodge or its entrance, and willows can't go on a crag or the stream bed, even where it's dry.
+- A stone on a spring is refused with a notice that it's a spring, even when it's dry or under a pond, or no stone is in hand.
 - A pipe is laid 5 cm below the highest water beside it, or below the dam's top if that's lower or no water is there. Each push lowers it 5 cm, down to the ground. It carries the whole stream. Where a cell has both, x picks up the stones before the pipe.
 - A pipe is shown wherever it is. If it's empty, or holds water but lowers none beside it, the player is told so on laying it and while the cursor is on it. One that only holds a still pond at its level is said to have no water running through it. There's no advice to move that one, or one that would work if the weather were fair. One that would work only in rain still gets that advice.
 - `u` takes back the last move with `s`, `p`, `w` or `x`, by day or night, however long ago it was made. Only one is remembered, and neither a refused move nor `u` counts. The cursor goes to its cell, a notice says what was taken back, and the water settles as after any move. Once the game is over, `u` does nothing.

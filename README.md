@@ -29,7 +29,7 @@ It needs a terminal of at least 80 by 24. It looks best in 24-bit color, and can
 |-|-|
 | Arrows, or `h` `j` `k` `l` | Move the cursor, by five cells with Shift |
 | Tab | Go to the loudest leak, and then the next |
-| `s` | Drop a stone, which is loud in running water |
+| `s` | Drop a stone, which is loud in running water. It can't go on a spring |
 | `p` | Lay a silent pipe through a dam, or push it lower |
 | `w` | Plant a willow |
 | `x` | Pick up a stone or a pipe |
@@ -53,6 +53,7 @@ For a first pond, press `1`, move 7 cells right and 2 down to where the hillside
 - **Every stick.** The sticks in dams, on the ground and being carried always add up to those cut from trees. Each is moved from one place to one other. Your moves touch none, except that a willow that's taken back leaves its sticks on the ground. New sticks grow only on willows, at most two on each at a dawn. Which willows grow, and by how much, is only tested.
 - **Taking a stick** leaves the same cells running, the same cells under ponds and each pond at the same level. That it opens no leak, and that the sticks which hold nothing back are still recovered, are only tested.
 - **Pipes.** A cell with a pipe is never among the leaks that beavers hear, and a pipe is always inside its dam.
+- **Springs.** No dam ever stands on a spring, no stone lies on one, and it's never among the leaks that beavers hear. The notice that refuses the stone is only tested.
 - **Deep water.** If no cell has less water than it had, every haul is still possible, and takes no more effort.
 - **Stones and pipes.** Your five stones and three pipes are always in hand or in the valley, and only you move them, one at a time. Whatever you've put down can be picked up again while the game lasts, even from under a dam or a pond.
 - **Taking back a move.** A move that's taken back at once leaves your supplies, and every stone, pipe and tree, exactly as before it. The water may not be as it was.

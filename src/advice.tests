@@ -127,10 +127,11 @@ fn has_timber(world: World, leak: Leak) -> Bool {
 test "idle beavers always get a hint, and it's true of the leak that Tab goes to first" {
   set_time_limit(120s)
   play_at_random(each(Level.all), u64(each(0..12)), played => {
-    // A stone is tried at each spring too, since those are far from the lodge.
+    // A stone is tried beside each spring too, since those are far from the lodge.
     for spring in played.world.valley.springs {
       var season = copy played
-      season.use_tool(:stone, spring) catch :no_stones {}
+      below = season.world.water.drainage.course(spring)[1]
+      season.use_tool(:stone, below) catch :no_stones {}
       expect_true_hint(season)
     }
 

@@ -12,6 +12,15 @@ test "a new valley drains everywhere, and its lodge is beside its entrance" {
   }
 }
 
+// So nothing can run through a spring and make a noise, and keeping springs silent hides no leak.
+test "each spring has just one way down, which is too gentle to hear" {
+  valley = each(Level.all).valley()
+  for spring in valley.springs {
+    falls = grid.neighbors(spring).map(next => valley.ground[spring] - valley.ground[next])
+    expect falls.filter(fall => fall >= 0) == [4]
+  }
+}
+
 // Makes the moves, and then lets nights pass until the season ends.
 fn play(level: Level, moves: Str) -> Outcome {
   var season = after(level, moves)

@@ -111,7 +111,8 @@ pub fn leaks(world: World) -> List<Leak> {
     lowest = grid.neighbors(cell).map(next => land.brim[next]).min() else panic("no neighbors")
     fall = if cell % 40 == 39 { 0 } else { land.brim[cell] - lowest }
     noise = max(fall / 6, spill) + 4 * world.stones[cell]
-    if noise > 0 and depth(land, cell) == 0 and not world.pipes.has(cell) {
+    is_open = not world.pipes.has(cell) and not world.valley.springs.has(cell)
+    if noise > 0 and depth(land, cell) == 0 and is_open {
       found.push(Leak { cell, loudness: noise + spills.size - 1 + extra })
     }
   }
@@ -256,7 +257,7 @@ pub fn Tally.use_tool(edit self, world: World, tool: Tool, cell: Cell) -> Bool {
   has_tree = world.timber.standing[cell] > 0 or @willows.has(cell)
   layout = Layout { stones: @stones, mouths: world.pipes, willows: @willows, trees: world.trees }
   match tool {
-    :stone if is_free and @stones.size < 5 => @stones.push(cell)
+    :stone if is_free and not valley.springs.has(cell) and @stones.size < 5 => @stones.push(cell)
     :willow if is_free and is_open and not has_tree and @cuttings > 0 => {
       @cuttings -= 1
       @willows.push(cell)

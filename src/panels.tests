@@ -3,6 +3,7 @@ import ./fixtures { grove, pile, trough, try_each_pipe }
 test "a dam or a pipe is named wherever it is" {
   bare = World.new(trough(grove))
   for cell in 0..grid.cell_count {
+    if bare.valley.springs.has(cell) { continue }
     var world = copy bare
     pile(edit world, cell, 1)
     expect describe(world, cell).contains("Dam of 1 stick")

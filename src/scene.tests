@@ -4,6 +4,7 @@ import ./games
 test "a pipe is drawn wherever it's laid" {
   bare = World.new(trough(grove))
   for cell in 0..cell_count {
+    if bare.valley.springs.has(cell) { continue }
     var world = copy bare
     pile(edit world, cell, 1)
     world.use_tool(:stone, cell) catch :in_the_way {}

@@ -19,6 +19,7 @@ pub type PipeState =
 
 pub table Refusal      | message: Str {
   in_the_way           | "Leave the lane and the lodge clear."
+  on_a_spring          | "That's a spring. A stone can go beside it, but not on it."
   no_stones            | "You're out of stones. x picks one up again."
   no_cuttings          | "You're out of willow cuttings. You get one each morning."
   no_room              | "A willow needs open ground that isn't under water."
@@ -70,7 +71,7 @@ pub fn World.use_tool(edit self, tool: Tool, cell: Cell) {
 
   // And whatever is in hand can be used.
   claim if tool is :stone {
-    succeeds == old (@stones.sum() < 5 and not @is_reserved(cell))
+    succeeds == old (@stones.sum() < 5 and not @is_reserved(cell) and not @valley.springs.has(cell))
   }
 
   claim if tool is :pipe and not (old @pipes).has(cell) {
@@ -91,10 +92,11 @@ fn World.is_reserved(self, cell: Cell) -> Bool {
 
 fn World.drop_stone(edit self, cell: Cell) {
   if @is_reserved(cell) { fail Refusal.in_the_way }
+  if @valley.springs.has(cell) { fail Refusal.on_a_spring }
   if @stones_in_hand() == 0 { fail Refusal.no_stones }
   @stones[cell] += 1
   @last_move = Move { cell, deed: :dropped_stone }
-  @leaks = listen(@water, @stones, @pipes)
+  @leaks = listen(@valley, @water, @stones, @pipes)
 }
 
 fn World.plant_willow(edit self, cell: Cell) {
@@ -137,7 +139,7 @@ fn World.set_pipe_below(edit self, cell: Cell, height: Int) {
   @last_move = Move { cell, deed }
   @pipes[cell] = max(height - pipe_step, @valley.ground[cell])
   @water = settle(@valley, @timber, @pipes, @water.weather, @water.levels())
-  @leaks = listen(@water, @stones, @pipes)
+  @leaks = listen(@valley, @water, @stones, @pipes)
 }
 
 pub fn World.pipe_state(self, cell: Cell) -> PipeState {
@@ -190,5 +192,5 @@ fn World.lift(edit self, cell: Cell) {
     fail Refusal.nothing_to_lift
   }
 
-  @leaks = listen(@water, @stones, @pipes)
+  @leaks = listen(@valley, @water, @stones, @pipes)
 }

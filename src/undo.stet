@@ -38,7 +38,7 @@ pub fn World.take_back(edit self) {
     @water = settle(@valley, @timber, @pipes, @water.weather, @water.levels())
   }
 
-  @leaks = listen(@water, @stones, @pipes)
+  @leaks = listen(@valley, @water, @stones, @pipes)
   @last_move = none
 }
 

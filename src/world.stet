@@ -55,7 +55,7 @@ pub type World {
     == Water.settle(@water.drainage.sills, @valley.springs, @water.weather, @water.earlier)
   claim @water.has_no_dry_hollow_beside_it()
   // Nor are the leaks.
-  claim are_all_the_leaks(@leaks, @water, @stones, @pipes)
+  claim are_all_the_leaks(@leaks, @valley, @water, @stones, @pipes)
   // The valley never has more stones or pipes than the player was given.
   claim @stones.sum() <= 5 and @pipes.size <= 3
   // No dam stands on a spring, which it would only lift, and no stone lies on one.
@@ -69,7 +69,7 @@ pub type World {
   claim if @last_move is some(Move { cell, deed }) {
     match deed {
       :dropped_stone => @stones[cell] > 0
-      :lifted_stone => @stones.sum() < 5
+      :lifted_stone => @stones.sum() < 5 and not @valley.springs.has(cell)
       :laid_pipe => @pipes.has(cell)
       :pushed_pipe(height) => @pipes.has(cell)
         and @valley.ground[cell] <= height < @valley.ground[cell] + 10 * @timber.dams[cell]
@@ -100,15 +100,25 @@ spec fn sill_in(weather: Weather, crest: Int, pipe: Int?) -> Int {
 }
 
 // Every cell that makes a noise is listed, with its loudness, and no other is.
-spec fn are_all_the_leaks(leaks: [Leak], water: Water, stones: Counts, pipes: Pipes) -> Bool {
-  are_true = every leak in leaks { 0 < leak.loudness == noise(water, stones, pipes, leak.cell) }
+spec fn are_all_the_leaks(
+  leaks: [Leak],
+  valley: Valley,
+  water: Water,
+  stones: Counts,
+  pipes: Pipes,
+) -> Bool {
+  are_true = every leak in leaks {
+    0 < leak.loudness == noise(valley, water, stones, pipes, leak.cell)
+  }
+
   are_true and every cell in 0..cell_count {
-    noise(water, stones, pipes, cell) <= 0 or any leak in leaks { leak.cell == cell }
+    noise(valley, water, stones, pipes, cell) <= 0 or any leak in leaks { leak.cell == cell }
   }
 }
 
-spec fn noise(water: Water, stones: Counts, pipes: Pipes, cell: Cell) -> Int {
-  if pipes.has(cell) { 0 } else { sound.noise(water.cells[cell], stones[cell], water.weather) }
+spec fn noise(valley: Valley, water: Water, stones: Counts, pipes: Pipes, cell: Cell) -> Int {
+  if pipes.has(cell) or valley.springs.has(cell) { return 0 }
+  sound.noise(water.cells[cell], stones[cell], water.weather)
 }
 
 pub fn World.new(take valley: Valley) -> World {
@@ -121,7 +131,7 @@ pub fn World.new(take valley: Valley) -> World {
   stones: Counts = List.filled(cell_count, 0)
   pipes = Map<Cell, Int>()
   water = settle(valley, timber, pipes, :fair, no_ponds)
-  World { leaks: listen(water, stones, pipes), valley, timber, trees, stones, pipes, water }
+  World { leaks: listen(valley, water, stones, pipes), valley, timber, trees, stones, pipes, water }
 }
 
 // The top of the dam on a cell, or else the ground.
@@ -158,25 +168,32 @@ fn settle(
   Water.settle(sills, valley.springs, weather, earlier)
 }
 
-fn listen(water: Water, stones: Counts, pipes: Pipes) -> List<Leak> {
-  claim are_all_the_leaks(result, water, stones, pipes)
+fn listen(valley: Valley, water: Water, stones: Counts, pipes: Pipes) -> List<Leak> {
+  claim are_all_the_leaks(result, valley, water, stones, pipes)
 
   var leaks = List<Leak>()
   for cell in 0..cell_count {
     loudness = sound.loudness(water.cells[cell], stones[cell], water.weather)
-    if loudness > 0 and not pipes.has(cell) { leaks.push(Leak { cell, loudness }) }
+    if loudness > 0 and not is_silenced(valley, pipes, cell) { leaks.push(Leak { cell, loudness }) }
   }
 
   leaks
 }
 
-pub spec fn World.noise_at(self, cell: Cell) -> Int { noise(@water, @stones, @pipes, cell) }
+// A spring is never a leak, whatever the land is like below it, so no beaver dams one.
+fn is_silenced(valley: Valley, pipes: Pipes, cell: Cell) -> Bool {
+  pipes.has(cell) or valley.springs.has(cell)
+}
+
+pub spec fn World.noise_at(self, cell: Cell) -> Int {
+  noise(@valley, @water, @stones, @pipes, cell)
+}
 
 pub fn World.loudness(self, cell: Cell) -> Int {
   claim if @pipes.has(cell) { result == 0 }
   claim result == @noise_at(cell)
 
-  if @pipes.has(cell) {
+  if is_silenced(@valley, @pipes, cell) {
     0
   } else {
     sound.loudness(@water.cells[cell], @stones[cell], @water.weather)
@@ -229,7 +246,7 @@ pub fn World.take_stick(edit self, carrier: Carrier, cell: Cell) {
     // These are the heights that `has_spare_stick` tried.
     spec before = (old @water).drainage.sills
     prove @water.drainage.sills == before.with_item_at(cell, before[cell] - stick_height)
-    @leaks = listen(@water, @stones, @pipes)
+    @leaks = listen(@valley, @water, @stones, @pipes)
   } else {
     @timber.cut(carrier, cell)
   }
@@ -240,12 +257,14 @@ pub fn World.put_down_stick(edit self, carrier: Carrier, cell: Cell) {
 }
 
 pub fn World.lay_stick(edit self, carrier: Carrier, leak: Cell) {
+  proved require not @valley.springs.has(leak)
+
   claim timber.is_changed_by((old @timber).dams, @timber.dams, leak, 1)
   claim timber.is_changed_by((old @timber).loads, @timber.loads, carrier, -1)
 
   @timber.lay(carrier, leak)
   @water = settle(@valley, @timber, @pipes, @water.weather, @water.levels())
-  @leaks = listen(@water, @stones, @pipes)
+  @leaks = listen(@valley, @water, @stones, @pipes)
 }
 
 // How a willow on this cell would fare.
@@ -261,7 +280,7 @@ pub fn World.growth(self, cell: Cell) -> Growth {
 
 pub fn World.begin_night(edit self, weather: Weather) {
   @water = settle(@valley, @timber, @pipes, weather, @water.levels())
-  @leaks = listen(@water, @stones, @pipes)
+  @leaks = listen(@valley, @water, @stones, @pipes)
 }
 
 pub fn World.begin_day(edit self) {
@@ -278,7 +297,7 @@ pub fn World.begin_day(edit self) {
   }
 
   @water = @water.at_dawn(@valley.springs)
-  @leaks = listen(@water, @stones, @pipes)
+  @leaks = listen(@valley, @water, @stones, @pipes)
   @cuttings += 1
   for cell in 0..cell_count {
     if @trees[cell] == :willow and @growth(cell) is :growing {

@@ -33,6 +33,20 @@ fn dammed() -> World {
   world
 }
 
+test "a spring refuses a stone, running, dry or under a pond, and even if none is in hand" {
+  var world = World.new(trough(grove))
+  pile(edit world, at(1, 9), each(0, 2))
+  for _ in 0..each(0, 5) { world.use_tool(:stone, at(1, 9)) }
+  world.begin_night(each(Weather.all))
+  expect world.use_tool(:stone, at(0, 9)) fails :on_a_spring
+}
+
+test "a spring is no leak, even at the top of a fall" {
+  var valley = trough()
+  valley.ground[at(0, 9)] += 12
+  expect World.new(valley).leaks.is_empty()
+}
+
 test "a pipe silences a leak, even among stones, and holds the pond just below where it was" {
   var world = dammed()
   world.use_tool(:stone, at(20, 9))
@@ -131,7 +145,7 @@ fn strewn_with_dams(seed: u64) -> World {
   var world = World.new(valley)
   for count in 0..20 {
     wet = List.filled_by(cell_count, cell => Cell(cell)).filter(cell => world.water.is_wet(cell))
-    cell = rng.choice(wet) else panic("no stream")
+    cell = rng.choice(wet.filter(other => not valley.springs.has(other))) else panic("no stream")
     pile(edit world, cell, 1 + rng.below(2))
     if count % 8 == 0 and not world.pipes.has(cell) { world.use_tool(:pipe, cell) }
   }
