@@ -1,7 +1,8 @@
 // Games that are written out as moves. n is a night, u takes back a move, and s30,9 is the key s at
 // column 30 of row 9.
+import random
 import ./aims { Survey }
-import ./grid { at }
+import ./grid { Cell, at, cell_count }
 import ./levels { Level }
 import ./season { Season }
 import ./world { Tool, World }
@@ -30,6 +31,24 @@ pub fn go_on(edit season: Season, moves: Str) {
     [x, y] = move[1..].split(',').filter_map(number => number.to_int()) else panic("a bad move")
     season.use_tool(tool_for(move[0]) else panic("a bad key"), at(x, y))
   }
+}
+
+// Plays up to 14 nights, with a few moves each day on or beside the streams, the dams and the ponds.
+pub fn at_random(level: Level, seed: u64) -> Season {
+  var rng = random.new(seed), season = after(level, "")
+  for _ in 0..rng.between(1, 14) {
+    season.skip_to_dawn()
+    world = copy season.world
+    busy = List
+      .filled_by(cell_count, cell => Cell(cell))
+      .filter(cell => world.water.cells[cell] is :stream(_) | :marsh or world.timber.dams[cell] > 0)
+    for _ in 0..rng.below(8) {
+      (some(tool), some(cell)) = (rng.choice(Tool.all), rng.choice(busy)) else break
+      for _ in 0..rng.between(1, 3) { season.use_tool(tool, cell) catch _ {} }
+    }
+  }
+
+  season
 }
 
 table tool_for(key: u8) -> Tool? {

@@ -1,5 +1,8 @@
+import colors { ColorSupport }
 import ./fixtures { grove, pile, trough }
 import ./games
+import ./lens { Lens }
+import ./levels { Level }
 
 test "a pipe is drawn wherever it's laid" {
   bare = World.new(trough(grove))
@@ -19,5 +22,43 @@ test "the weather is drawn over nothing but grass" {
     tile = tile_at(world, cell)
     is_covered = with_weather(tile, world, cell, 0).glyph != tile.glyph
     expect not is_covered or tile.glyph.trim() is "" | "'" | "," | "." | "`"
+  }
+}
+
+// Grass, marsh, water, rain, dust and the veil.
+const may_blend_in = " ',.`\"~-¦∴░"
+
+// The Linux console has no bright backgrounds, so each of these is the same as its plain color.
+fn without_brightness(color: tui.Color) -> tui.Color {
+  plain: [tui.Color; 8] = [:black, :red, :green, :yellow, :blue, :magenta, :cyan, :white]
+  if color is :numbered(number) and number < 16 { plain[number % 8] } else { color }
+}
+
+// Sends the picture to a terminal emulator, and reads back the colors that it ended up with.
+fn expect_marks_stand_out(app: App, beat: Int) {
+  for palette in [ColorSupport.ansi16, :ansi256, :true_color] {
+    var picture = Frame.new((80, 18)), terminal = tui.Pane.new(80, 18, 0)
+    draw(edit picture, app, beat)
+    var display = tui.Display.new(tui.Modes { palette })
+    _ = terminal.push(display.draw(picture))
+    for run in terminal.frame(0).runs().join([]) {
+      if run.text.char_list().all(char => may_blend_in.contains("{char}")) { continue }
+      expect without_brightness(run.style.color) != without_brightness(run.style.background)
+    }
+  }
+}
+
+test "no mark is drawn in its background's color, in any palette, light, weather or view" {
+  set_time_limit(120s)
+  level = each(Level.all)
+  var app = App { ..App.new(level), season: games.at_random(level, u64(each(0..4))) }
+  views: [Lens?; 4] = [none, :timber, :height, :forecast]
+
+  // This takes in the day, each shade of dusk, and the beavers at work.
+  for beat in 0..24 {
+    app.lens = if beat % 2 == 0 { none } else { views[beat / 2 % 4] }
+    expect_marks_stand_out(app, beat)
+    app.season.begin_night()
+    for _ in 0..(if beat < 12 { 1 } else { 10 }) { app.season.tick() }
   }
 }
