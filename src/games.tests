@@ -33,7 +33,8 @@ pub fn go_on(edit season: Season, moves: Str) {
   }
 }
 
-// Plays up to 14 nights, with a few moves each day on or beside the streams, the dams and the ponds.
+// Plays up to 14 nights, with a few moves each day on or beside the streams, the dams and the
+// ponds.
 pub fn at_random(level: Level, seed: u64) -> Season {
   var rng = random.new(seed), season = after(level, "")
   for _ in 0..rng.between(1, 14) {
@@ -44,7 +45,9 @@ pub fn at_random(level: Level, seed: u64) -> Season {
       .filter(cell => world.water.cells[cell] is :stream(_) | :marsh or world.timber.dams[cell] > 0)
     for _ in 0..rng.below(8) {
       (some(tool), some(cell)) = (rng.choice(Tool.all), rng.choice(busy)) else break
-      for _ in 0..rng.between(1, 3) { season.use_tool(tool, cell) catch _ {} }
+      for _ in 0..rng.between(1, 3) {
+        season.use_tool(tool, cell) catch _ {}
+      }
     }
   }
 

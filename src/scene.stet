@@ -1,20 +1,18 @@
 // The picture of the valley. Everything that matters has a glyph of its own, so that the game can
 // be played without color.
+import colors { ColorSupport }
 import extra/tui { Frame, Style }
 import ./app { App }
 import ./beaver { Beaver }
 import ./grid { Cell, cell_count }
-import ./paint { Rgb, Tile, rgb, tile_width }
+import ./paint { Rgb, Tile, black, rgb, tile_width, white }
 import ./season { Phase, night_ticks }
 import ./valley { Valley }
 import ./water { Change }
 import ./world { Tree, World }
 
-const black = rgb(0, 0, 0)
-const white = rgb(255, 255, 255)
-
 // `beat` counts up with time, and only animates.
-pub fn draw(edit frame: Frame, app: App, beat: Int) {
+pub fn draw(edit frame: Frame, app: App, beat: Int, palette: ColorSupport) {
   world = app.shown_forecast() else app.season.world
   darkness = darkness_at(app.season.phase)
   picked = app.lens.map(lens => lens.picks(world, app.cursor))
@@ -30,7 +28,7 @@ pub fn draw(edit frame: Frame, app: App, beat: Int) {
     }
 
     if picked is some(cells) and not cells[cell] { tile = veiled(tile) }
-    style = if cell == app.cursor { cursor_style } else { tile.style() }
+    style = if cell == app.cursor { cursor_style } else { tile.style(palette) }
     frame.put(grid.column(cell) * tile_width, grid.row(cell), tile.glyph, style)
   }
 }
@@ -42,7 +40,7 @@ const cursor_style = Style {
   reverse: true,
 }
 
-fn veiled(tile: Tile) -> Tile { Tile { ..tile, glyph: "░░" }.darkened(65) }
+fn veiled(tile: Tile) -> Tile { Tile { ..tile, glyph: "░░", is_texture: true }.darkened(65) }
 
 // Whatever is on the cell keeps half of its glyph, so that it can still be found.
 fn marked(tile: Tile, change: Change, is_empty: Bool) -> Tile {
@@ -85,17 +83,17 @@ fn tile_at(world: World, cell: Cell) -> Tile {
   } else if cell == world.valley.lodge {
     Tile { glyph: "◢◣", ink: rgb(226, 170, 104), paper: rgb(70, 44, 24) }
   } else if world.stones[cell] > 0 {
-    Tile { ..below, glyph: stone_glyph(world.stones[cell]), ink: white }
+    below.with_mark(stone_glyph(world.stones[cell]), white)
   } else if world.timber.dams[cell] > 0 {
     below
   } else if world.timber.loose[cell] > 0 {
-    Tile { ..below, glyph: "/_", ink: rgb(232, 196, 140) }
+    below.with_mark("/_", rgb(232, 196, 140))
   } else if cell == world.valley.entrance {
-    Tile { ..below, glyph: "()", ink: rgb(255, 206, 140) }
+    below.with_mark("()", rgb(255, 206, 140))
   } else if world.trees[cell] is some(tree) {
     sticks = world.timber.standing[cell]
     ink = if tree is :aspen and sticks == 0 { rgb(150, 124, 88) } else { leaves(tree) }
-    Tile { ..below, glyph: tree_glyph(tree, sticks), ink }
+    below.with_mark(tree_glyph(tree, sticks), ink)
   } else {
     below
   }
@@ -128,7 +126,7 @@ fn with_weather(below: Tile, world: World, cell: Cell, beat: Int) -> Tile {
     return Tile { ..below, paper }
   }
 
-  Tile { glyph: mark, ink, paper }
+  Tile { glyph: mark, ink, paper, is_texture: true }
 }
 
 const foam = rgb(236, 250, 255)
@@ -139,7 +137,7 @@ fn with_sound(below: Tile, world: World, cell: Cell, beat: Int) -> Tile {
   loudness = world.loudness(cell)
   if loudness > 0 {
     glyph = if world.stones[cell] > 0 { below.glyph } else { ["*≈", "≈*"][beat / 2 % 2] }
-    if loudness < frothing_loudness { return Tile { ..below, glyph, ink: foam } }
+    if loudness < frothing_loudness { return below.with_mark(glyph, foam) }
     return Tile { glyph, ink: rgb(16, 60, 110), paper: shallows.toward(foam, 30 + loudness * 8) }
   }
 
@@ -154,7 +152,7 @@ const ring_period = 32
 fn dam(below: Tile, world: World, cell: Cell) -> Tile {
   wood = rgb(132, 92, 52).toward(rgb(84, 52, 28), world.timber.dams[cell] * 12)
   match world.water.cells[cell] {
-    :pond(_) => Tile { ..below, glyph: "xx", ink: below.paper.toward(wood, 70) }
+    :pond(_) => below.with_mark("xx", below.paper.toward(wood, 70))
     :stream(_) => Tile { glyph: "##", ink: rgb(190, 226, 244), paper: wood }
     :dry | :marsh => Tile { glyph: "##", ink: rgb(214, 176, 118), paper: wood }
   }
@@ -193,7 +191,8 @@ fn land(valley: Valley, cell: Cell) -> Tile {
     :lane => ("==", rgb(200, 178, 130))
   }
 
-  Tile { glyph, ink: paper.toward(black, 25), paper }
+  is_texture = valley.terrain[cell] is :meadow | :slope
+  Tile { glyph, ink: paper.toward(black, 25), paper, is_texture }
 }
 
 const shallows = rgb(86, 160, 196)
@@ -211,15 +210,17 @@ fn with_water(ground: Tile, world: World, cell: Cell) -> Tile {
       glyph: texture(cell, ["\",", ",\"", "\"'"]),
       ink: rgb(168, 208, 112),
       paper: ground.paper.toward(rgb(48, 120, 104), 60),
+      is_texture: true,
     }
     :stream(_) => Tile {
       glyph: "~~",
       ink: rgb(190, 226, 244),
       paper: ground.paper.toward(shallows, 75),
+      is_texture: true,
     }
     :pond(depth) => {
       paper = shallows.toward(deeps, depth * 3 / 2)
-      Tile { glyph: "--", ink: paper.toward(white, 12), paper }
+      Tile { glyph: "--", ink: paper.toward(white, 12), paper, is_texture: true }
     }
   }
 }

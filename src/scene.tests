@@ -1,4 +1,3 @@
-import colors { ColorSupport }
 import ./fixtures { grove, pile, trough }
 import ./games
 import ./lens { Lens }
@@ -38,7 +37,7 @@ fn without_brightness(color: tui.Color) -> tui.Color {
 fn expect_marks_stand_out(app: App, beat: Int) {
   for palette in [ColorSupport.ansi16, :ansi256, :true_color] {
     var picture = Frame.new((80, 18)), terminal = tui.Pane.new(80, 18, 0)
-    draw(edit picture, app, beat)
+    draw(edit picture, app, beat, palette)
     var display = tui.Display.new(tui.Modes { palette })
     _ = terminal.push(display.draw(picture))
     for run in terminal.frame(0).runs().join([]) {

@@ -1,4 +1,5 @@
 // How the screen is laid out, and what each key does.
+import colors { ColorSupport }
 import extra/term_ui as ui
 import extra/tui { Frame }
 import ./app { App }
@@ -17,7 +18,7 @@ const stride = 5
 
 // This runs again after every key or timer, so change the state only inside a handler, such as
 // `if ui.is_pressed(…)` or `if ui.every(…)`.
-pub fn show(edit app: App) {
+pub fn show(edit app: App, palette: ColorSupport) {
   ui.with_size((columns, rows) => {
     if columns < screen_columns or rows < screen_rows {
       ui.text("The valley needs a terminal of {screen_columns} by {screen_rows}. q quits.")
@@ -25,7 +26,7 @@ pub fn show(edit app: App) {
     } else {
       if ui.every("beat", beat_time) { app.pass_time() }
       beat = ui.elapsed().ms() / beat_time.ms()
-      ui.canvas((edit frame) => draw_centered(edit frame, app, beat))
+      ui.canvas((edit frame) => draw_centered(edit frame, app, beat, palette))
       match app.page {
         :menu => pages.menu(edit app)
         :help(opened_from) => pages.help(edit app, opened_from)
@@ -36,12 +37,12 @@ pub fn show(edit app: App) {
   })
 }
 
-fn draw_centered(edit frame: Frame, app: App, beat: Int) {
+fn draw_centered(edit frame: Frame, app: App, beat: Int, palette: ColorSupport) {
   var screen = Frame.new((screen_columns, screen_rows))
   panels.draw(edit screen, app)
 
   var picture = Frame.new((screen_columns, grid.height))
-  scene.draw(edit picture, app, beat)
+  scene.draw(edit picture, app, beat, palette)
   screen.put_frame(0, panels.header_rows, picture)
 
   left = max(frame.columns - screen_columns, 0) / 2

@@ -13,7 +13,9 @@ fn Player.new(size: (Int, Int) = (80, 24)) -> Player {
 // Returns the text on the screen after these keys are typed.
 fn Player.press(edit self, keys: Str) -> Text {
   @session.send_keys(keys)
-  @session.render((edit provider) => with ui.View = edit provider { show(edit @app) }).text()
+  @session
+    .render((edit provider) => with ui.View = edit provider { show(edit @app, :true_color) })
+    .text()
 }
 
 test "the screen shows the valley and what's under the cursor" {
