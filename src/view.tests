@@ -469,3 +469,20 @@ test "trying stones on a spring raises no tower there" {
   _ = player.press_at(0, 6, "ssnxxnnnn")
   expect player.app.season.world.timber.dams[grid.at(0, 6)] == 0
 }
+
+fn cursor_line(screen: Str) -> Text { screen.lines()[20].trim() }
+
+test "the forecast's line about a pipe has room for its warning and its whole height" {
+  var player = Player.after(:two_brooks_in_weather, "n n p19,5 n")
+  expect cursor_line(player.press_at(19, 5, ""))
+    == "Pipe through a dam · 13 cm deep · doesn't lower the pond · height 181 cm"
+  expect cursor_line(player.press("vvv"))
+    == "Would dry · Pipe · 13 cm deep · doesn't lower the pond · height 181 cm"
+}
+
+test "so has the plain view's, on a crowded cell" {
+  var player = Player.after(:two_brooks, "n p20,8 n x20,8 u w22,5 p19,7 n x19,7 p20,7")
+  line = cursor_line(player.press_at(20, 7, ""))
+  expect line.starts_with("Pipe · ") and line.contains(" · no water runs through it · ")
+  expect line.ends_with(" · height 157 cm")
+}
