@@ -1,4 +1,6 @@
 import ./fixtures { grove, pile, trough, try_each_pipe }
+import ./games
+import ./levels { Level }
 
 test "a dam or a pipe is named wherever it is" {
   bare = World.new(trough(grove))
@@ -18,4 +20,51 @@ test "a pipe is described as idle if it does nothing, and not if it works" (seed
     line = describe(world, cell)
     expect (line.contains("no water runs") or line.contains("doesn't lower the pond")) == is_idle
   })
+}
+
+// The line about the cursor as it's drawn on 80 columns, in the forecast if there's a `dawn`.
+fn drawn_line(app: App, dawn: World?) -> Text {
+  var screen = Frame.new((80, 24))
+  if dawn is some(world) { put_forecast(edit screen, app, world) } else { draw(edit screen, app) }
+  screen.text().lines()[20].trim()
+}
+
+// `whole` is the line as it would be on a screen with no edge.
+fn expect_nothing_cut(line: Str, whole: Str, height: Int) {
+  expect line.ends_with(" · height {height} cm")
+  expect line == whole or whole.char_count() > 79
+
+  (shown, all) = (line.split_text(" · ").list(), whole.split_text(" · ").list())
+  expect shown.all(fact => all.has(fact) or fact == "Pipe" and all.has("Pipe through a dam"))
+
+  // Just these may be left out.
+  details = ["marshy", "cm deep", "running", "spilling", "loudness", "stone", "lying loose"]
+  for fact in all {
+    expect shown.any(kept => fact.starts_with(kept)) or details.any(word => fact.contains(word))
+  }
+}
+
+test "the line about any cell is drawn with nothing cut, and with all that it must give" {
+  set_time_limit(120s)
+  level = each(Level.all)
+  season = games.at_random(level, u64(each(0..8)))
+
+  // A view stands in for the hint, which is slow to work out for every cell.
+  var app = App { ..App.new(level), season, lens: :height }
+  (world, forecast) = (season.world, season.forecast())
+  for cell in 0..grid.cell_count {
+    app.cursor = cell
+    whole = describe(world, cell)
+    height = world.pipes.get(cell) else (world.valley.ground[cell] + 10 * world.timber.dams[cell])
+    expect_nothing_cut(drawn_line(app, none), whole, height)
+
+    dawn = forecast else continue
+    change = match (world.water.is_wet(cell), dawn.water.is_wet(cell)) {
+      (false, true) => "Would flood · "
+      (true, false) => "Would dry · "
+      else => ""
+    }
+
+    expect_nothing_cut(drawn_line(app, dawn), change + whole, height)
+  }
 }
