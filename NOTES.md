@@ -47,5 +47,6 @@
 - A hint that speaks of the loudest leak means the one that Tab goes to first. The hint to pipe the lodge's pond shows while the entrance is safe and that pond's spill is noisy, unless the lane is wet or forecast wet, or all three aims are met.
 - When the lane is dry but forecast wet, that hint comes before any other. No hint asks for stones while the present weather is drought.
 - The marks for the lane, crags, the dry stream bed, pipes, dams, stones, sticks, trees, stumps, leaks, beavers and the lodge are never drawn in their own background's color, with 16, 256 or 24-bit color. With 16, a bright color counts as its plain form. The texture of grass, marsh and water, rain, dust and a view's veil may blend in.
+- The line about the cursor fits 80 columns, with no word or number cut. It always gives what the cell is, its height, any warning about a pipe, and in the forecast whether it would flood or dry. If it's too long, "Pipe through a dam" becomes "Pipe", and then loose sticks, stones, loudness and water are left out, in that order, until it fits. In the forecast, a notice takes its place.
 - A refusal or a warning stays until the next key or dawn. Help goes back to the page that opened it.
 - The same moves always give the same game. Nothing is saved.

@@ -13,6 +13,9 @@ import ./world { Growth, World }
 pub const header_rows = 2
 const footer_top = header_rows + grid.height
 
+// A line begins in the second of the screen's 80 columns.
+const line_width = 79
+
 const plain = Style {}
 const strong = Style { bold: true }
 const hint = Style { color: :yellow }
@@ -97,9 +100,9 @@ fn put_message(edit frame: Frame, row: Int, app: App) {
 // The figures have to follow the tools, so a notice covers the line about the cursor instead.
 fn put_forecast(edit frame: Frame, app: App, dawn: World) {
   if app.notice.is_empty() {
-    change = app.season.world.water.change_to(dawn.water, app.cursor)
-    frame.put(1, footer_top, change_words(change), strong)
-    frame.append(describe(app.season.world, app.cursor), plain)
+    change = change_words(app.season.world.water.change_to(dawn.water, app.cursor))
+    frame.put(1, footer_top, change, strong)
+    frame.append(describe(app.season.world, app.cursor, line_width - change.char_count()), plain)
   } else {
     frame.put(1, footer_top, app.notice, warning)
   }
@@ -190,42 +193,74 @@ fn put_keys(edit frame: Frame, row: Int, keys: [(Str, Text)]) {
   }
 }
 
-// What's under the cursor, with the most useful facts first.
-fn describe(world: World, cell: Cell) -> Text {
+// Says what's under the cursor, in at most `room` columns.
+fn describe(world: World, cell: Cell, room: Int = line_width) -> Text {
+  var facts = facts_about(world, cell)
+  if joined(facts).char_count() > room {
+    for edit fact in facts { fact.words = fact.short_words else fact.words }
+  }
+
+  while joined(facts).char_count() > room {
+    last_detail = facts.find_last_where(fact => fact.is_detail) else break
+    _ = facts.remove(last_detail)
+  }
+
+  joined(facts)
+}
+
+// A detail may be left out of a line that's too long even in short words.
+data Fact { words: Text, short_words: Text? = none, is_detail: Bool = false }
+
+fn essential(take words: Text) -> Fact { Fact { words } }
+fn detail(take words: Text) -> Fact { Fact { words, is_detail: true } }
+
+fn joined(facts: [Fact]) -> Text { facts.map(fact => fact.words).join(" · ") }
+
+// The most useful details come first.
+fn facts_about(world: World, cell: Cell) -> List<Fact> {
   var facts = [home_name(world, cell), dam_name(world, cell)].filter_map(name => name)
-  if facts.is_empty() { facts.push(land_name(world, cell)) }
+  if facts.is_empty() { facts.push(essential(land_name(world, cell))) }
   match world.water.cells[cell] {
     :dry => {}
-    :marsh => facts.push("marshy")
-    :pond(depth) => facts.push("{depth} cm deep")
-    :stream(run) =>
-      facts.push(if run.head is none or world.pipes.has(cell) { "running" } else { "spilling" })
+    :marsh => facts.push(detail("marshy"))
+    :pond(depth) => facts.push(detail("{depth} cm deep"))
+    :stream(run) => facts.push(
+      detail(if run.head is none or world.pipes.has(cell) { "running" } else { "spilling" })
+    )
   }
 
   if world.pipes.has(cell) {
     match world.pipe_state(cell) {
       :working => {}
-      :waiting => facts.push("idle in this weather")
-      :holding | :empty => facts.push("no water runs through it")
-      :stagnant => facts.push("doesn't lower the pond")
+      :waiting => facts.push(essential("idle in this weather"))
+      :holding | :empty => facts.push(essential("no water runs through it"))
+      :stagnant => facts.push(essential("doesn't lower the pond"))
     }
   }
 
-  if world.loudness(cell) > 0 { facts.push("loudness {world.loudness(cell)}") }
-  if world.stones[cell] > 0 { facts.push(world.stones[cell].with_noun("stone", "stones")) }
-  if world.timber.loose[cell] > 0 { facts.push("{sticks(world.timber.loose[cell])} lying loose") }
-  facts.push("height {world.sill(cell)} cm")
-  facts.join(" · ")
+  (loudness, stones, loose) = (world.loudness(cell), world.stones[cell], world.timber.loose[cell])
+  if loudness > 0 { facts.push(detail("loudness {loudness}")) }
+  if stones > 0 { facts.push(detail(stones.with_noun("stone", "stones"))) }
+  if loose > 0 { facts.push(detail("{sticks(loose)} lying loose")) }
+  facts.push(essential("height {world.sill(cell)} cm"))
+  facts
 }
 
-fn home_name(world: World, cell: Cell) -> Text? {
-  if cell == world.valley.lodge { return "Lodge" }
-  if cell == world.valley.entrance { "Lodge entrance" } else { none }
+fn home_name(world: World, cell: Cell) -> Fact? {
+  if cell == world.valley.lodge { return essential("Lodge") }
+  if cell == world.valley.entrance { essential("Lodge entrance") } else { none }
 }
 
-fn dam_name(world: World, cell: Cell) -> Text? {
-  if world.pipes.has(cell) { return "Pipe through a dam" }
-  if world.timber.dams[cell] > 0 { "Dam of {sticks(world.timber.dams[cell])}" } else { none }
+fn dam_name(world: World, cell: Cell) -> Fact? {
+  if world.pipes.has(cell) {
+    return Fact { words: "Pipe through a dam", short_words: "Pipe" }
+  }
+
+  if world.timber.dams[cell] > 0 {
+    essential("Dam of {sticks(world.timber.dams[cell])}")
+  } else {
+    none
+  }
 }
 
 fn land_name(world: World, cell: Cell) -> Text {

@@ -1,6 +1,8 @@
 import ./fixtures { grove, pile, trough, try_each_pipe }
 import ./games
+import ./grid { at }
 import ./levels { Level }
+import ./world { Tool }
 
 test "a dam or a pipe is named wherever it is" {
   bare = World.new(trough(grove))
@@ -54,7 +56,7 @@ test "the line about any cell is drawn with nothing cut, and with all that it mu
   (world, forecast) = (season.world, season.forecast())
   for cell in 0..grid.cell_count {
     app.cursor = cell
-    whole = describe(world, cell)
+    whole = describe(world, cell, room: 1000)
     height = world.pipes.get(cell) else (world.valley.ground[cell] + 10 * world.timber.dams[cell])
     expect_nothing_cut(drawn_line(app, none), whole, height)
 
@@ -66,5 +68,41 @@ test "the line about any cell is drawn with nothing cut, and with all that it mu
     }
 
     expect_nothing_cut(drawn_line(app, dawn), change + whole, height)
+  }
+}
+
+test "the longest lines fit beside the forecast's words, even 10 meters up" {
+  room = 79 - "Would flood · ".char_count()
+  var valley = trough(grove)
+  for edit height in valley.ground { height += 1000 }
+  (valley.entrance, valley.lodge) = (at(18, 3), at(18, 2))
+  var world = World.new(valley)
+
+  pile(edit world, at(18, 3), 1)
+  world.use_tool(:pipe, at(18, 3))
+  expect describe(world, at(18, 3), room)
+    == "Lodge entrance · Pipe · no water runs through it · height 1209 cm"
+
+  for tool in [Tool.willow, :stone] { world.use_tool(tool, at(30, 3)) }
+  expect describe(world, at(30, 3), room)
+    == "Willow with 0 sticks, too far from water to grow · height 1156 cm"
+  expect describe(world, at(30, 3)).contains(" · 1 stone · ")
+}
+
+test "a line is shortened only as far as it has to be, and loses its last detail first" {
+  var world = World.new(trough(grove))
+  pile(edit world, at(20, 9), 2)
+  for tool in [Tool.pipe, :stone] { world.use_tool(tool, at(20, 9)) }
+  lines = [
+    "Pipe through a dam · running · 1 stone · height 91 cm",
+    "Pipe · running · 1 stone · height 91 cm",
+    "Pipe · running · height 91 cm",
+    "Pipe · height 91 cm",
+  ]
+  for position, line in lines {
+    expect describe(world, at(20, 9), line.char_count()) == line
+    if lines.get(position + 1) is some(shorter) {
+      expect describe(world, at(20, 9), line.char_count() - 1) == shorter
+    }
   }
 }

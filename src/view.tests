@@ -3,6 +3,7 @@ import ./advice
 import ./games { opening }
 import ./lens
 import ./levels { Level }
+import ./world
 
 type Player { app: App, session: ui.Session }
 
@@ -246,6 +247,10 @@ test "with no key, a notice lasts just until dawn" {
 
 test "every hint fits on its line" {
   expect each(advice.Advice.all).text.char_count() < screen_columns
+}
+
+test "so does every refusal" {
+  expect each(world.Refusal.all).message.char_count() < screen_columns
 }
 
 test "v goes through the lenses, and back to the plain picture" {
