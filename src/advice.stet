@@ -2,6 +2,7 @@
 // this does.
 import ./aims { Survey }
 import ./beaver
+import ./grid { Cell }
 import ./routes { Routes }
 import ./season { Season }
 import ./sound { Efforts, Leak }
@@ -20,7 +21,20 @@ pub table Advice      | text: Str {
   pipe_the_lodge_pond | "The entrance is safe. Pipe its dam, then start a pond elsewhere with stones."
 }
 
+// Some walk leads there from the lodge, however long it is.
+spec fn can_get_to(world: World, cell: Cell) -> Bool {
+  any budget: Int { routes.is_within(world, world.valley.entrance, cell, budget) }
+}
+
+// Of leaks that are equally loud, this is the one that Tab goes to first.
+fn loudest_leak(world: World) -> Leak? { world.leaks.max_by(leak => leak.loudness) }
+
 pub fn for_season(season: Season) -> Advice? {
+  // No hint asks for willows or stones at a leak that the beavers can't get to.
+  claim if result is some(:find_timber | :make_it_louder) {
+    loudest_leak(season.world) is some(leak) and can_get_to(season.world, leak.cell)
+  }
+
   world = season.world
   survey = Survey.of(world)
   if not survey.is_lane_dry { return :drain_the_lane }
@@ -41,7 +55,7 @@ pub fn for_season(season: Season) -> Advice? {
   if is_supplied(season, leak, walks) { return none }
 
   // The player knows only the valley's loudest leak, which may not be the one that they hear.
-  loudest = world.leaks.max_by(other => other.loudness) else panic("a leak was heard")
+  loudest = loudest_leak(world) else panic("a leak was heard")
   if not loudest.is_heard_at(world.valley.entrance) { return :make_it_louder }
   if is_supplied(season, loudest, walks) { none } else { :find_timber }
 }

@@ -1,4 +1,5 @@
 import random
+import ./drainage
 import ./fixtures
 import ./games { after, go_on, opening }
 import ./grid { at }
@@ -139,6 +140,26 @@ test "idle beavers always get a hint, and it's true of the leak that Tab goes to
   })
 }
 
+// Real games seldom push the stream onto a crag, so this puts crags in its way.
+test "so it is among crags, which may lie under a leak or wall it off" {
+  set_time_limit(120s)
+  level = each(Level.all)
+  var rng = random.new(u64(each(0..8))), valley = level.valley()
+  (wall, stream) = (rng.below(grid.width), drainage.drain(valley.ground).course(valley.springs[0]))
+  for cell, terrain in copy valley.terrain {
+    is_rock = grid.column(cell) == wall or rng.below(6) == 0
+    if is_rock and terrain is not :lane and cell != valley.entrance { valley.terrain[cell] = :crag }
+  }
+
+  var season = Season.new(valley, level.goal(), level.calendar())
+  for _ in 0..5 {
+    expect_true_hint(season)
+    season.use_tool(:stone, rng.choice(stream) else panic("no stream")) catch _ {}
+    expect_true_hint(season)
+    season.skip_to_dawn()
+  }
+}
+
 fn expect_true_hint(season: Season) {
   (world, hint) = (season.world, for_season(season))
   leaks = model.leaks(world).sorted_by(leak => -leak.loudness)
@@ -148,6 +169,17 @@ fn expect_true_hint(season: Season) {
   } else {
     expect hint != :wait_for_water
   }
+
+  survey = Survey.of(world)
+  is_outranked = not survey.is_lane_dry
+    or is_lane_at_risk(season)
+    or survey.lodge() is :flooded
+    or survey.meets(season.goal)
+    or survey.lodge() is :safe and model.is_pond_leaking(world, world.valley.entrance)
+  walks = model.walks(world, world.valley.entrance)
+  is_cut_off = leaks.first() is some(loudest) and walks[loudest.cell] is none
+  says_so = hint is some(said) and said.text.contains("can't get to")
+  expect says_so == (is_cut_off and not is_outranked)
 
   if hint == :find_timber { expect not has_timber(world, leaks[0]) }
   if hint == :make_it_louder {
