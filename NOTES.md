@@ -15,6 +15,7 @@
 12. A move that I take back at once leaves my supplies, and every stone, pipe and tree, exactly as before it.
 13. `u` never changes the time or the dawns that have been counted.
 14. No dam ever stands on a spring.
+15. No hint asks for willows or stones at a leak that the beavers can't get to.
 
 ## Other rules
 - Water leaves only by the east edge, and passes only between cells that share a side. A stream runs on to the neighbor where water would stand lowest.
@@ -45,6 +46,7 @@
 - A stone or a pipe that was put down is then back in hand, and one that was picked up or pushed is back where it was. A willow is a cutting again, and any stump that it stood on is back. Its sticks are left loose on its cell, and those already cut from it stay where they are.
 - `u` is refused if there's nothing to take back, or if a pipe that was picked up has no dam standing above its old height. It says why and changes nothing, so that pipe can still be put back if the dam grows again.
 - A hint that speaks of the loudest leak means the one that Tab goes to first. The hint to pipe the lodge's pond shows while the entrance is safe and that pond's spill is noisy, unless the lane is wet or forecast wet, or all three aims are met.
+- When no walk from the lodge leads to the loudest leak, the hint says so, and to drop stones in running water elsewhere, even if the beavers are busy at a quieter one. Only the hints about the lane, a flooded lodge, piping the lodge's pond, the aims being met and drought come before it.
 - When the lane is dry but forecast wet, that hint comes before any other. No hint asks for stones while the present weather is drought.
 - The marks for the lane, crags, the dry stream bed, pipes, dams, stones, sticks, trees, stumps, leaks, beavers and the lodge are never drawn in their own background's color, with 16, 256 or 24-bit color. With 16, a bright color counts as its plain form. The texture of grass, marsh and water, rain, dust and a view's veil may blend in.
 - The line about the cursor fits 80 columns, with no word or number cut. It always gives what the cell is, its height, any warning about a pipe, and in the forecast whether it would flood or dry. If it's too long, "Pipe through a dam" becomes "Pipe", and then loose sticks, stones, loudness and water are left out, in that order, until it fits. In the forecast, a notice takes its place.

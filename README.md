@@ -59,6 +59,7 @@ For a first pond, press `1`, move 7 cells right and 2 down to where the hillside
 - **Taking back a move.** A move that's taken back at once leaves your supplies, and every stone, pipe and tree, exactly as before it. The water may not be as it was.
 - **Taking it back later.** Your last move can be taken back until you make another or the game ends, unless it picked up a pipe whose dam no longer stands above that height. That reverses just that move, and can't be done twice. It never changes the time or the dawns that have been counted, and if it's refused or the game is over, it changes nothing. The key itself, the cursor, the notice, and that a paused night stays paused are only tested.
 - **The verdict.** Each night ends with one judgment, of the valley as it then stands. It's a win exactly when that dawn is the third in a row to meet all three aims, and a stream or pond anywhere on the lane spoils it. A lane that's only marshy counts as dry. Which land is marsh is only tested.
+- **Hints.** The hints that ask for willows or stones at the loudest leak are only given if a beaver can walk there from the lodge. That this is the leak that Tab goes to first, and which hint is given otherwise, are only tested.
 - **A refused move** leaves the valley and your supplies as they were.
 
 The proofs are about calls that finish, and don't rule out a crash. Indexes and arithmetic that the compiler hasn't proved safe are checked at run time. Those about hauling and side pools rely on a table of which cells are side by side, which is tested for every pair.
@@ -67,7 +68,7 @@ The proofs are about calls that finish, and don't rule out a crash. Indexes and 
 Everything else, including the screen, the keys, which night has which weather, and that drought stops the springs. src/model.tests has a slow, plain model of the rules.
 - Random games, some of them a whole season long, check every move, tick and dawn against it: the water and marsh in every cell, where the leaks are and how loud, what each beaver chooses with a load or without, which moves are refused, what taking one back does, how willows grow, and the verdict. They keep their own count of sticks, stones, pipes and cuttings. So do a game that's won, and one where loads are kept overnight.
 - Random ground and dams check which hollows fill in each weather, what water is kept, where ponds spill and how loudly, and which sticks are spare.
-- Random games check the hints about piping, timber, earshot, drought and the forecast, and random dams check which pipes are called idle.
+- Random games check the hints about piping, timber, earshot, leaks that beavers can't get to, drought and the forecast, and random dams check which pipes are called idle.
 - Random games are drawn in 16, 256 and 24-bit color, in each light, weather and view, to check that no mark has its background's color. The line about the cursor is drawn for each of their cells, to check that nothing is cut.
 - Each of the six games is played to a win, and none is won by doing nothing. test/run.stet wins games 1 and 4 in the built program, and takes back a move on the way.
 

@@ -14,6 +14,7 @@ pub table Advice      | text: Str {
   drain_the_lodge     | "The lodge is flooding. Lower its pond with a pipe through the dam."
   hold_steady         | "All three aims are met. Keep it so, and pipe any dam that's still growing."
   wait_for_water      | "The drought has stopped the springs. The beavers hear nothing until it ends."
+  try_elsewhere       | "Beavers can't get to the loudest leak. Drop stones in running water elsewhere."
   make_a_start        | "Drop a stone in the stream below the lodge, where the hillsides pinch it."
   make_a_noise        | "The beavers hear nothing from the lodge. Drop stones in running water."
   make_it_louder      | "The beavers can't hear the loudest leak from the lodge. Drop stones on it."
@@ -45,19 +46,22 @@ pub fn for_season(season: Season) -> Advice? {
   if survey.lodge() is :flooded { return :drain_the_lodge }
   if survey.meets(season.goal) { return :hold_steady }
   if world.water.weather is :drought { return :wait_for_water }
+  if survey.lodge() is :safe and is_lodge_pond_leaking(world) { return :pipe_the_lodge_pond }
+
+  // The player knows only the valley's loudest leak, which may not be the one that they hear.
+  loudest = loudest_leak(world)
+  walks = Routes.unladen(world, world.valley.entrance).efforts
+  if loudest is some(leak) and walks[leak.cell] is none { return :try_elsewhere }
   if season.score.nights == 0 and season.phase is :day and world.stones.sum() == 0 {
     return :make_a_start
   }
 
-  walks = Routes.unladen(world, world.valley.entrance).efforts
-  leak = sound.loudest(world.leaks, world.valley.entrance, walks) else return :make_a_noise
-  if survey.lodge() is :safe and is_lodge_pond_leaking(world) { return :pipe_the_lodge_pond }
-  if is_supplied(season, leak, walks) { return none }
+  heard = sound.loudest(world.leaks, world.valley.entrance, walks) else return :make_a_noise
+  if is_supplied(season, heard, walks) { return none }
 
-  // The player knows only the valley's loudest leak, which may not be the one that they hear.
-  loudest = loudest_leak(world) else panic("a leak was heard")
-  if not loudest.is_heard_at(world.valley.entrance) { return :make_it_louder }
-  if is_supplied(season, loudest, walks) { none } else { :find_timber }
+  leak = loudest else panic("a leak was heard")
+  if not leak.is_heard_at(world.valley.entrance) { return :make_it_louder }
+  if is_supplied(season, leak, walks) { none } else { :find_timber }
 }
 
 fn is_supplied(season: Season, leak: Leak, walks: Efforts) -> Bool {

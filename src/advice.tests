@@ -178,8 +178,7 @@ fn expect_true_hint(season: Season) {
     or survey.lodge() is :safe and model.is_pond_leaking(world, world.valley.entrance)
   walks = model.walks(world, world.valley.entrance)
   is_cut_off = leaks.first() is some(loudest) and walks[loudest.cell] is none
-  says_so = hint is some(said) and said.text.contains("can't get to")
-  expect says_so == (is_cut_off and not is_outranked)
+  expect (hint == :try_elsewhere) == (is_cut_off and not is_outranked)
 
   if hint == :find_timber { expect not has_timber(world, leaks[0]) }
   if hint == :make_it_louder {
