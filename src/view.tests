@@ -522,3 +522,27 @@ test "it still asks for willows at a leak that they can get to" {
   var player = Player.after(:bare_moor, "s31,9 n n n")
   expect player.press("").contains("Plant willows near it.")
 }
+
+// Whether each cell is shown, rather than veiled.
+fn unveiled(screen: Str) -> List<Bool> {
+  rows = screen.lines().map(line => line.pad_end(80).char_list())
+  List.filled_by(grid.cell_count, cell => rows[2 + grid.row(cell)][2 * grid.column(cell)] != '░')
+}
+
+test "on a pipe, the height view goes by the pipe's height, and not its dam's" {
+  var player = Player.after(:aspen_bottom, "{opening} p30,9 p30,9 p30,9")
+  screen = player.press_at(30, 9, "vv")
+  shown = unveiled(screen)
+  expect cursor_line(screen).ends_with("height 125 cm") and shown.count(it => it) == 227
+  for (x, y, height) in [
+    (30, 9, 125),
+    (24, 4, 125),
+    (26, 13, 118),
+    (25, 14, 127),
+    (28, 13, 129),
+    (27, 13, 145),
+  ] {
+    expect cursor_line(player.press_at(x, y, "")).ends_with("height {height} cm")
+    expect shown[grid.at(x, y)] == (height <= 125)
+  }
+}
