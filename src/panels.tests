@@ -2,6 +2,7 @@ import ./fixtures { grove, pile, trough, try_each_pipe }
 import ./games
 import ./grid { at }
 import ./levels { Level }
+import ./scene
 import ./world { Tool }
 
 test "a dam or a pipe is named wherever it is" {
@@ -103,6 +104,29 @@ test "a line is shortened only as far as it has to be, and loses its last detail
     expect describe(world, at(20, 9), line.char_count()) == line
     if lines.get(position + 1) is some(shorter) {
       expect describe(world, at(20, 9), line.char_count() - 1) == shorter
+    }
+  }
+}
+
+fn given_height(app: App, cursor: Cell) -> Int {
+  figure = drawn_line(App { ..app, cursor }, none).cut_text("height ").1 else panic("no height")
+  figure.trim_suffix(" cm").to_int() else panic("the height is cut")
+}
+
+test "the height view shows just the cells whose height is given as no more than the cursor's" {
+  set_time_limit(120s)
+  level = each(Level.all)
+  var app = App { ..App.new(level), season: games.at_random(level, u64(each(0..4))), lens: :height }
+  heights = List.filled_by(grid.cell_count, cell => given_height(app, cell))
+  for cursor, sticks in copy app.season.world.timber.dams {
+    if sticks == 0 and cursor % 100 != 0 { continue }
+    app.cursor = cursor
+    var picture = Frame.new((80, 18))
+    scene.draw(edit picture, app, 0, :true_color)
+    rows = picture.text().lines().map(line => line.pad_end(80).char_list())
+    for cell, height in heights {
+      is_veiled = rows[grid.row(cell)][2 * grid.column(cell)] == '░'
+      expect is_veiled == (height > heights[cursor])
     }
   }
 }
