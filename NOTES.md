@@ -16,6 +16,7 @@
 13. `u` never changes the time or the dawns that have been counted.
 14. No dam ever stands on a spring.
 15. No hint asks for willows or stones at a leak that the beavers can't get to.
+16. The line about the cursor always gives its whole height, and the height view goes by that height.
 
 ## Other rules
 - Water leaves only by the east edge, and passes only between cells that share a side. A stream runs on to the neighbor where water would stand lowest.
@@ -50,5 +51,6 @@
 - When the lane is dry but forecast wet, that hint comes before any other. No hint asks for stones while the present weather is drought.
 - The marks for the lane, crags, the dry stream bed, pipes, dams, stones, sticks, trees, stumps, leaks, beavers and the lodge are never drawn in their own background's color, with 16, 256 or 24-bit color. With 16, a bright color counts as its plain form. The texture of grass, marsh and water, rain, dust and a view's veil may blend in.
 - The line about the cursor fits 80 columns, with no word or number cut. It always gives what the cell is, its height, any warning about a pipe, and in the forecast whether it would flood or dry. If it's too long, "Pipe through a dam" becomes "Pipe", and then loose sticks, stones, loudness and water are left out, in that order, until it fits. In the forecast, a notice takes its place.
+- A cell's height is its pipe's real height in any weather, or else its dam's top, or else the ground. The height view shows a cell exactly when that's no more than the cursor's.
 - A refusal or a warning stays until the next key or dawn. Help goes back to the page that opened it.
 - The same moves always give the same game. Nothing is saved.

@@ -69,7 +69,7 @@ Everything else, including the screen, the keys, which night has which weather, 
 - Random games, some of them a whole season long, check every move, tick and dawn against it: the water and marsh in every cell, where the leaks are and how loud, what each beaver chooses with a load or without, which moves are refused, what taking one back does, how willows grow, and the verdict. They keep their own count of sticks, stones, pipes and cuttings. So do a game that's won, and one where loads are kept overnight.
 - Random ground and dams check which hollows fill in each weather, what water is kept, where ponds spill and how loudly, and which sticks are spare.
 - Random games check the hints about piping, timber, earshot, leaks that beavers can't get to, drought and the forecast, and random dams check which pipes are called idle.
-- Random games are drawn in 16, 256 and 24-bit color, in each light, weather and view, to check that no mark has its background's color. The line about the cursor is drawn for each of their cells, to check that nothing is cut.
+- Random games are drawn in 16, 256 and 24-bit color, in each light, weather and view, to check that no mark has its background's color. The line about the cursor is drawn for each of their cells, to check that nothing is cut, and that the height view agrees with it.
 - Each of the six games is played to a win, and none is won by doing nothing. test/run.stet wins games 1 and 4 in the built program, and takes back a move on the way.
 
 ## The code

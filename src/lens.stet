@@ -24,7 +24,7 @@ pub fn Lens.picks(self, world: World, cursor: Cell) -> List<Bool> {
       is_open = routes.is_passable(world, cursor)
       Routes.hauling(world, cursor).efforts.map(effort => is_open and effort is not none)
     }
-    :height => List.filled_by(cell_count, cell => world.crest(cell) <= world.crest(cursor))
+    :height => List.filled_by(cell_count, cell => world.sill(cell) <= world.sill(cursor))
     :forecast => List.filled(cell_count, true)
   }
 }

@@ -139,7 +139,8 @@ pub fn World.crest(self, cell: Cell) -> Int {
   @valley.ground[cell] + @timber.dams[cell] * stick_height
 }
 
-// The height that water has to reach to cross a cell, unless rain has backed up its pipe.
+// The height that water has to reach to cross a cell, unless rain has backed up its pipe. It's the
+// only height that the player is shown.
 pub fn World.sill(self, cell: Cell) -> Int { @pipes.get(cell) else @crest(cell) }
 
 // This and `listen` take the parts of a World, which isn't whole again until both have been called.
