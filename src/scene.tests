@@ -2,6 +2,7 @@ import ./fixtures { grove, pile, trough }
 import ./games
 import ./lens { Lens }
 import ./levels { Level }
+import ./season { Season }
 
 test "a pipe is drawn wherever it's laid" {
   bare = World.new(trough(grove))
@@ -47,17 +48,27 @@ fn expect_marks_stand_out(app: App, beat: Int) {
   }
 }
 
-test "no mark is drawn in its background's color, in any palette, light, weather or view" {
-  set_time_limit(120s)
-  level = each(Level.all)
-  var app = App { ..App.new(level), season: games.at_random(level, u64(each(0..4))) }
+// This takes in the day, each shade of dusk, and the beavers at work.
+fn expect_marks_stand_out_all_night(level: Level, take season: Season) {
+  var app = App { ..App.new(level), season }
   views: [Lens?; 4] = [none, :timber, :height, :forecast]
-
-  // This takes in the day, each shade of dusk, and the beavers at work.
   for beat in 0..24 {
     app.lens = if beat % 2 == 0 { none } else { views[beat / 2 % 4] }
     expect_marks_stand_out(app, beat)
     app.season.begin_night()
     for _ in 0..(if beat < 12 { 1 } else { 10 }) { app.season.tick() }
   }
+}
+
+test "no mark is drawn in its background's color, in any palette, light or view" {
+  set_time_limit(120s)
+  level = each(Level.all)
+  expect_marks_stand_out_all_night(level, games.at_random(level, u64(each(0..4))))
+}
+
+test "nor is one on a day or a night of rain or drought" {
+  set_time_limit(120s)
+  level = Level.aspen_bottom_in_weather
+  season = games.after(level, games.opening + " n".repeat(each(0, 1, 5, 6)))
+  expect_marks_stand_out_all_night(level, season)
 }
