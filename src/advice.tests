@@ -12,7 +12,7 @@ fn after_nights(edit season: Season, nights: Int) -> Advice? {
 }
 
 fn dammed_below_the_lodge(level: Level, x: Int) -> Season {
-  var season = Season.new(level.valley(), level.goal())
+  var season = level.new_season()
   expect for_season(season) == :make_a_start
   season.use_tool(:stone, at(x, 9))
   season
@@ -29,7 +29,7 @@ test "the advice leads through the first valley" {
 }
 
 test "it says to pipe the lodge's pond, though a dry rim is as low as the spill and nearer" {
-  var season = Season.new(Level.aspen_bottom.valley(), Level.aspen_bottom.goal())
+  var season = Level.aspen_bottom.new_season()
   season.use_tool(:stone, at(25, 8))
   expect after_nights(edit season, 2) == :pipe_the_lodge_pond
   expect after_nights(edit season, 1) == :pipe_the_lodge_pond
@@ -50,7 +50,7 @@ test "it says why the beavers have stopped" {
 }
 
 test "it doesn't ask for willows by a leak that has aspens, and is just too far off to hear" {
-  var season = Season.new(Level.bare_moor.valley(), Level.bare_moor.goal())
+  var season = Level.bare_moor.new_season()
   season.skip_to_dawn()
   season.use_tool(:pipe, at(34, 6))
   season.use_tool(:stone, at(3, 6))
@@ -83,7 +83,7 @@ test "it puts a drought's silence down to the drought, by night and by day" {
 
 // Begins a dam somewhere below the lodge, and then often pipes the loudest leak or adds a stone.
 fn play_at_random(level: Level, seed: u64, check: fn(Season)) {
-  var rng = random.new(seed), season = Season.new(level.valley(), level.goal(), level.calendar())
+  var rng = random.new(seed), season = level.new_season()
   below = season.world.water.drainage.course(season.world.valley.entrance)
   season.use_tool(:stone, below[1 + rng.below(8)])
   for _ in 0..8 {

@@ -20,7 +20,7 @@ pub data App {
 }
 
 pub fn App.new(level: Level) -> App {
-  season = Season.new(level.valley(), level.goal(), level.calendar())
+  season = level.new_season()
   App { level, cursor: season.world.valley.entrance, season }
 }
 

@@ -1,12 +1,11 @@
 import random
 import ./aims { Goal }
-import ./fixtures { expect_undisturbed, grove, pile, trough }
+import ./fixtures { all_cells, expect_undisturbed, grove, pile, trough }
 import ./grid { at, cell_count }
 import ./levels { Level }
 import ./model { Tally }
 import ./season { Season }
 import ./timber { family_size }
-import ./valley { Valley }
 import ./water { Water }
 import ./weather { Calendar, always_fair }
 import ./world { Tool }
@@ -214,7 +213,7 @@ fn expect_one_taken(cell: Cell, before: World, after: World) {
 
 // Most cells are dry land where a tool does little, so it aims at the water and the dams.
 fn random_move(world: World, edit rng: random.Rng) -> (Tool, Cell) {
-  targets = List.filled_by(cell_count, cell => Cell(cell)).filter(cell => {
+  targets = all_cells.filter(cell => {
     world.water.cells[cell] is :stream(_) | :marsh or world.timber.dams[cell] > 0
   })
 
@@ -263,10 +262,9 @@ type Referee {
   forecast: World?,
 }
 
-fn Referee.new(valley: Valley, goal: Goal, calendar: Calendar = always_fair) -> Referee {
-  season = Season.new(valley, goal, calendar)
+fn Referee.new(take season: Season) -> Referee {
   Referee {
-    tally: Tally { sticks: 8 * valley.aspens.size },
+    tally: Tally { sticks: 8 * season.world.valley.aspens.size },
     leaks: model.leaks(season.world),
     forecast: season.forecast(),
     season,
@@ -396,6 +394,10 @@ fn Referee.play_at_random(edit self, seed: u64) {
   }
 }
 
+fn short_season(level: Level, nights: Int, calendar: Calendar) -> Season {
+  Season.new(level.valley(), Goal { ..level.goal(), nights }, calendar)
+}
+
 test "they hold through late nights and dawns, and nothing is lost" (seed: u64, level: Level) {
   set_time_limit(120s)
 
@@ -403,22 +405,20 @@ test "they hold through late nights and dawns, and nothing is lost" (seed: u64, 
   (rain, drought) = if seed % 2 == 0 { (2, 3) } else { (3, 2) }
   early = Calendar { rain: [rain], drought: [drought] }
   calendar = if level.calendar() == always_fair { always_fair } else { early }
-  var referee = Referee.new(level.valley(), Goal { ..level.goal(), nights: 3 }, calendar)
+  var referee = Referee.new(short_season(level, 3, calendar))
   referee.play_at_random(seed)
 }
 
 test "they hold to the end of a whole season" {
   set_time_limit(120s)
   level = each(Level.all)
-  var referee = Referee.new(level.valley(), level.goal(), level.calendar())
+  var referee = Referee.new(level.new_season())
   referee.play_at_random(u64(each(0..4)))
 }
 
 // `meddle` seldom pushes a pipe or picks one up, so this often goes for the dams and pipes.
 fn Referee.dither(edit self, edit rng: random.Rng) {
-  dams = List
-    .filled_by(cell_count, cell => Cell(cell))
-    .filter(cell => @season.world.timber.dams[cell] > 0)
+  dams = all_cells.filter(cell => @season.world.timber.dams[cell] > 0)
   match (rng.below(6), rng.choice(dams), rng.choice(@tally.pipes)) {
     (0 | 1, _, _) => @take_back()
     (2, some(dam), _) => @use_tool(:pipe, dam)
@@ -431,7 +431,7 @@ test "they hold when moves are taken back, at once or long afterward" {
   set_time_limit(120s)
   level = each(Level.all.first_items(3))
   early = Calendar { rain: [2, 6], drought: [3, 4] }
-  var referee = Referee.new(level.valley(), Goal { ..level.goal(), nights: 7 }, early)
+  var referee = Referee.new(short_season(level, 7, early))
   var rng = random.new(u64(each(0..4)))
   while referee.season.phase is :day {
     referee.take_back()
@@ -441,7 +441,7 @@ test "they hold when moves are taken back, at once or long afterward" {
 }
 
 test "they hold when a willow is taken back while the beavers are cutting it" {
-  var referee = Referee.new(trough(), Goal { wetland: 100, nights: 5 })
+  var referee = Referee.new(Season.new(trough(), Goal { wetland: 100, nights: 5 }))
   referee.use_tool(:stone, at(22, 9))
   referee.use_tool(:willow, at(21, 7))
   referee.play_night((edit _, _) => {})
@@ -452,7 +452,7 @@ test "they hold when a willow is taken back while the beavers are cutting it" {
 
 test "they hold when the beavers take away the dam that a pipe was in" {
   set_time_limit(120s)
-  var referee = Referee.new(Level.aspen_bottom.valley(), Level.aspen_bottom.goal())
+  var referee = Referee.new(Level.aspen_bottom.new_season())
   for _ in 0..3 {
     referee.play_night((edit _, _) => {})
   }
@@ -467,7 +467,7 @@ test "they hold when the beavers take away the dam that a pipe was in" {
 // Random play hardly ever wins.
 test "they hold through a game that's won" {
   set_time_limit(120s)
-  var referee = Referee.new(Level.aspen_bottom.valley(), Level.aspen_bottom.goal())
+  var referee = Referee.new(Level.aspen_bottom.new_season())
   referee.use_tool(:stone, at(30, 9))
   for _ in 0..4 {
     referee.play_night((edit _, _) => {})
@@ -483,7 +483,7 @@ test "they hold through a game that's won" {
 }
 
 test "a load that's still held at dawn is delivered the next night" {
-  var referee = Referee.new(trough([at(20, 7)]), Goal { wetland: 100, nights: 5 })
+  var referee = Referee.new(Season.new(trough([at(20, 7)]), Goal { wetland: 100, nights: 5 }))
   (east, west) = (at(24, 9), at(16, 9))
 
   // The noise moves from side to side, and no beaver ever gets to it.

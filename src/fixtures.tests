@@ -1,9 +1,11 @@
-// A plain valley for tests, which doesn't change when the levels are tuned.
+// Plain valleys for tests, which don't change when the levels are tuned, and ways to look at them.
 import random
 import ./grid { Cell, at, cell_count }
 import ./valley { Terrain, Valley }
 import ./water { Water }
 import ./world { World }
+
+pub const all_cells: List<Cell> = List.filled_by(cell_count, cell => Cell(cell))
 
 // A silent stream runs along row 9, and falls 4 cm a cell. Its banks rise 20 cm a cell.
 pub fn trough(aspens: [Cell] = []) -> Valley {

@@ -2,7 +2,8 @@
 // column 30 of row 9.
 import random
 import ./aims { Survey }
-import ./grid { Cell, at, cell_count }
+import ./fixtures { all_cells }
+import ./grid { Cell, at }
 import ./levels { Level }
 import ./season { Season }
 import ./world { Tool, World }
@@ -11,7 +12,7 @@ import ./world { Tool, World }
 pub const opening = "s30,9 n n n n p30,9 x30,9 s12,8 s12,8 n"
 
 pub fn after(level: Level, moves: Str) -> Season {
-  var season = Season.new(level.valley(), level.goal(), level.calendar())
+  var season = level.new_season()
   go_on(edit season, moves)
   season
 }
@@ -40,9 +41,9 @@ pub fn at_random(level: Level, seed: u64) -> Season {
   for _ in 0..rng.between(1, 14) {
     season.skip_to_dawn()
     world = copy season.world
-    busy = List
-      .filled_by(cell_count, cell => Cell(cell))
-      .filter(cell => world.water.cells[cell] is :stream(_) | :marsh or world.timber.dams[cell] > 0)
+    busy = all_cells.filter(
+      cell => world.water.cells[cell] is :stream(_) | :marsh or world.timber.dams[cell] > 0
+    )
     for _ in 0..rng.below(8) {
       (some(tool), some(cell)) = (rng.choice(Tool.all), rng.choice(busy)) else break
       for _ in 0..rng.between(1, 3) {

@@ -1,5 +1,6 @@
 // The games that can be played. valley.stet says what the marks on a map mean.
 import ./aims { Goal }
+import ./season { Season }
 import ./valley { Valley }
 import ./weather { Calendar, always_fair }
 
@@ -33,6 +34,7 @@ pub fn Level.calendar(self) -> Calendar {
 
 pub fn Level.goal(self) -> Goal { Goal { wetland: @wetland, nights: @nights } }
 pub fn Level.valley(self) -> Valley { Valley.from_map(@map) }
+pub fn Level.new_season(self) -> Season { Season.new(@valley(), @goal(), @calendar()) }
 
 const aspen_bottom_map = """
   ####::::::::::####::::::::::#####:::::##

@@ -4,7 +4,7 @@
 // `leaks` and `ponds` it takes the water as it lies, which `expect_water` checks.
 import ./aims { Goal }
 import ./drainage { Drainage, Heights }
-import ./fixtures { waterscape }
+import ./fixtures { all_cells, waterscape }
 import ./grid { Cell, cell_count }
 import ./season { Phase }
 import ./sound { Efforts, Leak }
@@ -299,8 +299,7 @@ pub fn next_mouth(world: World, cell: Cell) -> Int {
 
 // Returns what follows this dawn. `world` is as the night left it, and `water` as the dawn has.
 pub fn Tally.dawn(edit self, world: World, water: Water, goal: Goal) -> Phase {
-  cells = List.filled_by(cell_count, cell => Cell(cell))
-  wet = cells.filter(cell => water.is_wet(cell))
+  wet = all_cells.filter(cell => water.is_wet(cell))
   @cuttings += 1
   for willow in @willows {
     is_watered = wet.any(cell => grid.distance(cell, willow) <= 2)
@@ -309,7 +308,7 @@ pub fn Tally.dawn(edit self, world: World, water: Water, goal: Goal) -> Phase {
     }
   }
 
-  wetland = cells.count(cell => water.depth(cell) > 0 or water.cells[cell] is :marsh)
+  wetland = all_cells.count(cell => water.depth(cell) > 0 or water.cells[cell] is :marsh)
   is_good = wetland >= goal.wetland and 40 <= water.depth(world.valley.entrance) <= 70
   is_muddy = wet.any(cell => world.valley.terrain[cell] is :lane)
   @dawns.push(if is_muddy { :muddy } else if is_good { :good } else { :poor })

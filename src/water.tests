@@ -1,5 +1,5 @@
 import random
-import ./fixtures
+import ./fixtures { all_cells }
 import ./grid { at }
 import ./model { hollows_at }
 
@@ -8,9 +8,7 @@ fn trough() -> Heights { fixtures.trough().ground }
 const spring = at(0, 9)
 
 fn spills(water: Water) -> List<Cell> {
-  List
-    .filled_by(cell_count, cell => Cell(cell))
-    .filter(cell => { water.cells[cell] is :stream(run) and run.head is not none })
+  all_cells.filter(cell => water.cells[cell] is :stream(run) and run.head is not none)
 }
 
 test "an open stream is one cell wide" {

@@ -1,5 +1,5 @@
 import random
-import ./fixtures { expect_undisturbed, grove, pile, trough }
+import ./fixtures { all_cells, expect_undisturbed, grove, pile, trough }
 import ./grid { at }
 import ./model
 
@@ -144,7 +144,7 @@ fn strewn_with_dams(seed: u64) -> World {
 
   var world = World.new(valley)
   for count in 0..20 {
-    wet = List.filled_by(cell_count, cell => Cell(cell)).filter(cell => world.water.is_wet(cell))
+    wet = all_cells.filter(cell => world.water.is_wet(cell))
     cell = rng.choice(wet.filter(other => not valley.springs.has(other))) else panic("no stream")
     pile(edit world, cell, 1 + rng.below(2))
     if count % 8 == 0 and not world.pipes.has(cell) { world.use_tool(:pipe, cell) }
