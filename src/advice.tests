@@ -1,7 +1,7 @@
 import random
 import ./drainage
 import ./fixtures
-import ./games { after, go_on, opening }
+import ./games { after, go_on, opening, play_at_random }
 import ./grid { at }
 import ./levels { Level }
 import ./model
@@ -81,27 +81,6 @@ test "it puts a drought's silence down to the drought, by night and by day" {
   expect after_nights(edit season, each(1, 2)) == :wait_for_water
 }
 
-// Begins a dam somewhere below the lodge, and then often pipes the loudest leak or adds a stone.
-fn play_at_random(level: Level, seed: u64, check: fn(Season)) {
-  var rng = random.new(seed), season = level.new_season()
-  below = season.world.water.drainage.course(season.world.valley.entrance)
-  season.use_tool(:stone, below[1 + rng.below(8)])
-  for _ in 0..8 {
-    season.skip_to_dawn()
-    check(season)
-
-    world = copy season.world
-    stream = world.valley.springs.flat_map(spring => world.water.drainage.course(spring))
-    match (rng.below(4), world.leaks.max_by(leak => leak.loudness)) {
-      (0, some(leak)) => season.use_tool(:pipe, leak.cell) catch _ {}
-      (1, _) => season.use_tool(:stone, rng.choice(stream) else panic("no stream")) catch _ {}
-      else => continue
-    }
-
-    check(season)
-  }
-}
-
 fn is_lane_at_risk(season: Season) -> Bool {
   dawn = season.forecast() else return false
   Survey.of(season.world).is_lane_dry and not Survey.of(dawn).is_lane_dry
@@ -109,7 +88,7 @@ fn is_lane_at_risk(season: Season) -> Bool {
 
 test "it says to pipe the lodge's pond just when that's safe and leaking" {
   set_time_limit(120s)
-  play_at_random(each(Level.all), u64(each(0..12)), season => {
+  _ = play_at_random(each(Level.all), u64(each(0..12)), :careful, season => {
     (world, survey) = (season.world, Survey.of(season.world))
     is_due = survey.lodge() is :safe
       and survey.is_lane_dry
@@ -127,7 +106,7 @@ fn has_timber(world: World, leak: Leak) -> Bool {
 
 test "idle beavers always get a hint, and it's true of the leak that Tab goes to first" {
   set_time_limit(120s)
-  play_at_random(each(Level.all), u64(each(0..12)), played => {
+  _ = play_at_random(each(Level.all), u64(each(0..12)), :careful, played => {
     // A stone is tried beside each spring too, since those are far from the lodge.
     for spring in played.world.valley.springs {
       var season = copy played

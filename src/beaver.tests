@@ -1,6 +1,7 @@
 import random
 import ./aims { Goal }
 import ./fixtures { all_cells, expect_undisturbed, grove, pile, trough }
+import ./games { random_move }
 import ./grid { at, cell_count }
 import ./levels { Level }
 import ./model { Tally }
@@ -211,16 +212,6 @@ fn expect_one_taken(cell: Cell, before: World, after: World) {
   expect after.timber.standing == standing
 }
 
-// Most cells are dry land where a tool does little, so it aims at the water and the dams.
-fn random_move(world: World, edit rng: random.Rng) -> (Tool, Cell) {
-  targets = all_cells.filter(cell => {
-    world.water.cells[cell] is :stream(_) | :marsh or world.timber.dams[cell] > 0
-  })
-
-  (some(tool), some(cell)) = (rng.choice(Tool.all), rng.choice(targets)) else panic("no stream")
-  (tool, cell)
-}
-
 fn expect_settled(world: World) {
   var sills = world.valley.ground
   for cell, sticks in world.timber.dams { sills[cell] += sticks * 10 }
@@ -243,7 +234,7 @@ test "the rules hold whatever the player does" (seed: u64, level: Level) {
   for tick in 0..400 {
     for edit member in family { member.work_and_check(edit world, edit leaks, false) }
     if tick % 8 == 0 {
-      (tool, cell) = random_move(world, edit rng)
+      (tool, cell) = random_move(world, edit rng) else panic("no stream")
       world.use_tool(tool, cell) catch _ {}
       leaks = model.leaks(world)
     }
@@ -376,7 +367,7 @@ fn Referee.play_night(edit self, meddle: fn(edit Referee, Int)) {
 }
 
 fn Referee.meddle(edit self, edit rng: random.Rng) {
-  (tool, near_water) = random_move(@season.world, edit rng)
+  (tool, near_water) = random_move(@season.world, edit rng) else panic("no stream")
   cell = match rng.below(4) {
     0 => Cell(rng.below(cell_count))
     1 => rng.choice(@tally.stones + @tally.pipes) else near_water
@@ -386,7 +377,7 @@ fn Referee.meddle(edit self, edit rng: random.Rng) {
   @use_tool(tool, cell)
 }
 
-fn Referee.play_at_random(edit self, seed: u64) {
+fn Referee.play_to_the_end(edit self, seed: u64) {
   var rng = random.new(seed)
   while @season.phase is :day {
     for _ in 0..4 { @meddle(edit rng) }
@@ -406,14 +397,14 @@ test "they hold through late nights and dawns, and nothing is lost" (seed: u64, 
   early = Calendar { rain: [rain], drought: [drought] }
   calendar = if level.calendar() == always_fair { always_fair } else { early }
   var referee = Referee.new(short_season(level, 3, calendar))
-  referee.play_at_random(seed)
+  referee.play_to_the_end(seed)
 }
 
 test "they hold to the end of a whole season" {
   set_time_limit(120s)
   level = each(Level.all)
   var referee = Referee.new(level.new_season())
-  referee.play_at_random(u64(each(0..4)))
+  referee.play_to_the_end(u64(each(0..4)))
 }
 
 // `meddle` seldom pushes a pipe or picks one up, so this often goes for the dams and pipes.

@@ -1,5 +1,5 @@
-// Games that are written out as moves. n is a night, u takes back a move, and s30,9 is the key s at
-// column 30 of row 9.
+// Games for tests to play, either at random or written out as moves. n is a night, u takes back a
+// move, and s30,9 is the key s at column 30 of row 9.
 import random
 import ./aims { Survey }
 import ./fixtures { all_cells }
@@ -34,27 +34,6 @@ pub fn go_on(edit season: Season, moves: Str) {
   }
 }
 
-// Plays up to 14 nights, with a few moves each day on or beside the streams, the dams and the
-// ponds.
-pub fn at_random(level: Level, seed: u64) -> Season {
-  var rng = random.new(seed), season = after(level, "")
-  for _ in 0..rng.between(1, 14) {
-    season.skip_to_dawn()
-    world = copy season.world
-    busy = all_cells.filter(
-      cell => world.water.cells[cell] is :stream(_) | :marsh or world.timber.dams[cell] > 0
-    )
-    for _ in 0..rng.below(8) {
-      (some(tool), some(cell)) = (rng.choice(Tool.all), rng.choice(busy)) else break
-      for _ in 0..rng.between(1, 3) {
-        season.use_tool(tool, cell) catch _ {}
-      }
-    }
-  }
-
-  season
-}
-
 table tool_for(key: u8) -> Tool? {
   's'  => :stone
   'w'  => :willow
@@ -67,4 +46,69 @@ table tool_for(key: u8) -> Tool? {
 pub fn figures(world: World) -> Text {
   survey = Survey.of(world)
   "{survey.wetland} {survey.entrance_depth} {if survey.is_lane_dry { "dry" } else { "wet" }}"
+}
+
+// Most cells are dry land where a tool does little, so this aims at the streams, the marsh and the
+// dams. A drought can leave none of those.
+pub fn random_move(world: World, edit rng: random.Rng) -> (Tool, Cell)? {
+  targets = all_cells.filter(cell => {
+    world.water.cells[cell] is :stream(_) | :marsh or world.timber.dams[cell] > 0
+  })
+
+  (try rng.choice(Tool.all), try rng.choice(targets))
+}
+
+// Careful play leads to the ponds that the hints speak of. Careless play leads to crowded cells and
+// useless pipes.
+pub type Habit = careful | careless
+
+// `watch` sees each dawn, and the end of each day on which the player tried something.
+pub fn play_at_random(level: Level, seed: u64, habit: Habit, watch: fn(Season)) -> Season {
+  var rng = random.new(seed), season = level.new_season()
+  if habit is :careful {
+    below_the_lodge = season.world.water.drainage.course(season.world.valley.entrance)
+    season.use_tool(:stone, below_the_lodge[1 + rng.below(8)])
+  }
+
+  nights = if habit is :careful { 8 } else { rng.between(1, 14) }
+  for _ in 0..nights {
+    season.skip_to_dawn()
+    watch(season)
+
+    moves = match habit {
+      :careful => careful_day(season.world, edit rng)
+      :careless => careless_day(season.world, edit rng)
+    }
+
+    for (tool, cell) in moves {
+      season.use_tool(tool, cell) catch _ {}
+    }
+
+    if not moves.is_empty() { watch(season) }
+  }
+
+  season
+}
+
+pub fn after_careless_play(level: Level, seed: u64) -> Season {
+  play_at_random(level, seed, :careless, _ => {})
+}
+
+fn careful_day(world: World, edit rng: random.Rng) -> List<(Tool, Cell)> {
+  stream = world.valley.springs.flat_map(spring => world.water.drainage.course(spring))
+  match (rng.below(4), world.leaks.max_by(leak => leak.loudness)) {
+    (0, some(leak)) => [(:pipe, leak.cell)]
+    (1, _) => [(:stone, rng.choice(stream) else panic("no stream"))]
+    else => []
+  }
+}
+
+fn careless_day(world: World, edit rng: random.Rng) -> List<(Tool, Cell)> {
+  var moves = List<(Tool, Cell)>()
+  for _ in 0..rng.below(8) {
+    move = random_move(world, edit rng) else break
+    moves.grow_by(rng.between(1, 3), move)
+  }
+
+  moves
 }

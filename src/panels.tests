@@ -50,7 +50,7 @@ fn expect_nothing_cut(line: Str, whole: Str, height: Int) {
 test "the line about any cell is drawn with nothing cut, and with all that it must give" {
   set_time_limit(120s)
   level = each(Level.all)
-  season = games.at_random(level, u64(each(0..8)))
+  season = games.after_careless_play(level, u64(each(0..8)))
 
   // A view stands in for the hint, which is slow to work out for every cell.
   var app = App { ..App.new(level), season, lens: :height }
@@ -116,7 +116,12 @@ fn given_height(app: App, cursor: Cell) -> Int {
 test "the height view shows just the cells whose height is given as no more than the cursor's" {
   set_time_limit(120s)
   level = each(Level.all)
-  var app = App { ..App.new(level), season: games.at_random(level, u64(each(0..4))), lens: :height }
+  var app = App {
+    ..App.new(level),
+    season: games.after_careless_play(level, u64(each(0..4))),
+    lens: :height,
+  }
+
   heights = List.filled_by(grid.cell_count, cell => given_height(app, cell))
   for cursor, sticks in copy app.season.world.timber.dams {
     if sticks == 0 and cursor % 100 != 0 { continue }

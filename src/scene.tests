@@ -63,7 +63,7 @@ fn expect_marks_stand_out_all_night(level: Level, take season: Season) {
 test "no mark is drawn in its background's color, in any palette, light or view" {
   set_time_limit(120s)
   level = each(Level.all)
-  expect_marks_stand_out_all_night(level, games.at_random(level, u64(each(0..4))))
+  expect_marks_stand_out_all_night(level, games.after_careless_play(level, u64(each(0..4))))
 }
 
 test "nor is one on a day or a night of rain or drought" {
