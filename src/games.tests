@@ -1,5 +1,5 @@
 // Games for tests to play, either at random or written out as moves. n is a night, u takes back a
-// move, and s30,9 is the key s at column 30 of row 9.
+// move, and s30,9 is the key s at column 30 of row 9. A move that ends in ! has to be refused.
 import random
 import ./aims { Survey }
 import ./fixtures { all_cells }
@@ -19,16 +19,20 @@ pub fn after(level: Level, moves: Str) -> Season {
 
 pub fn go_on(edit season: Season, moves: Str) {
   for move in moves.words() {
-    if move == "n" {
-      season.skip_to_dawn()
-      continue
+    if move.strip_suffix("!") is some(refused) {
+      expect make_move(edit season, refused) fails _
+    } else {
+      make_move(edit season, move)
     }
+  }
+}
 
-    if move == "u" {
-      season.take_back()
-      continue
-    }
-
+fn make_move(edit season: Season, move: Str) {
+  if move == "n" {
+    season.skip_to_dawn()
+  } else if move == "u" {
+    season.take_back()
+  } else {
     [x, y] = move[1..].split(',').filter_map(number => number.to_int()) else panic("a bad move")
     season.use_tool(tool_for(move[0]) else panic("a bad key"), at(x, y))
   }

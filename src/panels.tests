@@ -1,8 +1,8 @@
-import ./fixtures { grove, pile, trough, try_each_pipe }
+import ./fixtures { all_cells, grove, pile, trough, try_each_pipe }
 import ./games
 import ./grid { at }
 import ./levels { Level }
-import ./scene
+import ./player { Player, cursor_line, unveiled }
 import ./world { Tool }
 
 test "a dam or a pipe is named wherever it is" {
@@ -29,7 +29,7 @@ test "a pipe is described as idle if it does nothing, and not if it works" (seed
 fn drawn_line(app: App, dawn: World?) -> Text {
   var screen = Frame.new((80, 24))
   if dawn is some(world) { put_forecast(edit screen, app, world) } else { draw(edit screen, app) }
-  screen.text().lines()[20].trim()
+  cursor_line(screen.text())
 }
 
 // `whole` is the line as it would be on a screen with no edge.
@@ -116,22 +116,13 @@ fn given_height(app: App, cursor: Cell) -> Int {
 test "the height view shows just the cells whose height is given as no more than the cursor's" {
   set_time_limit(120s)
   level = each(Level.all)
-  var app = App {
-    ..App.new(level),
-    season: games.after_careless_play(level, u64(each(0..4))),
-    lens: :height,
-  }
-
-  heights = List.filled_by(grid.cell_count, cell => given_height(app, cell))
-  for cursor, sticks in copy app.season.world.timber.dams {
+  season = games.after_careless_play(level, u64(each(0..4)))
+  var player = Player.new()
+  player.app = App { ..player.app, level, season, lens: :height }
+  heights = all_cells.map(cell => given_height(player.app, cell))
+  for cursor, sticks in season.world.timber.dams {
     if sticks == 0 and cursor % 100 != 0 { continue }
-    app.cursor = cursor
-    var picture = Frame.new((80, 18))
-    scene.draw(edit picture, app, 0, :true_color)
-    rows = picture.text().lines().map(line => line.pad_end(80).char_list())
-    for cell, height in heights {
-      is_veiled = rows[grid.row(cell)][2 * grid.column(cell)] == '░'
-      expect is_veiled == (height > heights[cursor])
-    }
+    player.app.cursor = cursor
+    expect unveiled(player.press("")) == heights.map(height => height <= heights[cursor])
   }
 }

@@ -11,7 +11,7 @@ import ./scene
 const screen_columns = 80
 const screen_rows = 24
 
-const beat_time = 100ms
+pub const beat_time = 100ms
 
 // How many cells the cursor moves with Shift.
 const stride = 5

@@ -1,23 +1,9 @@
-// A Session runs the view with no terminal.
 import ./advice
 import ./games { opening }
 import ./lens
 import ./levels { Level }
+import ./player { Player, cursor_line, glyphs, unveiled }
 import ./world
-
-type Player { app: App, session: ui.Session }
-
-fn Player.new(size: (Int, Int) = (80, 24)) -> Player {
-  Player { app: App { ..App.new(:aspen_bottom), page: :valley }, session: ui.Session.new(size) }
-}
-
-// Returns the text on the screen after these keys are typed.
-fn Player.press(edit self, keys: Str) -> Text {
-  @session.send_keys(keys)
-  @session
-    .render((edit provider) => with ui.View = edit provider { show(edit @app, :true_color) })
-    .text()
-}
 
 test "the screen shows the valley and what's under the cursor" {
   var player = Player.new()
@@ -57,11 +43,6 @@ test "a pipe through a dam on the lodge can be found again" {
   expect screen.contains("╞╡") and screen.contains("Pipe through a dam")
 }
 
-fn Player.press_at(edit self, x: Int, y: Int, keys: Str) -> Text {
-  @app.cursor = grid.at(x, y)
-  @press(keys)
-}
-
 test "a pipe that's left above its pond says that no water runs through it" {
   var player = Player.new()
   _ = player.press("q3n")
@@ -86,15 +67,6 @@ test "Tab goes through the leaks, loudest first" {
   var player = Player.new()
   expect player.press("lsJ\t").contains("loudness 4")
   expect player.press("\t").contains("loudness 3")
-}
-
-fn Player.wait(edit self, beats: Int) -> Text {
-  for _ in 0..beats {
-    _ = @press("")
-    @session.advance(beat_time)
-  }
-
-  @press("")
 }
 
 test "Space starts the night and pauses it, f speeds it up and n finishes it" {
@@ -263,13 +235,6 @@ test "v goes through the lenses, and back to the plain picture" {
   expect not player.press("v").contains("░░") and player.app.lens is none
 }
 
-fn Player.after(level: Level, moves: Str) -> Player {
-  var player = Player.new()
-  player.app.start(level)
-  games.go_on(edit player.app.season, moves)
-  player
-}
-
 test "the weather is shown with the next three nights', by day and by night" {
   var player = Player.after(:aspen_bottom_in_weather, opening)
   expect player.press("").trim().ends_with("Now: fair  Next: rain, fair, fair")
@@ -323,9 +288,7 @@ test "the forecast marks just the cells that would flood or dry, and still shows
   now = copy player.app.season.world.water
   dawn = player.app.season.forecast() else panic("the game is over")
   screen = player.press("vvv")
-  rows = screen.lines().map(line => line.pad_end(80).char_list())
-  for cell in 0..grid.cell_count {
-    mark = rows[2 + grid.row(cell)][2 * grid.column(cell) + 1]
+  for cell, (_, mark) in glyphs(screen) {
     expect (mark == '▲') == (dawn.water.is_wet(cell) and not now.is_wet(cell))
     expect (mark == '▼') == (now.is_wet(cell) and not dawn.water.is_wet(cell))
   }
@@ -475,8 +438,6 @@ test "trying stones on a spring raises no tower there" {
   expect player.app.season.world.timber.dams[grid.at(0, 6)] == 0
 }
 
-fn cursor_line(screen: Str) -> Text { screen.lines()[20].trim() }
-
 test "the forecast's line about a pipe has room for its warning and its whole height" {
   var player = Player.after(:two_brooks_in_weather, "n n p19,5 n")
   expect cursor_line(player.press_at(19, 5, ""))
@@ -493,25 +454,16 @@ test "so has the plain view's, on a crowded cell" {
 }
 
 const long_game_on_the_moor = """
-  p37,8 w1,1 w4,7 n s7,6 n s5,6 w33,3 n p10,13 p35,7 n n p34,9 s12,5 x5,6 n u n p35,7 n s26,8 n u
-  s7,4 n s9,5 n n w11,15 s3,8 n s38,8 s18,8 n n s9,5 n n s4,4 u n n
+  p37,8! w1,1 w4,7 n s7,6 n s5,6 w33,3! n p10,13! p35,7 n n p34,9 s12,5 x5,6 n u n p35,7 n s26,8 n u
+  s7,4 n s9,5 n n w11,15 s3,8! n s38,8! s18,8! n n s9,5! n n s4,4! u n n
   """
 
 test "when the loudest leak is on a crag, the hint says that the beavers can't get to it" {
   (level, moves, day, x, y, loudness) = each(
-    (Level.two_brooks_in_weather, "s5,1 s5,1 s5,1 n s4,2 s4,2 s4,2 n s8,12 n n", 5, 2, 0, 16),
+    (Level.two_brooks_in_weather, "s5,1 s5,1 s5,1 n s4,2 s4,2 s4,2! n s8,12! n n", 5, 2, 0, 16),
     (Level.bare_moor, long_game_on_the_moor, 20, 0, 11, 19),
   )
-  var player = Player.new()
-  player.app.start(level)
-
-  // Some of these moves are refused, so they're typed.
-  for move in moves.words() {
-    place = move[1..].split(',').filter_map(number => number.to_int())
-    if place is [column, row] { player.app.cursor = grid.at(column, row) }
-    _ = player.press(move[..1])
-  }
-
+  var player = Player.after(level, moves)
   screen = player.press("\t")
   expect screen.contains("Day {day} of") and player.app.cursor == grid.at(x, y)
   expect cursor_line(screen).starts_with("Crag · spilling · loudness {loudness} ")
@@ -521,12 +473,6 @@ test "when the loudest leak is on a crag, the hint says that the beavers can't g
 test "it still asks for willows at a leak that they can get to" {
   var player = Player.after(:bare_moor, "s31,9 n n n")
   expect player.press("").contains("Plant willows near it.")
-}
-
-// Whether each cell is shown, rather than veiled.
-fn unveiled(screen: Str) -> List<Bool> {
-  rows = screen.lines().map(line => line.pad_end(80).char_list())
-  List.filled_by(grid.cell_count, cell => rows[2 + grid.row(cell)][2 * grid.column(cell)] != '░')
 }
 
 test "on a pipe, the height view goes by the pipe's height, and not its dam's" {
