@@ -83,3 +83,10 @@ pub fn try_each_pipe(seed: u64, check: fn(World, Cell, Bool)) {
     }
   }
 }
+
+// A dam of one cell, with a pond 16 cm deep behind it.
+pub fn dammed() -> World {
+  var world = World.new(trough(grove))
+  pile(edit world, at(20, 9), 2)
+  world
+}

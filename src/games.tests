@@ -1,15 +1,20 @@
 // Games for tests to play, either at random or written out as moves. n is a night, u takes back a
 // move, and s30,9 is the key s at column 30 of row 9. A move that ends in ! has to be refused.
 import random
-import ./aims { Survey }
+import ./aims { Goal, Survey }
 import ./fixtures { all_cells }
 import ./grid { Cell, at }
 import ./levels { Level }
 import ./season { Season }
+import ./weather { Calendar }
 import ./world { Tool, World }
 
 // Five nights in Aspen Bottom, which leave the lodge's pond piped and a second one begun.
 pub const opening = "s30,9 n n n n p30,9 x30,9 s12,8 s12,8 n"
+
+pub fn short_season(level: Level, nights: Int, calendar: Calendar) -> Season {
+  Season.new(level.valley(), Goal { ..level.goal(), nights }, calendar)
+}
 
 pub fn after(level: Level, moves: Str) -> Season {
   var season = level.new_season()
@@ -51,6 +56,13 @@ pub fn figures(world: World) -> Text {
   survey = Survey.of(world)
   "{survey.wetland} {survey.entrance_depth} {if survey.is_lane_dry { "dry" } else { "wet" }}"
 }
+
+// The same figures for the coming dawn.
+pub fn forecast(season: Season) -> Text {
+  figures(season.forecast() else panic("the game is over"))
+}
+
+pub fn wetland(season: Season) -> Int { Survey.of(season.world).wetland }
 
 // Most cells are dry land where a tool does little, so this aims at the streams, the marsh and the
 // dams. A drought can leave none of those.

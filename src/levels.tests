@@ -1,8 +1,8 @@
 import ./aims { Outcome, Survey }
-import ./games { after, figures, go_on, opening }
+import ./fixtures
+import ./games { after, figures, forecast, go_on, opening, wetland }
 import ./grid { at }
 import ./season { Season }
-import ./fixtures
 
 test "a new valley drains everywhere, and its lodge is beside its entrance" {
   valley = each(Level.all).valley()
@@ -68,8 +68,6 @@ test "a pond that's never piped floods the lane" { expect play(:aspen_bottom, "s
 test "the moor's first dam runs out of timber without willows" {
   expect play(:bare_moor, "s31,9") == :out_of_time
 }
-
-fn wetland(season: Season) -> Int { Survey.of(season.world).wetland }
 
 test "a patch that turns the stream aside leaves the pool between two dams full" {
   season = after(:two_brooks, "n p20,8 s22,8 n")
@@ -138,8 +136,6 @@ test "each night brings its game's weather, which lasts until the next nightfall
   expect season.phase == :over(:out_of_time) and season.score.nights == nights.size
 }
 
-fn forecast(season: Season) -> Text { figures(season.forecast() else panic("the game is over")) }
-
 test "the beavers build in the rain, and flood a lane that was forecast dry" {
   var season = after(:aspen_bottom_in_weather, opening)
   expect figures(season.world) == "157 46 dry" and forecast(season) == "172 50 dry"
@@ -201,56 +197,4 @@ test "the moor's last drought loses the game, unless the pipe is picked up first
   expect waited.phase == :over(:out_of_time)
   go_on(edit season, "x31,9 n")
   expect season.phase == :over(:won) and figures(season.world) == "234 63 dry"
-}
-
-test "a stone that's taken back after four nights leaves the dam that it began" {
-  season = after(:aspen_bottom, "s30,9 n n n n u")
-  expect season.phase == :day and season.score.nights == 4 and season.world.stones_in_hand() == 5
-  expect season.world.timber.dams[at(30, 9)] == 9 and figures(season.world) == "152 51 dry"
-}
-
-test "a pipe that's picked up by mistake goes back to the height that it had" {
-  var season = after(:aspen_bottom_in_weather, "{opening} p30,9 p30,9 p30,9 x30,9")
-  expect figures(season.world) == "172 50 dry"
-  go_on(edit season, "u")
-  expect season.world.pipes.get(at(30, 9)) == 125 and season.world.pipes_in_hand() == 2
-  expect figures(season.world) == "106 31 dry" and forecast(season) == "157 46 dry"
-}
-
-test "taking back a push in a drought raises the pipe, but doesn't refill the pond" {
-  var season = after(:aspen_bottom_in_weather, "{opening} n n n n n n")
-  expect season.score.nights == 11 and season.world.water.weather == :drought
-  for (moves, mouth, depth) in [("", 140, 41), ("p30,9 p30,9", 130, 36), ("u", 135, 36)] {
-    go_on(edit season, moves)
-    expect season.world.pipes.get(at(30, 9)) == mouth
-    expect Survey.of(season.world).entrance_depth == depth
-  }
-
-  expect wetland(season) == 177
-}
-
-test "putting a pipe back dries the lane, but the muddy dawn still counts" {
-  var season = after(:aspen_bottom, "{opening} x30,9 n")
-  expect figures(season.world) == "181 53 wet"
-  go_on(edit season, "u")
-  expect season.world.pipes.get(at(30, 9)) == 140 and figures(season.world) == "154 46 dry"
-  expect season.phase == :day and season.score.nights == 6 and season.score.muddy_dawns == 1
-}
-
-test "a pipe can't go back once the beavers have taken its dam away" {
-  var season = after(:aspen_bottom, "n n n p33,8 p30,10 x30,10 n")
-  before = copy season
-  expect season.world.timber.dams[at(30, 10)] == 0
-  expect season.take_back() fails :dam_too_low
-  expect season == before and season.world.pipes_in_hand() == 2
-}
-
-test "a willow that's taken back is a cutting again, and leaves the stump or the bare hillside" {
-  bottom = after(:aspen_bottom, "{opening} w29,12 u").world
-  expect bottom.trees[at(29, 12)] == :aspen and bottom.timber.standing[at(29, 12)] == 0
-  expect bottom.cuttings == 7
-
-  moor = after(:bare_moor, "w10,15 n u").world
-  expect moor.trees[at(10, 15)] is none and moor.timber.loose[at(10, 15)] == 0
-  expect moor.cuttings == 3
 }

@@ -1,9 +1,8 @@
 // Plays the game beside the slow model in model.tests, and checks that they agree at every step.
 import random
-import ./aims { Goal }
 import ./beaver { Beaver }
 import ./fixtures { all_cells, expect_undisturbed, trough }
-import ./games { random_move }
+import ./games { random_move, short_season }
 import ./grid { Cell, at, cell_count }
 import ./levels { Level }
 import ./model { Tally }
@@ -237,7 +236,7 @@ fn expect_one_taken(cell: Cell, before: World, after: World) {
   expect after.timber.standing == standing
 }
 
-fn Referee.meddle(edit self, edit rng: random.Rng) {
+pub fn Referee.meddle(edit self, edit rng: random.Rng) {
   (tool, near_water) = random_move(@season.world, edit rng) else panic("no stream")
   cell = match rng.below(4) {
     0 => Cell(rng.below(cell_count))
@@ -254,21 +253,6 @@ fn Referee.play_to_the_end(edit self, seed: u64) {
     for _ in 0..4 { @meddle(edit rng) }
     @play_night((edit referee, _) => if rng.below(20) == 0 { referee.meddle(edit rng) })
   }
-}
-
-// `meddle` seldom pushes a pipe or picks one up, so this often goes for the dams and pipes.
-fn Referee.dither(edit self, edit rng: random.Rng) {
-  dams = all_cells.filter(cell => @season.world.timber.dams[cell] > 0)
-  match (rng.below(6), rng.choice(dams), rng.choice(@tally.pipes)) {
-    (0 | 1, _, _) => @take_back()
-    (2, some(dam), _) => @use_tool(:pipe, dam)
-    (3, _, some(pipe)) => @use_tool(if rng.below(2) == 0 { :pipe } else { :lift }, pipe)
-    else => @meddle(edit rng)
-  }
-}
-
-fn short_season(level: Level, nights: Int, calendar: Calendar) -> Season {
-  Season.new(level.valley(), Goal { ..level.goal(), nights }, calendar)
 }
 
 test "the rules hold whatever the player does" (seed: u64, level: Level) {
@@ -289,7 +273,7 @@ test "the rules hold whatever the player does" (seed: u64, level: Level) {
   }
 }
 
-test "they hold through late nights and dawns, and nothing is lost" (seed: u64, level: Level) {
+test "the rules hold through late nights and dawns, and nothing is lost" (seed: u64, level: Level) {
   set_time_limit(120s)
 
   // A level's own weather begins too late for three nights.
@@ -300,52 +284,15 @@ test "they hold through late nights and dawns, and nothing is lost" (seed: u64, 
   referee.play_to_the_end(seed)
 }
 
-test "they hold to the end of a whole season" {
+test "the rules hold to the end of a whole season" {
   set_time_limit(120s)
   level = each(Level.all)
   var referee = Referee.new(level.new_season())
   referee.play_to_the_end(u64(each(0..4)))
 }
 
-test "they hold when moves are taken back, at once or long afterward" {
-  set_time_limit(120s)
-  level = each(Level.all.first_items(3))
-  early = Calendar { rain: [2, 6], drought: [3, 4] }
-  var referee = Referee.new(short_season(level, 7, early))
-  var rng = random.new(u64(each(0..4)))
-  while referee.season.phase is :day {
-    referee.take_back()
-    for _ in 0..20 { referee.dither(edit rng) }
-    referee.play_night((edit game, _) => if rng.below(100) == 0 { game.dither(edit rng) })
-  }
-}
-
-test "they hold when a willow is taken back while the beavers are cutting it" {
-  var referee = Referee.new(Season.new(trough(), Goal { wetland: 100, nights: 5 }))
-  referee.use_tool(:stone, at(22, 9))
-  referee.use_tool(:willow, at(21, 7))
-  referee.play_night((edit _, _) => {})
-  when = each(0, 3, 6, 9, 12, 30)
-  referee.play_night((edit game, tick) => if tick == when { game.take_back() })
-  expect referee.season.world.timber.dams.sum() == 2 and referee.season.world.cuttings == 4
-}
-
-test "they hold when the beavers take away the dam that a pipe was in" {
-  set_time_limit(120s)
-  var referee = Referee.new(Level.aspen_bottom.new_season())
-  for _ in 0..3 {
-    referee.play_night((edit _, _) => {})
-  }
-
-  referee.use_tool(:pipe, at(33, 8))
-  for tool in [Tool.pipe, :lift] { referee.use_tool(tool, at(30, 10)) }
-  referee.play_night((edit _, _) => {})
-  referee.take_back()
-  expect referee.tally.before_last_move is not none
-}
-
 // Random play hardly ever wins.
-test "they hold through a game that's won" {
+test "the rules hold through a game that's won" {
   set_time_limit(120s)
   var referee = Referee.new(Level.aspen_bottom.new_season())
   referee.use_tool(:stone, at(30, 9))

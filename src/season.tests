@@ -23,15 +23,6 @@ test "nothing changes once the season is over" {
   expect season.world.leaks.is_empty()
 }
 
-test "nor can a move be taken back then" {
-  var season = Season.new(trough(), goal)
-  if each(false, true) { season.use_tool(:stone, at(22, 9)) }
-  for _ in 0..3 { season.skip_to_dawn() }
-  before = copy season
-  season.take_back()
-  expect season == before
-}
-
 test "there's a forecast just while the game lasts" {
   var season = Season.new(trough(), goal)
   for _ in 0..3 {

@@ -331,71 +331,6 @@ test "a pipe that a drought leaves dry is put down to the weather" {
   expect screen.contains("it holds the pond at this level") and not screen.contains("Try")
 }
 
-test "u goes to the last move that wasn't refused, and takes back just that one" {
-  var player = Player.new()
-  expect player.press("u").contains("There's nothing to take back.")
-  _ = player.press_at(30, 9, "ss")
-  expect player.press_at(23, 7, "s").contains("Leave the lane and the lodge clear.")
-  screen = player.press("u")
-  expect player.app.cursor == grid.at(30, 9) and screen.contains("loudness 4 · 1 stone ·")
-  expect screen.contains("s stone×4") and screen.contains("Took back the stone that you dropped.")
-  again = player.press("u")
-  expect again.contains("There's nothing to take back.") and again.contains("s stone×4")
-}
-
-test "u says what it took back, with or without a view" {
-  (x, y, keys, notice) = each(
-    (30, 9, "s", "Took back the stone that you dropped."),
-    (12, 8, "x", "Put back the stone that you picked up."),
-    (12, 8, "p", "Took back the pipe that you laid."),
-    (30, 9, "p", "Took back your push. The pipe is at 140 cm again."),
-    (30, 9, "x", "Put back the pipe that you picked up, at 140 cm."),
-    (29, 12, "w", "Took back the willow that you planted."),
-  )
-  var player = Player.after(:aspen_bottom, opening)
-  _ = player.press_at(x, y, keys + each("", "v", "vvv"))
-  expect player.press("HKu").contains(notice) and player.app.cursor == grid.at(x, y)
-}
-
-test "u leaves a paused night paused" {
-  var player = Player.new()
-  screen = player.press_at(30, 9, "  sxu")
-  expect player.app.season.world.stones[grid.at(30, 9)] == 1 and screen.contains("s stone×4")
-  expect player.wait(5).contains("paused") and player.app.season.phase == :night(0)
-}
-
-test "the forecast and the hints follow u" {
-  var player = Player.after(:aspen_bottom_in_weather, "{opening} p30,9 p30,9 p30,9 x30,9")
-  expect player.press("vvvu").contains("wetland 157, entrance 46 cm, lane dry")
-
-  player = Player.new()
-  expect not player.press("lsl").contains("Drop a stone in the stream")
-  expect player.press("ul").contains("Drop a stone in the stream")
-}
-
-test "a refused u says why, and changes nothing else" {
-  var player = Player.after(:aspen_bottom, "n n n p33,8 p30,10 x30,10 n")
-  before = copy player.app
-  screen = player.press("u")
-  expect screen.contains("Its dam no longer stands above the height it had.")
-  expect screen.contains("p pipe×2") and App { ..player.app, notice: "" } == before
-}
-
-test "u does nothing once the game is over, and the next game has nothing to take back" {
-  var player = Player.after(:aspen_bottom, each("", "s30,9") + " n".repeat(20))
-  before = copy player.app
-  _ = player.press("u")
-  expect player.app == before and player.app.season.phase is :over(_)
-  expect player.press("q1u").contains("There's nothing to take back.")
-}
-
-test "help gives the key u, which does nothing there or in the menu" {
-  var player = Player.new()
-  expect player.press("ls?u").contains("u  Take back your last move with s, p, w or x.")
-  expect player.press("?qu\r").contains("s stone×4")
-  expect player.press("u").contains("s stone×5")
-}
-
 test "no keys upset the screen, at any size" (choices: List<u8>, columns: u8, rows: u8) {
   set_time_limit(120s)
   var player = Player.new((80, 24))

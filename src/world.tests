@@ -1,5 +1,5 @@
 import random
-import ./fixtures { all_cells, expect_undisturbed, grove, pile, trough }
+import ./fixtures { all_cells, dammed, expect_undisturbed, grove, pile, trough }
 import ./grid { at }
 import ./model
 
@@ -24,13 +24,6 @@ test "stones run out, and can't be left on the lane or at the lodge" {
   expect world.use_tool(:lift, at(20, 9)) fails :nothing_to_lift
   for _ in 0..5 { world.use_tool(:stone, at(20, 9)) }
   expect world.use_tool(:stone, at(21, 9)) fails :no_stones
-}
-
-// A dam of one cell, with a pond 16 cm deep behind it.
-fn dammed() -> World {
-  var world = World.new(trough(grove))
-  pile(edit world, at(20, 9), 2)
-  world
 }
 
 test "a spring refuses a stone, running, dry or under a pond, and even if none is in hand" {
@@ -268,70 +261,4 @@ test "water, leaks and spare sticks follow a plain model through any weather" (
       expect world.has_spare_stick(dam) == model.is_spare(world, dam)
     }
   }
-}
-
-test "a move with a stone or a pipe is taken back, but only once" {
-  var world = dammed()
-  (earlier, last) = each(
-    (List<Tool>(), Tool.stone),
-    (List<Tool>(), Tool.pipe),
-    (List.filled(2, Tool.stone), Tool.lift),
-    (List.filled(2, Tool.pipe), Tool.pipe),
-    (List.filled(2, Tool.pipe), Tool.lift),
-  )
-  for tool in earlier { world.use_tool(tool, at(20, 9)) }
-  before = copy world
-  world.use_tool(last, at(20, 9))
-  world.take_back()
-  expect world.stones == before.stones and world.pipes == before.pipes
-  expect world.water.cells == before.water.cells and world.leaks == before.leaks
-  expect world.take_back() fails :nothing_to_take_back
-}
-
-test "a pipe that was pushed less than a full step rises just to where it was" {
-  // The pond is 8 cm above this dam's foot, so the pipe is laid 3 cm above it.
-  dam = at(18, 8)
-  var valley = trough(grove)
-  valley.ground[dam] = 88
-  var world = World.new(valley)
-  for cell in [at(20, 9), at(20, 9), dam] { pile(edit world, cell, 1) }
-  for mouth in [91, 88] {
-    world.use_tool(:pipe, dam)
-    expect world.pipes.get(dam) == mouth
-  }
-
-  world.take_back()
-  expect world.pipes.get(dam) == 91
-}
-
-test "a pipe that was picked up only goes back while its dam stands above its height" {
-  // This dam is far from the stream, so its sticks are spare once it has no pipe.
-  dam = at(20, 3)
-  var world = World.new(trough(grove))
-  pile(edit world, dam, 2)
-  for tool in [Tool.pipe, :pipe, :lift] { world.use_tool(tool, dam) }
-  world.take_stick(0, dam)
-  before = copy world
-  expect world.take_back() fails :dam_too_low
-  expect world == before
-
-  world.lay_stick(0, dam)
-  world.take_back()
-  expect world.pipes.get(dam) == world.valley.ground[dam] + 10
-}
-
-test "a willow that's taken back leaves its sticks on the ground, and none on the stump" {
-  willow = at(20, 7)
-  var world = World.new(trough([willow]))
-  pile(edit world, at(5, 2), 8)
-  world.use_tool(:willow, willow)
-  for _ in 0..2 { world.begin_day() }
-  world.take_stick(0, willow)
-  world.take_back()
-  expect world.trees[willow] == :aspen and world.cuttings == 4
-  expect world.timber.standing[willow] == 0 and world.timber.loose[willow] == 3
-  expect world.timber.is_loaded(0) and world.timber.felled == 12
-
-  world.begin_day()
-  expect world.timber.standing[willow] == 0
 }
