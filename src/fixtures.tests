@@ -90,3 +90,23 @@ pub fn dammed() -> World {
   pile(edit world, at(20, 9), 2)
   world
 }
+
+// Dams and pipes strewn near two streams, on ground with few distinct heights. So the water often
+// has two equal ways to go, and a stick that's nowhere near it can tip the choice.
+pub fn strewn_with_dams(seed: u64) -> World {
+  var rng = random.new(seed), valley = trough(grove)
+  valley.springs.push(at(0, 4))
+  for cell in 0..cell_count {
+    valley.ground[cell] = (39 - grid.column(cell)) * 20 + rng.below(3) * 10
+  }
+
+  var world = World.new(valley)
+  for count in 0..20 {
+    wet = all_cells.filter(cell => world.water.is_wet(cell))
+    cell = rng.choice(wet.filter(other => not valley.springs.has(other))) else panic("no stream")
+    pile(edit world, cell, 1 + rng.below(2))
+    if count % 8 == 0 and not world.pipes.has(cell) { world.use_tool(:pipe, cell) }
+  }
+
+  world
+}

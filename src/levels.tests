@@ -1,8 +1,6 @@
 import ./aims { Outcome, Survey }
-import ./fixtures
 import ./games { after, figures, forecast, go_on, opening, wetland }
 import ./grid { at }
-import ./season { Season }
 
 test "a new valley drains everywhere, and its lodge is beside its entrance" {
   valley = each(Level.all).valley()
@@ -111,72 +109,6 @@ test "games 4 to 6 have the valleys and goals of games 1 to 3" {
   first = each(0..3)
   (fair, other) = (Level.all[first], Level.all[first + 3])
   expect other.title == fair.title and other.map == fair.map and other.goal() == fair.goal()
-}
-
-test "each night brings its game's weather, which lasts until the next nightfall" {
-  (level, nights) = each(
-    (Level.aspen_bottom, "ffffffffffffffffffff"),
-    (Level.two_brooks, "ffffffffffffffffffff"),
-    (Level.bare_moor, "ffffffffffffffffffffffff"),
-    (Level.aspen_bottom_in_weather, "fffffrffrfddffrdfrfd"),
-    (Level.two_brooks_in_weather, "fffrfdffrrfddfrfdrff"),
-    (Level.bare_moor_in_weather, "ffffrffdffrfddffrfddfrfd"),
-  )
-
-  // Nothing happens in the trough, so the game lasts the whole season.
-  var season = Season.new(fixtures.trough(), level.goal(), level.calendar()), present = nights[0]
-  for initial in nights.bytes {
-    expect season.world.water.weather.name[0] == present
-    season.begin_night()
-    expect season.world.water.weather.name[0] == initial
-    season.skip_to_dawn()
-    present = initial
-  }
-
-  expect season.phase == :over(:out_of_time) and season.score.nights == nights.size
-}
-
-test "the beavers build in the rain, and flood a lane that was forecast dry" {
-  var season = after(:aspen_bottom_in_weather, opening)
-  expect figures(season.world) == "157 46 dry" and forecast(season) == "172 50 dry"
-  go_on(edit season, "n")
-  expect figures(season.world) == "181 53 wet"
-}
-
-test "ponds fall in a drought and fill after it, and waiting out the weather loses" {
-  var season = after(:aspen_bottom_in_weather, "{opening} n n n")
-  expect Survey.of(season.world).is_lane_dry and forecast(season) == "214 53 wet"
-  go_on(edit season, "n n")
-  expect figures(season.world) == "207 46 dry"
-  for expected in ["191 41 dry", "163 36 dry"] {
-    expect forecast(season) == expected
-    go_on(edit season, "n")
-    expect figures(season.world) == expected and season.world.leaks.is_empty()
-    expect not season.world.water.cells.any(wetness => wetness is :stream(_))
-  }
-
-  go_on(edit season, "n")
-  expect figures(season.world) == "209 46 dry"
-  go_on(edit season, "n n n n n")
-  expect season.phase == :over(:evicted) and season.score.nights == 18
-}
-
-test "water that a pipe lets out in a drought doesn't come back when it's picked up" {
-  var season = after(:aspen_bottom_in_weather, "{opening} n n n n n n")
-  for (move, depth) in [("p30,9", 41), ("p30,9", 36), ("x30,9", 36), ("n", 31)] {
-    go_on(edit season, move)
-    expect Survey.of(season.world).entrance_depth == depth
-  }
-
-  expect forecast(season) == "237 54 dry"
-}
-
-test "a pond that's lowered before the rain keeps off the lane" {
-  var season = after(:aspen_bottom_in_weather, "{opening} p30,9 p30,9 p30,9")
-  expect Survey.of(season.world).entrance_depth == 31 and season.world.loudness(at(35, 10)) == 3
-  expect forecast(season) == "157 46 dry"
-  go_on(edit season, "n")
-  expect figures(season.world) == "187 46 dry" and season.world.loudness(at(35, 10)) == 5
 }
 
 test "games 4 and 5 are won in eleven nights" {

@@ -235,42 +235,6 @@ test "v goes through the lenses, and back to the plain picture" {
   expect not player.press("v").contains("░░") and player.app.lens is none
 }
 
-test "the weather is shown with the next three nights', by day and by night" {
-  var player = Player.after(:aspen_bottom_in_weather, opening)
-  expect player.press("").trim().ends_with("Now: fair  Next: rain, fair, fair")
-  expect player.press(" ").trim().ends_with("Now: rain  Next: fair, fair, rain")
-  expect player.press("n").trim().ends_with("Now: rain  Next: fair, fair, rain")
-}
-
-test "the nights that are shown stop with the season" {
-  var player = Player.after(:bare_moor_in_weather, "s31,9" + " n".repeat(22))
-  expect player.press("").trim().ends_with("Now: rain  Next: fair, drought")
-  expect player.press("n").trim().ends_with("Now: fair  Next: drought")
-  expect player.press(each(" ", "n")).trim().ends_with("Now: drought")
-}
-
-test "the weather and the keys fit on every day, and games 1 to 3 show no weather" {
-  set_time_limit(120s)
-  number = each(1..=6)
-  var player = Player.new(), screen = player.press("q{number}")
-  loop {
-    season = player.app.season
-    last = season.outlook().last() else season.world.water.weather
-    expect screen.trim().ends_with(last.name) == (number > 3) and screen.contains("q menu")
-    if season.phase is :over(_) { return }
-    expect screen.contains("f fast  ") and screen.contains("? help")
-    screen = player.press("n")
-  }
-}
-
-test "rain and drought show in the picture, without color" {
-  (nights, is_rain, is_drought) = each((0, false, false), (1, true, false), (6, false, true))
-  var player = Player.after(:aspen_bottom_in_weather, opening + " n".repeat(nights))
-  screen = player.press("")
-  expect screen.contains("¦") == is_rain and screen.contains("∴") == is_drought
-  expect screen.contains("~~") != is_drought
-}
-
 test "the forecast gives its figures, and follows a tool even if there's a notice" {
   var player = Player.after(:aspen_bottom_in_weather, opening)
   expect player.press("vvv")

@@ -1,5 +1,5 @@
 import random
-import ./fixtures { all_cells, dammed, expect_undisturbed, grove, pile, trough }
+import ./fixtures { dammed, expect_undisturbed, grove, pile, strewn_with_dams, trough }
 import ./grid { at }
 import ./model
 
@@ -126,26 +126,6 @@ test "a dam's sticks are spare once it's drowned or drained, and not while it ho
   expect world.has_stick(at(20, 8)) and not world.has_stick(at(20, 9))
 }
 
-// Dams and pipes strewn near two streams, on ground with few distinct heights. So the water often
-// has two equal ways to go, and a stick that's nowhere near it can tip the choice.
-fn strewn_with_dams(seed: u64) -> World {
-  var rng = random.new(seed), valley = trough(grove)
-  valley.springs.push(at(0, 4))
-  for cell in 0..cell_count {
-    valley.ground[cell] = (39 - grid.column(cell)) * 20 + rng.below(3) * 10
-  }
-
-  var world = World.new(valley)
-  for count in 0..20 {
-    wet = all_cells.filter(cell => world.water.is_wet(cell))
-    cell = rng.choice(wet.filter(other => not valley.springs.has(other))) else panic("no stream")
-    pile(edit world, cell, 1 + rng.below(2))
-    if count % 8 == 0 and not world.pipes.has(cell) { world.use_tool(:pipe, cell) }
-  }
-
-  world
-}
-
 test "the leaks are where a plain model puts them, and as loud" (seed: u64) {
   set_time_limit(120s)
   var world = strewn_with_dams(seed)
@@ -182,83 +162,6 @@ test "just the sticks that hold nothing back are recovered, and taking one does 
       before = copy world
       world.take_stick(0, dam)
       expect_undisturbed(before, world)
-    }
-  }
-}
-
-test "rain backs a pipe up by 15 cm, but not above its dam, and it stays silent" {
-  (pushes, fair_depth, rain_depth) = each((1, 11, 16), (3, 1, 16), (4, 0, 11))
-  var world = dammed()
-  for _ in 0..pushes { world.use_tool(:pipe, at(20, 9)) }
-  world.begin_night(:rain)
-  expect world.water.depth(at(19, 9)) == rain_depth and world.leaks.is_empty()
-  world.begin_night(:fair)
-  expect world.water.depth(at(19, 9)) == fair_depth
-}
-
-test "in rain, a pipe is laid and pushed by its real height" {
-  var world = dammed()
-  world.begin_night(:rain)
-  for mouth in [91, 86, 81, 76] {
-    world.use_tool(:pipe, at(20, 9))
-    expect world.pipes.get(at(20, 9)) == mouth
-  }
-
-  expect world.use_tool(:pipe, at(20, 9)) fails :pipe_at_bottom
-}
-
-test "rain makes a noise 2 louder, and leaves a quiet stream quiet" {
-  var world = World.new(trough())
-  world.use_tool(:stone, at(20, 9))
-  world.begin_night(:rain)
-  expect world.leaks == [Leak { cell: at(20, 9), loudness: 6 }]
-}
-
-test "rain fills a hollow far from the stream, which then falls at each dawn, before willows grow" {
-  (pit, willow) = (at(10, 2), at(11, 2))
-  var valley = trough()
-  valley.ground[pit] = valley.ground[at(10, 3)] - 10
-  var world = World.new(valley)
-  world.use_tool(:willow, willow)
-  for (weather, depth, sticks) in [(Weather.rain, 10, 2), (:fair, 5, 4), (:fair, 0, 4)] {
-    world.begin_night(weather)
-    world.begin_day()
-    expect world.water.depth(pit) == depth and world.timber.standing[willow] == sticks
-  }
-}
-
-test "drought stops the stream, and its pond is full again as soon as it runs" {
-  var world = dammed()
-  world.use_tool(:stone, at(25, 9))
-  world.begin_night(:drought)
-  expect world.leaks.is_empty() and not world.water.is_wet(at(25, 9))
-  expect world.water.depth(at(19, 9)) == 16
-  world.begin_day()
-  expect world.water.depth(at(19, 9)) == 11
-  world.begin_night(each(Weather.fair, :rain))
-  expect world.water.depth(at(19, 9)) == 16
-}
-
-test "water, leaks and spare sticks follow a plain model through any weather" (
-  seed: u64,
-  nights: [Weather; 3],
-) {
-  set_time_limit(120s)
-  var world = strewn_with_dams(seed)
-  for weather in nights {
-    day = copy world
-    world.begin_night(weather)
-    model.expect_water(day, world)
-
-    night = copy world
-    world.begin_day()
-    model.expect_water(night, world, fall: 5)
-    expect world.water.weather == weather and world.leaks == model.leaks(world)
-  }
-
-  for dam, sticks in world.timber.dams {
-    if sticks > 0 {
-      expect world.has_spare_stick(dam) == model.is_spare(world, dam)
     }
   }
 }
