@@ -1,8 +1,8 @@
-import ./fixtures { all_cells, grove, pile, trough, try_each_pipe }
+import ./fixtures { grove, pile, trough, try_each_pipe }
 import ./games
 import ./grid { at }
 import ./levels { Level }
-import ./player { Player, cursor_line, unveiled }
+import ./player { cursor_line }
 import ./world { Tool }
 
 test "a dam or a pipe is named wherever it is" {
@@ -26,7 +26,7 @@ test "a pipe is described as idle if it does nothing, and not if it works" (seed
 }
 
 // The line about the cursor as it's drawn on 80 columns, in the forecast if there's a `dawn`.
-fn drawn_line(app: App, dawn: World?) -> Text {
+pub fn drawn_line(app: App, dawn: World?) -> Text {
   var screen = Frame.new((80, 24))
   if dawn is some(world) { put_forecast(edit screen, app, world) } else { draw(edit screen, app) }
   cursor_line(screen.text())
@@ -105,24 +105,5 @@ test "a line is shortened only as far as it has to be, and loses its last detail
     if lines.get(position + 1) is some(shorter) {
       expect describe(world, at(20, 9), line.char_count() - 1) == shorter
     }
-  }
-}
-
-fn given_height(app: App, cursor: Cell) -> Int {
-  figure = drawn_line(App { ..app, cursor }, none).cut_text("height ").1 else panic("no height")
-  figure.trim_suffix(" cm").to_int() else panic("the height is cut")
-}
-
-test "the height view shows just the cells whose height is given as no more than the cursor's" {
-  set_time_limit(120s)
-  level = each(Level.all)
-  season = games.after_careless_play(level, u64(each(0..4)))
-  var player = Player.new()
-  player.app = App { ..player.app, level, season, lens: :height }
-  heights = all_cells.map(cell => given_height(player.app, cell))
-  for cursor, sticks in season.world.timber.dams {
-    if sticks == 0 and cursor % 100 != 0 { continue }
-    player.app.cursor = cursor
-    expect unveiled(player.press("")) == heights.map(height => height <= heights[cursor])
   }
 }

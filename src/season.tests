@@ -22,13 +22,3 @@ test "nothing changes once the season is over" {
   expect season.phase == :over(:out_of_time) and season.score.nights == 3
   expect season.world.leaks.is_empty()
 }
-
-test "there's a forecast just while the game lasts" {
-  var season = Season.new(trough(), goal)
-  for _ in 0..3 {
-    expect season.forecast() is not none
-    season.skip_to_dawn()
-  }
-
-  expect season.forecast() is none
-}

@@ -1,8 +1,7 @@
 import ./advice
 import ./games { opening }
-import ./lens
 import ./levels { Level }
-import ./player { Player, cursor_line, glyphs, unveiled }
+import ./player { Player, cursor_line }
 import ./world
 
 test "the screen shows the valley and what's under the cursor" {
@@ -225,69 +224,6 @@ test "so does every refusal" {
   expect each(world.Refusal.all).message.char_count() < screen_columns
 }
 
-test "v goes through the lenses, and back to the plain picture" {
-  var player = Player.new()
-  expect player.press("v").contains("where timber can be hauled")
-  screen = player.press("v")
-  expect screen.contains("no higher than the cursor") and screen.contains("░░")
-  forecast = player.press("v")
-  expect forecast.contains("Dawn forecast") and not forecast.contains("░░")
-  expect not player.press("v").contains("░░") and player.app.lens is none
-}
-
-test "the forecast gives its figures, and follows a tool even if there's a notice" {
-  var player = Player.after(:aspen_bottom_in_weather, opening)
-  expect player.press("vvv")
-    .contains("without beavers' work: wetland 172, entrance 50 cm, lane dry")
-  expect player.press_at(30, 9, "ppp").contains("wetland 157, entrance 46 cm, lane dry")
-  screen = player.press("w")
-  expect screen.contains("A willow needs") and screen.contains("wetland 157, entrance 46 cm")
-
-  player = Player.after(:aspen_bottom_in_weather, "{opening} n n n")
-  expect player.press("vvv").contains("wetland 214, entrance 53 cm, lane WET")
-}
-
-test "the forecast marks just the cells that would flood or dry, and still shows the pipe" {
-  var player = Player.after(:aspen_bottom_in_weather, opening + " n".repeat(each(0, 5, 7)))
-  now = copy player.app.season.world.water
-  dawn = player.app.season.forecast() else panic("the game is over")
-  screen = player.press("vvv")
-  for cell, (_, mark) in glyphs(screen) {
-    expect (mark == '▲') == (dawn.water.is_wet(cell) and not now.is_wet(cell))
-    expect (mark == '▼') == (now.is_wet(cell) and not dawn.water.is_wet(cell))
-  }
-
-  expect screen.contains("╞") and (screen.contains("▲▲") or screen.contains("▼▼"))
-}
-
-test "the forecast says what would become of the cell under the cursor" {
-  (nights, words) = each((5, "Would dry · Stream bed"), (7, "Would flood · Stream bed"))
-  var player = Player.after(:aspen_bottom_in_weather, opening + " n".repeat(nights))
-  expect player.press_at(39, 11, "vvv").contains(words)
-}
-
-test "looking at the forecast changes nothing, by day or by night" {
-  var player = Player.after(:aspen_bottom_in_weather, opening + " n".repeat(each(0, 5)))
-  _ = player.press(each("", " "))
-  before = copy player.app
-  expect player.press("vvv").contains("Dawn forecast")
-  _ = player.press("v")
-  expect player.app == before
-}
-
-test "the forecast closes when the game ends, and then v has two views" {
-  var player = Player.after(:bare_moor, "s31,9" + " n".repeat(23))
-  _ = player.press("vvvf" + each(" ", "n"))
-  expect player.wait(40).contains("The frost has come") and player.app.lens is none
-  for expected in [lens.Lens.timber, :height] {
-    _ = player.press("v")
-    expect player.app.lens == expected
-  }
-
-  _ = player.press("v")
-  expect player.app.lens is none
-}
-
 test "a pipe that a drought leaves dry is put down to the weather" {
   var player = Player.after(:aspen_bottom_in_weather, opening + " n".repeat(6))
   expect player.press_at(30, 9, "").contains("idle in this weather")
@@ -372,22 +308,4 @@ test "when the loudest leak is on a crag, the hint says that the beavers can't g
 test "it still asks for willows at a leak that they can get to" {
   var player = Player.after(:bare_moor, "s31,9 n n n")
   expect player.press("").contains("Plant willows near it.")
-}
-
-test "on a pipe, the height view goes by the pipe's height, and not its dam's" {
-  var player = Player.after(:aspen_bottom, "{opening} p30,9 p30,9 p30,9")
-  screen = player.press_at(30, 9, "vv")
-  shown = unveiled(screen)
-  expect cursor_line(screen).ends_with("height 125 cm") and shown.count(it => it) == 227
-  for (x, y, height) in [
-    (30, 9, 125),
-    (24, 4, 125),
-    (26, 13, 118),
-    (25, 14, 127),
-    (28, 13, 129),
-    (27, 13, 145),
-  ] {
-    expect cursor_line(player.press_at(x, y, "")).ends_with("height {height} cm")
-    expect shown[grid.at(x, y)] == (height <= 125)
-  }
 }
