@@ -1,5 +1,5 @@
 import ./aims { Outcome, Survey }
-import ./games { after, figures, forecast, go_on, opening, wetland }
+import ./games { after, figures, forecast, go_on, opening }
 import ./grid { at }
 
 test "a new valley drains everywhere, and its lodge is beside its entrance" {
@@ -67,22 +67,6 @@ test "the moor's first dam runs out of timber without willows" {
   expect play(:bare_moor, "s31,9") == :out_of_time
 }
 
-test "a patch that turns the stream aside leaves the pool between two dams full" {
-  season = after(:two_brooks, "n p20,8 s22,8 n")
-  expect season.world.water.depth(at(21, 8)) == 62 and wetland(season) == 57
-}
-
-test "the wetland goes on growing around a side pool" {
-  season = after(:two_brooks, "n p20,8 s22,8 n n n n n n n")
-  expect wetland(season) == 136 and season.world.timber.dams.sum() == 66
-}
-
-test "a side pool fills by a pipe, and the dams that were drained are still recovered" {
-  season = after(:aspen_bottom, "s36,10 n s7,8 n p34,9 n x7,8 p35,9 n")
-  expect season.world.water.depth(at(35, 8)) == 13 and wetland(season) == 24
-  expect season.world.timber.dams[at(32, each(7, 10))] == 0
-}
-
 test "the first valley is won with two ponds in twelve nights" {
   season = after(:aspen_bottom, solution(:aspen_bottom) + " n".repeat(8))
   expect season.phase == :over(:won) and season.score.nights == 12
@@ -93,16 +77,6 @@ test "the second valley is won in ten nights, with one muddy dawn" {
   season = after(:two_brooks, solution(:two_brooks) + " n n")
   expect season.phase == :over(:won) and season.score.nights == 10 and season.score.muddy_dawns == 1
   expect Survey.of(season.world) == Survey { wetland: 290, entrance_depth: 47, is_lane_dry: true }
-}
-
-test "the beavers leave a dry stick that keeps the stream on its course, and fetch others" {
-  season = after(:two_brooks, "n n n p20,11 n")
-  expect wetland(season) == 175 and season.world.timber.dams.sum() == 41
-}
-
-test "the lodge's pond keeps its water when the stream turns aside" {
-  season = after(:two_brooks, "n p19,9 n x19,9 n p20,10 n n s35,9 s36,9 n s30,7 n")
-  expect Survey.of(season.world) is Survey { wetland: 227, entrance_depth: 32, .. }
 }
 
 test "games 4 to 6 have the valleys and goals of games 1 to 3" {

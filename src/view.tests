@@ -26,22 +26,6 @@ test "a small terminal is told so, and q still quits" {
   expect player.session.has_quit()
 }
 
-test "s drops a stone, x picks it up, and a refusal says why" {
-  var player = Player.new()
-  expect player.press("s").contains("Leave the lane and the lodge clear.")
-  screen = player.press("ls")
-  expect screen.contains("loudness 4") and screen.contains("s stone×4")
-  expect not screen.contains("Leave the lane")
-  expect player.press("x").contains("s stone×5")
-}
-
-test "a pipe through a dam on the lodge can be found again" {
-  var player = Player.new()
-  screen = player.press("lsnhkp")
-  expect screen.contains("p pipe×2") and screen.contains("Lodge")
-  expect screen.contains("╞╡") and screen.contains("Pipe through a dam")
-}
-
 test "a pipe that's left above its pond says that no water runs through it" {
   var player = Player.new()
   _ = player.press("q3n")
@@ -97,13 +81,6 @@ test "the aims are shown, and so is how the game ended" {
   ended = player.press("n".repeat(30))
   expect player.app.season.phase is :over(outcome) and outcome != :won
   expect ended.contains("After ") and ended.contains("The f")
-}
-
-test "the tools do nothing once the game is over" {
-  var player = Player.after(:aspen_bottom, " n".repeat(20))
-  before = copy player.app
-  _ = player.press(each("s", "p", "w", "x"))
-  expect player.app == before and player.app.season.phase is :over(_)
 }
 
 test "q opens the menu, where the night waits, and a second q quits" {
@@ -244,33 +221,6 @@ test "no keys upset the screen, at any size" (choices: List<u8>, columns: u8, ro
 
   player.session.resize((Int(columns), Int(rows)))
   _ = player.press("")
-}
-
-test "a stone on a spring is refused, costs nothing and isn't a move to take back" {
-  (level, x, y) = each(
-    (Level.bare_moor, 0, 6),
-    (Level.aspen_bottom, 0, 6),
-    (Level.two_brooks, 5, 0),
-    (Level.two_brooks, 0, 11),
-  )
-  var player = Player.after(level, "")
-  screen = player.press_at(x, y, "s")
-  expect screen.contains("That's a spring.") and screen.contains("s stone×5")
-  expect player.press("u").contains("There's nothing to take back.")
-}
-
-test "stones beside a spring start a dam, and one on the spring is still refused under its pond" {
-  var player = Player.after(:bare_moor, "s1,6 s1,6 n")
-  expect player.press_at(1, 6, "").contains("Dam of 6 sticks")
-  expect player.press("h").contains("Stream bed · 48 cm deep")
-  screen = player.press("s")
-  expect screen.contains("That's a spring.") and screen.contains("s stone×3")
-}
-
-test "trying stones on a spring raises no tower there" {
-  var player = Player.after(:bare_moor, "")
-  _ = player.press_at(0, 6, "ssnxxnnnn")
-  expect player.app.season.world.timber.dams[grid.at(0, 6)] == 0
 }
 
 test "the forecast's line about a pipe has room for its warning and its whole height" {

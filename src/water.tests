@@ -1,5 +1,7 @@
 import random
+import ./aims { Survey }
 import ./fixtures { all_cells }
+import ./games { after, wetland }
 import ./grid { at }
 import ./model { hollows_at }
 
@@ -122,6 +124,22 @@ test "just the hollows that a stream crosses or touches are full, and side pools
   }
 }
 
+test "a patch that turns the stream aside leaves the pool between two dams full" {
+  season = after(:two_brooks, "n p20,8 s22,8 n")
+  expect season.world.water.depth(at(21, 8)) == 62 and wetland(season) == 57
+}
+
+test "the wetland goes on growing around a side pool" {
+  season = after(:two_brooks, "n p20,8 s22,8 n n n n n n n")
+  expect wetland(season) == 136 and season.world.timber.dams.sum() == 66
+}
+
+test "a side pool fills by a pipe, and the dams that were drained are still recovered" {
+  season = after(:aspen_bottom, "s36,10 n s7,8 n p34,9 n x7,8 p35,9 n")
+  expect season.world.water.depth(at(35, 8)) == 13 and wetland(season) == 24
+  expect season.world.timber.dams[at(32, each(7, 10))] == 0
+}
+
 // A row of cells on a plateau that's 100 cm high, from column 10 of row 5.
 fn ditch(floor: [Int]) -> Heights {
   var sills = [100; cell_count]
@@ -141,6 +159,11 @@ test "kept water falls to its lowest rim, and nothing runs over that" {
   earlier[at(10, 5)] = 130
   water = Water.settle(ditch([20]), [], :fair, earlier)
   expect fixtures.waterscape(water) == ([], Map.of_pairs([(at(10, 5), 100)]))
+}
+
+test "the lodge's pond keeps its water when the stream turns aside" {
+  season = after(:two_brooks, "n p19,9 n x19,9 n p20,10 n n s35,9 s36,9 n s30,7 n")
+  expect Survey.of(season.world) is Survey { wetland: 227, entrance_depth: 32, .. }
 }
 
 test "whatever water there was, it settles as in a plain model, in any weather" (seed: u64) {
