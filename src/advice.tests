@@ -5,6 +5,7 @@ import ./games { after, go_on, opening, play_at_random }
 import ./grid { at }
 import ./levels { Level }
 import ./model
+import ./player { Player, cursor_line }
 
 fn after_nights(edit season: Season, nights: Int) -> Advice? {
   for _ in 0..nights { season.skip_to_dawn() }
@@ -79,6 +80,28 @@ test "it puts a drought's silence down to the drought, by night and by day" {
   season.begin_night()
   expect for_season(season) == :wait_for_water
   expect after_nights(edit season, each(1, 2)) == :wait_for_water
+}
+
+const long_game_on_the_moor = """
+  p37,8! w1,1 w4,7 n s7,6 n s5,6 w33,3! n p10,13! p35,7 n n p34,9 s12,5 x5,6 n u n p35,7 n s26,8 n u
+  s7,4 n s9,5 n n w11,15 s3,8! n s38,8! s18,8! n n s9,5! n n s4,4! u n n
+  """
+
+test "when the loudest leak is on a crag, the hint says that the beavers can't get to it" {
+  (level, moves, day, x, y, loudness) = each(
+    (Level.two_brooks_in_weather, "s5,1 s5,1 s5,1 n s4,2 s4,2 s4,2! n s8,12! n n", 5, 2, 0, 16),
+    (Level.bare_moor, long_game_on_the_moor, 20, 0, 11, 19),
+  )
+  var player = Player.after(level, moves)
+  screen = player.press("\t")
+  expect screen.contains("Day {day} of") and player.app.cursor == at(x, y)
+  expect cursor_line(screen).starts_with("Crag · spilling · loudness {loudness} ")
+  expect screen.contains("can't get to the loudest leak. Drop stones in running water elsewhere.")
+}
+
+test "it still asks for willows at a leak that they can get to" {
+  var player = Player.after(:bare_moor, "s31,9 n n n")
+  expect player.press("").contains("Plant willows near it.")
 }
 
 fn is_lane_at_risk(season: Season) -> Bool {

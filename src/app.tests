@@ -1,49 +1,53 @@
-import ./fixtures { grove, pile, trough, try_each_pipe }
-import ./grid { at }
-import ./weather { Weather }
+import ./player { Player }
 
-test "a new pipe gets a warning if it does nothing, and not if it works" (seed: u64) {
-  set_time_limit(120s)
-  try_each_pipe(seed, (world, cell, is_idle) => {
-    expect (caution(world, :pipe, cell) is not none) == is_idle
-  })
+pub fn pipe_notice(world: World, cell: Cell) -> Str? { caution(world, :pipe, cell) }
+
+test "Tab goes through the leaks, loudest first" {
+  var player = Player.new()
+  expect player.press("lsJ\t").contains("loudness 4")
+  expect player.press("\t").contains("loudness 3")
 }
 
-test "so does one that joins kept water to a pond at the same level, and lowers neither" {
-  try_each_pipe(each(1439, 2083, 2623), (world, cell, is_idle) => {
-    expect (caution(world, :pipe, cell) is not none) == is_idle
-  })
+test "a hint shows until there's something else to say" {
+  var player = Player.new()
+  expect player.press("").contains("Drop a stone in the stream")
+  expect player.press("Jhs").contains("That stone is silent")
+  expect player.press("w").contains("That willow won't grow")
 }
 
-test "a pipe that works when it's fair is never said to be in the wrong place" (seed: u64) {
-  set_time_limit(120s)
-  try_each_pipe(seed, (fair, cell, is_idle) => if not is_idle {
-    for weather in [Weather.rain, :drought] {
-      var world = copy fair
-      world.begin_night(weather)
-      expect caution(world, :pipe, cell) is not some(warning) or not warning.contains("Try")
-    }
-  })
+test "being out of cuttings at night isn't still reported in the morning" {
+  var player = Player.new()
+  expect player.press("jjwjwjf w").contains("You're out of willow cuttings")
+  screen = player.wait(40)
+  expect screen.contains("Day 2") and screen.contains("w willow×1")
+  expect not screen.contains("You're out of willow cuttings")
 }
 
-test "a pipe that would be idle in any weather is still said to be" {
-  var world = World.new(trough(grove))
-  pile(edit world, at(20, 3), 1)
-  world.begin_night(each(Weather.all))
-  world.use_tool(:pipe, at(20, 3))
-  expect caution(world, :pipe, at(20, 3))
-    == "No water runs through that pipe. Try where it's deeper."
+// Returns a player who has just been refused something, early in the night.
+fn refused_player() -> Player {
+  var player = Player.new()
+  expect player.press(" s").contains("Leave the lane")
+  player
 }
 
-test "a pipe that lets down a pond of rain is in the right place, though no stream runs through it" {
-  (pit, dam) = (at(10, 2), at(10, 3))
-  var valley = trough(grove)
-  valley.ground[pit] = valley.ground[dam] - 10
-  var world = World.new(valley)
-  pile(edit world, dam, 1)
-  world.begin_night(:rain)
-  world.use_tool(:pipe, dam)
-  expect world.water.depth(pit) == 20 and world.pipe_state(dam) == :waiting
-  world.begin_night(each(Weather.fair, :drought))
-  expect world.water.depth(pit) == 15 and world.pipe_state(dam) == :holding
+test "a notice lasts until the next key, whichever that is" {
+  var player = refused_player()
+  event = each(player.session.active_events())
+  player.app.notice = "An old notice"
+  player.session.send_event(event)
+  _ = player.press("")
+  expect player.app.notice != "An old notice"
+}
+
+test "with no key, a notice lasts just until dawn" {
+  var player = refused_player()
+  player.app.is_fast = each(false, true)
+  while player.app.season.phase is :night(_) {
+    expect player.press("").contains("Leave the lane")
+    _ = player.wait(1)
+  }
+
+  expect not player.press("").contains("Leave the lane")
+  _ = player.press("s")
+  expect player.wait(3).contains("Leave the lane")
 }

@@ -1,8 +1,8 @@
-import ./fixtures { grove, pile, trough, try_each_pipe }
+import ./fixtures { grove, pile, trough }
 import ./games
 import ./grid { at }
 import ./levels { Level }
-import ./player { cursor_line }
+import ./player { Player, cursor_line }
 import ./world { Tool }
 
 test "a dam or a pipe is named wherever it is" {
@@ -15,14 +15,6 @@ test "a dam or a pipe is named wherever it is" {
     world.use_tool(:pipe, cell)
     expect describe(world, cell).contains("Pipe through a dam")
   }
-}
-
-test "a pipe is described as idle if it does nothing, and not if it works" (seed: u64) {
-  set_time_limit(120s)
-  try_each_pipe(seed, (world, cell, is_idle) => {
-    line = describe(world, cell)
-    expect (line.contains("no water runs") or line.contains("doesn't lower the pond")) == is_idle
-  })
 }
 
 // The line about the cursor as it's drawn on 80 columns, in the forecast if there's a `dawn`.
@@ -107,3 +99,34 @@ test "a line is shortened only as far as it has to be, and loses its last detail
     }
   }
 }
+
+pub fn description(world: World, cell: Cell) -> Text { describe(world, cell) }
+
+test "the forecast's line about a pipe has room for its warning and its whole height" {
+  var player = Player.after(:two_brooks_in_weather, "n n p19,5 n")
+  expect cursor_line(player.press_at(19, 5, ""))
+    == "Pipe through a dam · 13 cm deep · doesn't lower the pond · height 181 cm"
+  expect cursor_line(player.press("vvv"))
+    == "Would dry · Pipe · 13 cm deep · doesn't lower the pond · height 181 cm"
+}
+
+test "so has the plain view's, on a crowded cell" {
+  var player = Player.after(:two_brooks, "n p20,8 n x20,8 u w22,5 p19,7 n x19,7 p20,7")
+  line = cursor_line(player.press_at(20, 7, ""))
+  expect line.starts_with("Pipe · ") and line.contains(" · no water runs through it · ")
+  expect line.ends_with(" · height 157 cm")
+}
+
+test "the aims are shown, and so is how the game ended" {
+  var player = Player.new()
+  screen = player.press("")
+  expect screen.contains("· Wetland 0 of") and screen.contains("· Entrance 0 cm")
+  expect screen.contains("✓ Lane dry")
+  ended = player.press("n".repeat(30))
+  expect player.app.season.phase is :over(outcome) and outcome != :won
+  expect ended.contains("After ") and ended.contains("The f")
+}
+
+test "every hint fits on its line" { expect each(advice.Advice.all).text.char_count() < 80 }
+
+test "so does every refusal" { expect each(world.Refusal.all).message.char_count() < 80 }
