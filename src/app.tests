@@ -1,4 +1,6 @@
-import ./player { Player }
+import ./games { opening }
+import ./grid { at }
+import ./player { Player, cursor_line, message }
 
 pub fn pipe_notice(world: World, cell: Cell) -> Str? { caution(world, :pipe, cell) }
 
@@ -6,6 +8,21 @@ test "Tab goes through the leaks, loudest first" {
   var player = Player.new()
   expect player.press("lsJ\t").contains("loudness 4")
   expect player.press("\t").contains("loudness 3")
+}
+
+test "Tab takes equally loud leaks in reading order, and then starts again" {
+  var player = Player.after(:aspen_bottom, "s25,8 s10,8 s5,7")
+  player.app.cursor = at(0, 0)
+  for (x, y, loudness) in [(5, 7, 4), (10, 8, 4), (25, 8, 4), (35, 10, 3), (5, 7, 4)] {
+    expect cursor_line(player.press("\t")).contains(" · loudness {loudness} · ")
+    expect player.app.cursor == at(x, y)
+  }
+}
+
+test "Tab stays where it is if there's no leak, and says so" {
+  var player = Player.after(:aspen_bottom_in_weather, opening + " n".repeat(6))
+  expect message(player.press_at(3, 3, "\t")) == "The whole valley is quiet."
+  expect player.app.cursor == at(3, 3)
 }
 
 test "a hint shows until there's something else to say" {

@@ -4,7 +4,7 @@ import ./fixtures { grove, pile, trough, try_each_pipe }
 import ./games { opening }
 import ./grid { at }
 import ./panels { description }
-import ./player { Player }
+import ./player { Player, cursor_line, message }
 import ./weather { Weather }
 import ./world { World }
 
@@ -86,4 +86,11 @@ test "a pipe that a drought leaves dry is put down to the weather" {
   expect player.press_at(30, 9, "").contains("idle in this weather")
   screen = player.press("pp")
   expect screen.contains("it holds the pond at this level") and not screen.contains("Try")
+}
+
+test "so is one that the rain backs up" {
+  var player = Player.after(:two_brooks_in_weather, "n n n n")
+  screen = player.press_at(19, 5, "p")
+  expect message(screen) == "That pipe is idle in this weather, but will work when it's fair."
+  expect cursor_line(screen) == "Pipe through a dam · marshy · idle in this weather · height 201 cm"
 }

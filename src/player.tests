@@ -44,6 +44,9 @@ pub fn Player.wait(edit self, beats: Int) -> Text {
 
 pub fn cursor_line(screen: Str) -> Text { screen.lines()[20].trim() }
 
+// The line below that one, which has any notice, hint or ending.
+pub fn message(screen: Str) -> Text { screen.lines()[21].trim() }
+
 // The two characters that show each cell of the valley.
 pub fn glyphs(screen: Str) -> List<(Char, Char)> {
   rows = screen.lines()[2..20].map(line => line.pad_end(80).char_list())
