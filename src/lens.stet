@@ -24,7 +24,8 @@ pub fn Lens.picks(self, world: World, cursor: Cell) -> List<Bool> {
       is_open = routes.is_passable(world, cursor)
       Routes.hauling(world, cursor).efforts.map(effort => is_open and effort is not none)
     }
-    :height => List.filled_by(cell_count, cell => world.sill(cell) <= world.sill(cursor))
+    :height =>
+      List.filled_by(cell_count, cell => world.shown_height(cell) <= world.shown_height(cursor))
     :forecast => List.filled(cell_count, true)
   }
 }

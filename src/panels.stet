@@ -242,7 +242,7 @@ fn facts_about(world: World, cell: Cell) -> List<Fact> {
   if loudness > 0 { facts.push(detail("loudness {loudness}")) }
   if stones > 0 { facts.push(detail(stones.with_noun("stone", "stones"))) }
   if loose > 0 { facts.push(detail("{sticks(loose)} lying loose")) }
-  facts.push(essential("height {world.sill(cell)} cm"))
+  facts.push(essential("height {world.shown_height(cell)} cm"))
   facts
 }
 

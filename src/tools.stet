@@ -127,8 +127,8 @@ fn World.lay_pipe(edit self, cell: Cell) {
 fn World.lower_pipe(edit self, cell: Cell) {
   proved require @pipes.has(cell)
 
-  if @sill(cell) == @valley.ground[cell] { fail Refusal.pipe_at_bottom }
-  @set_pipe_below(cell, @sill(cell))
+  if @shown_height(cell) == @valley.ground[cell] { fail Refusal.pipe_at_bottom }
+  @set_pipe_below(cell, @shown_height(cell))
 }
 
 fn World.set_pipe_below(edit self, cell: Cell, height: Int) {

@@ -135,13 +135,15 @@ pub fn World.new(take valley: Valley) -> World {
 }
 
 // The top of the dam on a cell, or else the ground.
-pub fn World.crest(self, cell: Cell) -> Int {
-  @valley.ground[cell] + @timber.dams[cell] * stick_height
+pub fn World.crest(self, cell: Cell) -> Int { crest_of(@valley, @timber, cell) }
+
+fn crest_of(valley: Valley, timber: Timber, cell: Cell) -> Int {
+  valley.ground[cell] + timber.dams[cell] * stick_height
 }
 
-// The height that water has to reach to cross a cell, unless rain has backed up its pipe. It's the
-// only height that the player is shown.
-pub fn World.sill(self, cell: Cell) -> Int { @pipes.get(cell) else @crest(cell) }
+// The only height that the player is given for a cell. It's the cell's sill, except where rain has
+// backed up a pipe.
+pub fn World.shown_height(self, cell: Cell) -> Int { @pipes.get(cell) else @crest(cell) }
 
 // This and `listen` take the parts of a World, which isn't whole again until both have been called.
 fn settle(
@@ -161,7 +163,7 @@ fn settle(
 
   var sills = [0; cell_count]
   for cell in 0..cell_count {
-    crest = valley.ground[cell] + timber.dams[cell] * stick_height
+    crest = crest_of(valley, timber, cell)
     sill = pipes.get(cell) else crest
     sills[cell] = if weather is :rain { min(sill + rain_backup, crest) } else { sill }
   }
@@ -174,16 +176,17 @@ fn listen(valley: Valley, water: Water, stones: Counts, pipes: Pipes) -> List<Le
 
   var leaks = List<Leak>()
   for cell in 0..cell_count {
-    loudness = sound.loudness(water.cells[cell], stones[cell], water.weather)
-    if loudness > 0 and not is_silenced(valley, pipes, cell) { leaks.push(Leak { cell, loudness }) }
+    loudness = loudness_of(valley, water, stones, pipes, cell)
+    if loudness > 0 { leaks.push(Leak { cell, loudness }) }
   }
 
   leaks
 }
 
 // A spring is never a leak, whatever the land is like below it, so no beaver dams one.
-fn is_silenced(valley: Valley, pipes: Pipes, cell: Cell) -> Bool {
-  pipes.has(cell) or valley.springs.has(cell)
+fn loudness_of(valley: Valley, water: Water, stones: Counts, pipes: Pipes, cell: Cell) -> Int {
+  loudness = sound.loudness(water.cells[cell], stones[cell], water.weather)
+  if loudness == 0 or pipes.has(cell) or valley.springs.has(cell) { 0 } else { loudness }
 }
 
 pub spec fn World.noise_at(self, cell: Cell) -> Int {
@@ -191,14 +194,9 @@ pub spec fn World.noise_at(self, cell: Cell) -> Int {
 }
 
 pub fn World.loudness(self, cell: Cell) -> Int {
-  claim if @pipes.has(cell) { result == 0 }
   claim result == @noise_at(cell)
 
-  if is_silenced(@valley, @pipes, cell) {
-    0
-  } else {
-    sound.loudness(@water.cells[cell], @stones[cell], @water.weather)
-  }
+  loudness_of(@valley, @water, @stones, @pipes, cell)
 }
 
 // Beavers are never drawn to a pipe, a pond or dry land.
