@@ -94,9 +94,8 @@ fn World.drop_stone(edit self, cell: Cell) {
   if @is_reserved(cell) { fail Refusal.in_the_way }
   if @valley.springs.has(cell) { fail Refusal.on_a_spring }
   if @stones_in_hand() == 0 { fail Refusal.no_stones }
-  @stones[cell] += 1
+  @apply(:set_stones(cell, @stones[cell] + 1))
   @last_move = Move { cell, deed: :dropped_stone }
-  @leaks = listen(@valley, @water, @stones, @pipes)
 }
 
 fn World.plant_willow(edit self, cell: Cell) {
@@ -136,10 +135,8 @@ fn World.set_pipe_below(edit self, cell: Cell, height: Int) {
   proved require @pipes.has(cell) or @pipes.size < 3
 
   deed: Deed = if @pipes.get(cell) is some(mouth) { :pushed_pipe(mouth) } else { :laid_pipe }
+  @apply(:set_pipe(cell, max(height - pipe_step, @valley.ground[cell])))
   @last_move = Move { cell, deed }
-  @pipes[cell] = max(height - pipe_step, @valley.ground[cell])
-  @water = settle(@valley, @timber, @pipes, @water.weather, @water.levels())
-  @leaks = listen(@valley, @water, @stones, @pipes)
 }
 
 pub fn World.pipe_state(self, cell: Cell) -> PipeState {
@@ -182,15 +179,12 @@ fn World.pipe_state_in(self, water: Water, cell: Cell) -> PipeState {
 
 fn World.lift(edit self, cell: Cell) {
   if @stones[cell] > 0 {
-    @stones[cell] -= 1
+    @apply(:set_stones(cell, @stones[cell] - 1))
     @last_move = Move { cell, deed: :lifted_stone }
   } else if @pipes.get(cell) is some(mouth) {
-    _ = @pipes.swap_remove(cell)
+    @apply(:set_pipe(cell, none))
     @last_move = Move { cell, deed: :lifted_pipe(mouth) }
-    @water = settle(@valley, @timber, @pipes, @water.weather, @water.levels())
   } else {
     fail Refusal.nothing_to_lift
   }
-
-  @leaks = listen(@valley, @water, @stones, @pipes)
 }

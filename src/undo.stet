@@ -22,10 +22,10 @@ pub fn World.take_back(edit self) {
   if deed is :lifted_pipe(height) and @crest(cell) <= height { fail Refusal.dam_too_low }
 
   match deed {
-    :dropped_stone => @stones[cell] -= 1
-    :lifted_stone => @stones[cell] += 1
-    :laid_pipe => _ = @pipes.swap_remove(cell)
-    :pushed_pipe(height) | :lifted_pipe(height) => @pipes[cell] = height
+    :dropped_stone => @apply(:set_stones(cell, @stones[cell] - 1))
+    :lifted_stone => @apply(:set_stones(cell, @stones[cell] + 1))
+    :laid_pipe => @apply(:set_pipe(cell, none))
+    :pushed_pipe(height) | :lifted_pipe(height) => @apply(:set_pipe(cell, height))
     :planted_willow(stump) => {
       // No stick may vanish, so any that it has grown are left behind.
       @timber.strip(cell)
@@ -34,11 +34,6 @@ pub fn World.take_back(edit self) {
     }
   }
 
-  if deed is :laid_pipe | :pushed_pipe(_) | :lifted_pipe(_) {
-    @water = settle(@valley, @timber, @pipes, @water.weather, @water.levels())
-  }
-
-  @leaks = listen(@valley, @water, @stones, @pipes)
   @last_move = none
 }
 

@@ -1,5 +1,5 @@
 // The valley as it stands now. Whatever changes a dam settles the water again at once.
-part tools, undo
+part settling, tools, undo
 
 import ./drainage { Heights }
 import ./grid { Cell, cell_count }
@@ -11,9 +11,6 @@ import ./weather { Weather }
 
 // How far one stick, with its mud, raises a dam.
 pub const stick_height = 10
-
-// Rain backs up a pipe, as if its mouth were this much higher.
-const rain_backup = 15
 
 const aspen_sticks = 8
 
@@ -81,6 +78,7 @@ pub type World {
 
   // Only the player moves stones and pipes, only a new day adds sticks, and nothing moves the land.
   claim every method except [
+    apply,
     use_tool,
     drop_stone,
     lay_pipe,
@@ -92,7 +90,7 @@ pub type World {
   claim every method except [begin_day] { @timber.total() == (old @timber).total() }
   claim every method { @valley == old @valley }
   // Except at dawn, a pond only falls if its rim is lowered, and then only to that rim.
-  claim every method except [begin_day] { @water.has_fallen_at_most(0, old @water) }
+  claim every method except [apply, begin_day] { @water.has_fallen_at_most(0, old @water) }
 
 spec fn sill_in(weather: Weather, crest: Int, pipe: Int?) -> Int {
   mouth = pipe else return crest
@@ -145,50 +143,6 @@ fn crest_of(valley: Valley, timber: Timber, cell: Cell) -> Int {
 // backed up a pipe.
 pub fn World.shown_height(self, cell: Cell) -> Int { @pipes.get(cell) else @crest(cell) }
 
-// This and `listen` take the parts of a World, which isn't whole again until both have been called.
-fn settle(
-  valley: Valley,
-  timber: Timber,
-  pipes: Pipes,
-  weather: Weather,
-  earlier: Levels,
-) -> Water {
-  claim every cell in 0..cell_count {
-    result.drainage.sills[cell]
-      == sill_in(weather, valley.ground[cell] + 10 * timber.dams[cell], pipes.get(cell))
-  }
-
-  claim result == Water.settle(result.drainage.sills, valley.springs, weather, earlier)
-  claim result.has_no_dry_hollow_beside_it() and result.holds(earlier)
-
-  var sills = [0; cell_count]
-  for cell in 0..cell_count {
-    crest = crest_of(valley, timber, cell)
-    sill = pipes.get(cell) else crest
-    sills[cell] = if weather is :rain { min(sill + rain_backup, crest) } else { sill }
-  }
-
-  Water.settle(sills, valley.springs, weather, earlier)
-}
-
-fn listen(valley: Valley, water: Water, stones: Counts, pipes: Pipes) -> List<Leak> {
-  claim are_all_the_leaks(result, valley, water, stones, pipes)
-
-  var leaks = List<Leak>()
-  for cell in 0..cell_count {
-    loudness = loudness_of(valley, water, stones, pipes, cell)
-    if loudness > 0 { leaks.push(Leak { cell, loudness }) }
-  }
-
-  leaks
-}
-
-// A spring is never a leak, whatever the land is like below it, so no beaver dams one.
-fn loudness_of(valley: Valley, water: Water, stones: Counts, pipes: Pipes, cell: Cell) -> Int {
-  loudness = sound.loudness(water.cells[cell], stones[cell], water.weather)
-  if loudness == 0 or pipes.has(cell) or valley.springs.has(cell) { 0 } else { loudness }
-}
-
 pub spec fn World.noise_at(self, cell: Cell) -> Int {
   noise(@valley, @water, @stones, @pipes, cell)
 }
@@ -239,13 +193,11 @@ pub fn World.take_stick(edit self, carrier: Carrier, cell: Cell) {
   if @timber.loose[cell] > 0 {
     @timber.pick_up(carrier, cell)
   } else if @has_spare_stick(cell) {
-    @timber.recover(carrier, cell)
-    @water = settle(@valley, @timber, @pipes, @water.weather, @water.levels())
+    @apply(:recover_stick(carrier, cell))
 
     // These are the heights that `has_spare_stick` tried.
     spec before = (old @water).drainage.sills
     prove @water.drainage.sills == before.with_item_at(cell, before[cell] - stick_height)
-    @leaks = listen(@valley, @water, @stones, @pipes)
   } else {
     @timber.cut(carrier, cell)
   }
@@ -261,9 +213,7 @@ pub fn World.lay_stick(edit self, carrier: Carrier, leak: Cell) {
   claim timber.is_changed_by((old @timber).dams, @timber.dams, leak, 1)
   claim timber.is_changed_by((old @timber).loads, @timber.loads, carrier, -1)
 
-  @timber.lay(carrier, leak)
-  @water = settle(@valley, @timber, @pipes, @water.weather, @water.levels())
-  @leaks = listen(@valley, @water, @stones, @pipes)
+  @apply(:lay_stick(carrier, leak))
 }
 
 // How a willow on this cell would fare.
@@ -277,10 +227,7 @@ pub fn World.growth(self, cell: Cell) -> Growth {
   :too_dry
 }
 
-pub fn World.begin_night(edit self, weather: Weather) {
-  @water = settle(@valley, @timber, @pipes, weather, @water.levels())
-  @leaks = listen(@valley, @water, @stones, @pipes)
-}
+pub fn World.begin_night(edit self, weather: Weather) { @apply(:nightfall(weather)) }
 
 pub fn World.begin_day(edit self) {
   claim @water == (old @water).at_dawn(@valley.springs)
@@ -295,8 +242,7 @@ pub fn World.begin_day(edit self) {
       <= if @trees[cell] == :willow { 2 } else { 0 }
   }
 
-  @water = @water.at_dawn(@valley.springs)
-  @leaks = listen(@valley, @water, @stones, @pipes)
+  @apply(:dawn)
   @cuttings += 1
   for cell in 0..cell_count {
     if @trees[cell] == :willow and @growth(cell) is :growing {
