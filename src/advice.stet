@@ -27,13 +27,10 @@ spec fn can_get_to(world: World, cell: Cell) -> Bool {
   any budget: Int { routes.is_within(world, world.valley.entrance, cell, budget) }
 }
 
-// Of leaks that are equally loud, this is the one that Tab goes to first.
-fn loudest_leak(world: World) -> Leak? { world.leaks.max_by(leak => leak.loudness) }
-
 pub fn for_season(season: Season) -> Advice? {
   // No hint asks for willows or stones at a leak that the beavers can't get to.
   claim if result is some(:find_timber | :make_it_louder) {
-    loudest_leak(season.world) is some(leak) and can_get_to(season.world, leak.cell)
+    season.world.loudest_leak() is some(leak) and can_get_to(season.world, leak.cell)
   }
 
   world = season.world
@@ -48,20 +45,26 @@ pub fn for_season(season: Season) -> Advice? {
   if world.water.weather is :drought { return :wait_for_water }
   if survey.lodge() is :safe and is_lodge_pond_leaking(world) { return :pipe_the_lodge_pond }
 
-  // The player knows only the valley's loudest leak, which may not be the one that they hear.
-  loudest = loudest_leak(world)
-  walks = Routes.unladen(world, world.valley.entrance).efforts
-  if loudest is some(leak) and walks[leak.cell] is none { return :try_elsewhere }
-  if season.score.nights == 0 and season.phase is :day and world.stones.sum() == 0 {
-    return :make_a_start
-  }
+  if world.loudest_leak() is some(loudest) { return for_loudest_leak(season, loudest) }
+  if is_yet_to_start(season) { :make_a_start } else { :make_a_noise }
+}
 
-  heard = sound.loudest(world.leaks, world.valley.entrance, walks) else return :make_a_noise
-  if is_supplied(season, heard, walks) { return none }
+// The player knows only the valley's loudest leak, which may not be the one that the beavers
+// answer.
+fn for_loudest_leak(season: Season, loudest: Leak) -> Advice? {
+  (world, home) = (season.world, season.world.valley.entrance)
+  walks = Routes.unladen(world, home).efforts
+  if walks[loudest.cell] is none { return :try_elsewhere }
+  if is_yet_to_start(season) { return :make_a_start }
 
-  leak = loudest else panic("a leak was heard")
-  if not leak.is_heard_at(world.valley.entrance) { return :make_it_louder }
-  if is_supplied(season, leak, walks) { none } else { :find_timber }
+  answered = sound.leak_to_answer(world.leaks, home, walks) else return :make_a_noise
+  if is_supplied(season, answered, walks) { return none }
+  if not loudest.is_heard_at(home) { return :make_it_louder }
+  if is_supplied(season, loudest, walks) { none } else { :find_timber }
+}
+
+fn is_yet_to_start(season: Season) -> Bool {
+  season.score.nights == 0 and season.phase is :day and season.world.stones.sum() == 0
 }
 
 fn is_supplied(season: Season, leak: Leak, walks: Efforts) -> Bool {

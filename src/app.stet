@@ -86,7 +86,7 @@ fn taken_back(deed: Deed) -> Text {
 
 // Moves the cursor to the loudest leak, or from one leak to the next quieter one.
 pub fn App.visit_next_leak(edit self) {
-  leaks = @season.world.leaks.sorted_by(leak => -leak.loudness)
+  leaks = @season.world.leaks_loudest_first()
   if leaks.is_empty() {
     @notice = "The whole valley is quiet."
     return

@@ -79,15 +79,15 @@ spec fn Beaver.has_hauled(self, from: Cell, before: World, after: World) -> Bool
 
 // It listens again at every step, so it turns aside if the leak moves.
 fn Beaver.deliver(edit self, edit world: World) {
-  // A stick is only laid where the beaver stands, and on the leak that `loudest` chose from there.
+  // A stick is only laid where the beaver stands, and on the leak that it chose from there.
   claim before World.lay_stick(_, _, cell) {
-    last sound.loudest(ear: cell) returned some(Leak { cell: chosen, .. }) and chosen == cell
+    last sound.leak_to_answer(ear: cell) returned some(Leak { cell: chosen, .. }) and chosen == cell
   }
 
   claim @has_hauled(old @cell, old world, world)
 
   hauls = Routes.hauling(world, @cell)
-  leak = sound.loudest(world.leaks, @cell, hauls.efforts) else {
+  leak = sound.leak_to_answer(world.leaks, @cell, hauls.efforts) else {
     world.put_down_stick(@id, @cell)
     @errand = :going_home
     return
@@ -126,7 +126,7 @@ fn Beaver.next_errand(self, world: World) -> Errand {
 
   walks = Routes.unladen(world, @cell).efforts
   var untried = copy world.leaks
-  while sound.loudest(untried, @cell, walks) is some(leak) {
+  while sound.leak_to_answer(untried, @cell, walks) is some(leak) {
     if handiest_stick(world, leak, walks) is some(source) { return :fetching(source) }
     untried.retain(other => other != leak)
   }

@@ -112,7 +112,7 @@ pub fn after_careless_play(level: Level, seed: u64) -> Season {
 
 fn careful_day(world: World, edit rng: random.Rng) -> List<(Tool, Cell)> {
   stream = world.valley.springs.flat_map(spring => world.water.drainage.course(spring))
-  match (rng.below(4), world.leaks.max_by(leak => leak.loudness)) {
+  match (rng.below(4), world.loudest_leak()) {
     (0, some(leak)) => [(:pipe, leak.cell)]
     (1, _) => [(:stone, rng.choice(stream) else panic("no stream"))]
     else => []

@@ -7,6 +7,7 @@ import ./beaver { Beaver }
 import ./grid { Cell, cell_count }
 import ./paint { Rgb, Tile, black, rgb, tile_width, white }
 import ./season { Phase, night_ticks }
+import ./sound { Leak }
 import ./valley { Valley }
 import ./water { Change }
 import ./world { Tree, World }
@@ -16,9 +17,10 @@ pub fn draw(edit frame: Frame, app: App, beat: Int, palette: ColorSupport) {
   world = app.shown_forecast() else app.season.world
   darkness = darkness_at(app.season.phase)
   picked = app.lens.map(lens => lens.picks(world, app.cursor))
+  loudest = world.loudest_leak()
   for cell in 0..cell_count {
     var tile = with_weather(tile_at(world, cell), world, cell, beat)
-    tile = with_sound(tile.darkened(darkness), world, cell, beat)
+    tile = with_sound(tile.darkened(darkness), world, loudest, cell, beat)
     if app.season.beavers.first_where(beaver => beaver.cell == cell) is some(beaver) {
       tile = with_beaver(tile, world, beaver)
     }
@@ -133,7 +135,7 @@ const foam = rgb(236, 250, 255)
 const frothing_loudness = 3
 
 // A ring spreads from the loudest leak as far as it can be heard, and the loud ones froth.
-fn with_sound(below: Tile, world: World, cell: Cell, beat: Int) -> Tile {
+fn with_sound(below: Tile, world: World, loudest: Leak?, cell: Cell, beat: Int) -> Tile {
   loudness = world.loudness(cell)
   if loudness > 0 {
     glyph = if world.stones[cell] > 0 { below.glyph } else { ["*≈", "≈*"][beat / 2 % 2] }
@@ -141,9 +143,9 @@ fn with_sound(below: Tile, world: World, cell: Cell, beat: Int) -> Tile {
     return Tile { glyph, ink: rgb(16, 60, 110), paper: shallows.toward(foam, 30 + loudness * 8) }
   }
 
-  loudest = world.leaks.max_by(leak => leak.loudness) else return below
+  source = loudest else return below
   radius = beat % ring_period
-  if grid.distance(loudest.cell, cell) != radius or not loudest.is_heard_at(cell) { return below }
+  if grid.distance(source.cell, cell) != radius or not source.is_heard_at(cell) { return below }
   Tile { ..below, paper: below.paper.toward(foam, max(20 - radius, 6)) }
 }
 

@@ -12,7 +12,7 @@ test "a pipe is drawn wherever it's laid" {
     pile(edit world, cell, 1)
     world.use_tool(:stone, cell) catch :in_the_way {}
     world.use_tool(:pipe, cell)
-    expect with_sound(tile_at(world, cell), world, cell, 0).glyph == "╞╡"
+    expect with_sound(tile_at(world, cell), world, world.loudest_leak(), cell, 0).glyph == "╞╡"
   }
 }
 

@@ -48,8 +48,8 @@ pub fn Leak.is_heard_at(self, ear: Cell) -> Bool { grid.distance(@cell, ear) <= 
 // What it takes to get to each cell, or none where that's out of reach.
 pub type Efforts = [Int?; cell_count]
 
-// Of leaks that are equally loud, it picks the easiest to get to.
-pub fn loudest(leaks: [Leak], ear: Cell, efforts: Efforts) -> Leak? {
+// The loudest leak that a beaver can hear and reach. Of those that tie, it's the easiest to get to.
+pub fn leak_to_answer(leaks: [Leak], ear: Cell, efforts: Efforts) -> Leak? {
   claim (result is none) == every leak in leaks { not is_answerable(leak, ear, efforts) }
   claim if result is some(chosen) { leaks.has(chosen) and is_answerable(chosen, ear, efforts) }
   claim if result is some(chosen) {

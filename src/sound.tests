@@ -20,16 +20,17 @@ const far = Leak { cell: at(12, 0), loudness: 3 }
 
 test "a louder leak beats a nearer one, unless it's out of earshot or out of reach" {
   var efforts: Efforts = [5; cell_count]
-  expect loudest([near, far], ear, efforts) == far
-  expect loudest([near, Leak { ..far, cell: at(13, 0) }], ear, efforts) == near
+  expect leak_to_answer([near, far], ear, efforts) == far
+  expect leak_to_answer([near, Leak { ..far, cell: at(13, 0) }], ear, efforts) == near
   efforts[far.cell] = none
-  expect loudest([near, far], ear, efforts) == near
-  expect loudest([far], ear, efforts) is none and loudest([], ear, efforts) is none
+  expect leak_to_answer([near, far], ear, efforts) == near
+  expect leak_to_answer([far], ear, efforts) is none and leak_to_answer([], ear, efforts) is none
 }
 
 test "a tie goes to the leak that's easier to get to" {
   var efforts: Efforts = [5; cell_count]
   rival = Leak { ..near, loudness: 3 }
   efforts[far.cell] = 4
-  expect loudest([rival, far], ear, efforts) == far and loudest([far, rival], ear, efforts) == far
+  expect leak_to_answer([rival, far], ear, efforts) == far
+    and leak_to_answer([far, rival], ear, efforts) == far
 }

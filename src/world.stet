@@ -153,6 +153,12 @@ pub fn World.loudness(self, cell: Cell) -> Int {
   loudness_of(@valley, @water, @stones, @pipes, cell)
 }
 
+// The order in which the player is shown the leaks. Those that tie are in the order of their cells.
+pub fn World.leaks_loudest_first(self) -> List<Leak> { @leaks.sorted_by(leak => -leak.loudness) }
+
+// The valley's loudest leak, whether or not a beaver can hear it.
+pub fn World.loudest_leak(self) -> Leak? { @leaks_loudest_first().first() }
+
 // Beavers are never drawn to a pipe, a pond or dry land.
 pub proof fn only_open_running_water_is_heard(world: World) {
   claim every leak in world.leaks {

@@ -10,6 +10,14 @@ test "sticks laid in the stream back it up" {
   expect world.water.depth(at(19, 9)) == 16 and world.timber.standing[at(0, 0)] == 6
 }
 
+test "of leaks that are equally loud, the loudest is the first in reading order" {
+  var world = World.new(trough())
+  expect world.loudest_leak() is none
+  for x in [30, 30, 5, 10, 10] { world.use_tool(:stone, at(x, 9)) }
+  expect world.leaks_loudest_first().map(leak => leak.cell) == [at(10, 9), at(30, 9), at(5, 9)]
+  expect world.loudest_leak() == Leak { cell: at(10, 9), loudness: 8 }
+}
+
 test "a spring is no leak, even at the top of a fall" {
   var valley = trough()
   valley.ground[at(0, 9)] += 12
