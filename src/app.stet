@@ -2,6 +2,7 @@
 import ./grid { Cell, Direction }
 import ./lens { Lens }
 import ./levels { Level }
+import ./pipe_state
 import ./season { Season }
 import ./world { Deed, Tool, World }
 
@@ -48,14 +49,7 @@ fn caution(world: World, tool: Tool, cell: Cell) -> Str? {
   match tool {
     :stone if world.loudness(cell) == 0 => "That stone is silent until water runs openly over it."
     :willow if world.growth(cell) is :too_dry => "That willow won't grow until water comes closer."
-    :pipe => match world.pipe_state(cell) {
-      :working => none
-      :holding => "No water runs through that pipe now, but it holds the pond at this level."
-      :waiting => "That pipe is idle in this weather, but will work when it's fair."
-      :empty => "No water runs through that pipe. Try where it's deeper."
-      :stagnant if world.water.is_kept[cell] => "That pipe doesn't lower the pond. Try at its rim."
-      :stagnant => "That pipe doesn't lower the pond. Try where the water spills."
-    }
+    :pipe => pipe_state.notice(world, cell)
     :stone | :willow | :lift => none
   }
 }

@@ -2,8 +2,6 @@ import ./games { opening }
 import ./grid { at }
 import ./player { Player, cursor_line, message }
 
-pub fn pipe_notice(world: World, cell: Cell) -> Str? { caution(world, :pipe, cell) }
-
 test "Tab goes through the leaks, loudest first" {
   var player = Player.new()
   expect player.press("lsJ\t").contains("loudness 4")

@@ -5,6 +5,7 @@ import ./aims { Outcome, Survey }
 import ./app { App }
 import ./grid { Cell }
 import ./lens { Lens }
+import ./pipe_state { PipeState }
 import ./season { Season, night_ticks }
 import ./water { Change }
 import ./weather { Weather, always_fair }
@@ -229,13 +230,8 @@ fn facts_about(world: World, cell: Cell) -> List<Fact> {
     )
   }
 
-  if world.pipes.has(cell) {
-    match world.pipe_state(cell) {
-      :working => {}
-      :waiting => facts.push(essential("idle in this weather"))
-      :holding | :empty => facts.push(essential("no water runs through it"))
-      :stagnant => facts.push(essential("doesn't lower the pond"))
-    }
+  if world.pipes.has(cell) and PipeState.of(world, cell).remark is some(remark) {
+    facts.push(essential(remark))
   }
 
   (loudness, stones, loose) = (world.loudness(cell), world.stones[cell], world.timber.loose[cell])

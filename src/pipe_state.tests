@@ -1,23 +1,20 @@
-// Whether a pipe is working, and what the player is told if it isn't.
-import ./app { pipe_notice }
 import ./fixtures { grove, pile, trough, try_each_pipe }
 import ./games { opening }
 import ./grid { at }
 import ./panels { description }
 import ./player { Player, cursor_line, message }
 import ./weather { Weather }
-import ./world { World }
 
 test "a new pipe gets a warning if it does nothing, and not if it works" (seed: u64) {
   set_time_limit(120s)
   try_each_pipe(seed, (world, cell, is_idle) => {
-    expect (pipe_notice(world, cell) is not none) == is_idle
+    expect (notice(world, cell) is not none) == is_idle
   })
 }
 
 test "so does one that joins kept water to a pond at the same level, and lowers neither" {
   try_each_pipe(each(1439, 2083, 2623), (world, cell, is_idle) => {
-    expect (pipe_notice(world, cell) is not none) == is_idle
+    expect (notice(world, cell) is not none) == is_idle
   })
 }
 
@@ -27,7 +24,7 @@ test "a pipe that works when it's fair is never said to be in the wrong place" (
     for weather in [Weather.rain, :drought] {
       var world = copy fair
       world.begin_night(weather)
-      expect pipe_notice(world, cell) is not some(warning) or not warning.contains("Try")
+      expect notice(world, cell) is not some(warning) or not warning.contains("Try")
     }
   })
 }
@@ -37,7 +34,7 @@ test "a pipe that would be idle in any weather is still said to be" {
   pile(edit world, at(20, 3), 1)
   world.begin_night(each(Weather.all))
   world.use_tool(:pipe, at(20, 3))
-  expect pipe_notice(world, at(20, 3)) == "No water runs through that pipe. Try where it's deeper."
+  expect notice(world, at(20, 3)) == "No water runs through that pipe. Try where it's deeper."
 }
 
 test "a pipe that lets down a pond of rain is in the right place, though no stream runs through it" {
@@ -48,9 +45,9 @@ test "a pipe that lets down a pond of rain is in the right place, though no stre
   pile(edit world, dam, 1)
   world.begin_night(:rain)
   world.use_tool(:pipe, dam)
-  expect world.water.depth(pit) == 20 and world.pipe_state(dam) == :waiting
+  expect world.water.depth(pit) == 20 and PipeState.of(world, dam) == :idle_in_this_weather
   world.begin_night(each(Weather.fair, :drought))
-  expect world.water.depth(pit) == 15 and world.pipe_state(dam) == :holding
+  expect world.water.depth(pit) == 15 and PipeState.of(world, dam) == :only_holds_the_level
 }
 
 test "a pipe is described as idle if it does nothing, and not if it works" (seed: u64) {

@@ -38,6 +38,11 @@ fn World.apply(edit self, event: Event) {
   @leaks = listen(@valley, @water, @stones, @pipes)
 }
 
+// Where the water would lie if this weather came now.
+pub fn World.water_in(self, weather: Weather) -> Water {
+  settle(@valley, @timber, @pipes, weather, @water.levels())
+}
+
 // What a caller has to see to, for the claims on World to hold afterward.
 spec fn World.allows(self, event: Event) -> Bool {
   match event {

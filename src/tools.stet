@@ -10,13 +10,6 @@ const pipe_step = 5
 
 pub type Tool = stone | willow | pipe | lift
 
-pub type PipeState =
-  | working
-  | holding  // No water runs through it, but a still pond has no room to rise.
-  | waiting  // It's idle in this weather, but wouldn't be if it were fair.
-  | empty
-  | stagnant  // It has water in it, but lets none out.
-
 pub table Refusal      | message: Str {
   in_the_way           | "Leave the lane and the lodge clear."
   on_a_spring          | "That's a spring. A stone can go beside it, but not on it."
@@ -137,44 +130,6 @@ fn World.set_pipe_below(edit self, cell: Cell, height: Int) {
   deed: Deed = if @pipes.get(cell) is some(mouth) { :pushed_pipe(mouth) } else { :laid_pipe }
   @apply(:set_pipe(cell, max(height - pipe_step, @valley.ground[cell])))
   @last_move = Move { cell, deed }
-}
-
-pub fn World.pipe_state(self, cell: Cell) -> PipeState {
-  require @pipes.has(cell)
-
-  state = @pipe_state_in(@water, cell)
-  if state is :working | :holding or @water.weather is :fair { return state }
-  fair = settle(@valley, @timber, @pipes, :fair, @water.levels())
-  if @pipe_state_in(fair, cell) is :working | :holding { :waiting } else { state }
-}
-
-// A pipe that's under water can still be working, as in a dam that's two cells thick.
-fn World.pipe_state_in(self, water: Water, cell: Cell) -> PipeState {
-  if water.cells[cell] is :stream(_) { return :working }
-
-  var sills = copy water.drainage.sills
-  sills[cell] = @crest(cell)
-  unpiped = Water.settle(sills, @valley.springs, water.weather, water.levels())
-
-  // Kept water that's below its brim isn't held there by any pipe.
-  sets_level = grid.neighbors(cell).any(next => {
-    water.is_wet(next)
-      and water.surface(next) == water.drainage.brim[next] < unpiped.drainage.brim[next]
-  })
-
-  if not water.is_pond(cell) {
-    return if sets_level { :holding } else { :empty }
-  }
-
-  if not sets_level { return :stagnant }
-  for other in 0..cell_count {
-    if other == cell { continue }
-    if unpiped.depth(other) != water.depth(other) or unpiped.is_wet(other) != water.is_wet(other) {
-      return :working
-    }
-  }
-
-  :holding
 }
 
 fn World.lift(edit self, cell: Cell) {

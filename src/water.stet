@@ -125,6 +125,13 @@ pub fn Water.at_dawn(self, springs: [Cell]) -> Water {
   Water.settle(@drainage.sills, springs, @weather, @levels(dawn_fall))
 }
 
+// Where this water would lie if one cell's sill were at another height.
+pub fn Water.with_sill(self, cell: Cell, sill: Int, springs: [Cell]) -> Water {
+  var sills = copy @drainage.sills
+  sills[cell] = sill
+  Water.settle(sills, springs, @weather, @levels())
+}
+
 // The stream goes down in level stretches. A pond spills at the end of its stretch, and not at a
 // shoal that's just awash in the middle of it.
 fn Water.pour(edit self, spring: Cell) {
@@ -297,8 +304,9 @@ pub fn Water.levels(self, fall: Int = 0) -> Levels {
 }
 
 // Whether the same cells are running, and the same are under ponds at the same levels.
-pub fn Water.lies_like(self, other: Water) -> Bool {
+pub fn Water.lies_like(self, other: Water, apart_from: Cell? = none) -> Bool {
   for cell in 0..cell_count {
+    if cell == apart_from { continue }
     if @is_wet(cell) != other.is_wet(cell) or @is_pond(cell) != other.is_pond(cell) { return false }
     if @is_pond(cell) and @surface(cell) != other.surface(cell) { return false }
   }

@@ -171,9 +171,8 @@ pub proof fn only_open_running_water_is_heard(world: World) {
 // A dam with a pipe in it is left alone, so that the pipe never ends up above it.
 pub fn World.has_spare_stick(self, cell: Cell) -> Bool {
   if @timber.dams[cell] == 0 or @pipes.has(cell) or not @is_drowned_or_clear(cell) { return false }
-  var sills = copy @water.drainage.sills
-  sills[cell] -= stick_height
-  Water.settle(sills, @valley.springs, @water.weather, @water.levels()).lies_like(@water)
+  lowered = @water.drainage.sills[cell] - stick_height
+  @water.with_sill(cell, lowered, @valley.springs).lies_like(@water)
 }
 
 // Whether a dam's top stick is under a pond, or clear of the water beside it.
