@@ -1,7 +1,7 @@
 // The state of the interface, and what the player can do to it. It knows nothing about the screen.
 import ./grid { Cell, Direction }
-import ./lens { Lens }
 import ./levels { Level }
+import ./overlay { Mode, Overlay }
 import ./pipe_state
 import ./season { Season }
 import ./world { Deed, Tool, World }
@@ -15,7 +15,7 @@ pub data App {
   cursor: Cell,
   // The answer to the last key. It lasts until the next one, or until dawn.
   notice: Text = "",
-  lens: Lens? = none,
+  mode: Mode = :plain,
   is_paused: Bool = false,
   is_fast: Bool = false,
 }
@@ -90,20 +90,17 @@ pub fn App.visit_next_leak(edit self) {
   @cursor = leaks[next % leaks.size].cell
 }
 
-pub fn App.next_lens(edit self) {
-  @lens = lens.next(@lens)
+pub fn App.next_mode(edit self) {
+  @mode = overlay.next(@mode)
   @close_spent_forecast()
 }
 
 // A game that's over has no coming dawn.
 fn App.close_spent_forecast(edit self) {
-  if @lens == :forecast and @season.phase is :over(_) { @lens = none }
+  if @mode is :forecast and @season.phase is :over(_) { @mode = :plain }
 }
 
-// The coming dawn, if the player is looking at it.
-pub fn App.shown_forecast(self) -> World? {
-  if @lens == :forecast { @season.forecast() } else { none }
-}
+pub fn App.overlay(self) -> Overlay { @mode.overlay(@season, @cursor) }
 
 // By day this starts the night, and by night it pauses or resumes.
 pub fn App.play_or_pause(edit self) {

@@ -2,7 +2,7 @@
 import ./aims { Goal }
 import ./fixtures { trough }
 import ./games { opening }
-import ./lens
+import ./overlay { Mode }
 import ./player { Player, glyphs }
 import ./season { Season }
 
@@ -59,12 +59,12 @@ test "looking at the forecast changes nothing, by day or by night" {
 test "the forecast closes when the game ends, and then v has two views" {
   var player = Player.after(:bare_moor, "s31,9" + " n".repeat(23))
   _ = player.press("vvvf" + each(" ", "n"))
-  expect player.wait(40).contains("The frost has come") and player.app.lens is none
-  for expected in [lens.Lens.timber, :height] {
+  expect player.wait(40).contains("The frost has come") and player.app.mode == :plain
+  for expected in [Mode.timber, :height] {
     _ = player.press("v")
-    expect player.app.lens == expected
+    expect player.app.mode == expected
   }
 
   _ = player.press("v")
-  expect player.app.lens is none
+  expect player.app.mode == :plain
 }

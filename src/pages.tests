@@ -21,7 +21,7 @@ test "a new game closes the view, and keeps the night's speed" {
   expect player.press("fvq").contains("Enter go to Aspen Bottom")
   screen = player.press("5")
   expect screen.contains("Two Brooks  Day 1 ") and screen.contains("Wetland 0 of 280")
-  expect player.app.lens is none and screen.lines()[23].contains("f slow")
+  expect player.app.mode == :plain and screen.lines()[23].contains("f slow")
 }
 
 test "keys 1 to 6 in the menu start the six games" {

@@ -4,7 +4,7 @@ import ./advice
 import ./aims { Outcome, Survey }
 import ./app { App }
 import ./grid { Cell }
-import ./lens { Lens }
+import ./overlay { Overlay }
 import ./pipe_state { PipeState }
 import ./season { Season, night_ticks }
 import ./water { Change }
@@ -25,17 +25,17 @@ const met = Style { color: :green, bold: true }
 const alarm = Style { color: :red, bold: true }
 const key_style = Style { color: :cyan, bold: true }
 
-pub fn draw(edit frame: Frame, app: App) {
+pub fn draw(edit frame: Frame, app: App, overlay: Overlay) {
   frame.put(1, 0, app.level.title, strong)
   frame.append("  {clock(app)}", plain)
   put_score(edit frame, app.season)
   put_aims(edit frame, app.season)
 
-  if app.shown_forecast() is some(dawn) {
+  if overlay is :forecast(dawn) {
     put_forecast(edit frame, app, dawn)
   } else {
     frame.put(1, footer_top, describe(app.season.world, app.cursor), plain)
-    put_message(edit frame, footer_top + 1, app)
+    put_message(edit frame, footer_top + 1, app, overlay)
   }
 
   has_weather = app.season.calendar != always_fair
@@ -86,13 +86,13 @@ table weather_style(weather: Weather) -> Style {
   :drought => Style { color: :yellow, bold: true, reverse: true }
 }
 
-fn put_message(edit frame: Frame, row: Int, app: App) {
+fn put_message(edit frame: Frame, row: Int, app: App, overlay: Overlay) {
   if app.season.phase is :over(outcome) {
     frame.put(1, row, ending(outcome), if outcome is :won { met } else { alarm })
   } else if not app.notice.is_empty() {
     frame.put(1, row, app.notice, warning)
-  } else if app.lens is some(lens) {
-    frame.put(1, row, lens.caption, key_style)
+  } else if overlay is :veil(caption, _) {
+    frame.put(1, row, caption, key_style)
   } else if advice.for_season(app.season) is some(next) {
     frame.put(1, row, next.text, hint)
   }
@@ -109,7 +109,7 @@ fn put_forecast(edit frame: Frame, app: App, dawn: World) {
   }
 
   survey = Survey.of(dawn)
-  frame.put(1, footer_top + 1, "{Lens.forecast.caption}: ", key_style)
+  frame.put(1, footer_top + 1, "Dawn forecast, without beavers' work: ", key_style)
   frame.append("wetland {survey.wetland}, entrance {survey.entrance_depth} cm, ", strong)
   if survey.is_lane_dry {
     frame.append("lane dry", strong)

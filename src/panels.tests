@@ -17,10 +17,11 @@ test "a dam or a pipe is named wherever it is" {
   }
 }
 
-// The line about the cursor as it's drawn on 80 columns, in the forecast if there's a `dawn`.
-pub fn drawn_line(app: App, dawn: World?) -> Text {
+// The line about the cursor as it's drawn on 80 columns. An empty veil stands in for the hint,
+// which is slow to work out for every cell.
+pub fn drawn_line(app: App, overlay: Overlay = :veil("", [])) -> Text {
   var screen = Frame.new((80, 24))
-  if dawn is some(world) { put_forecast(edit screen, app, world) } else { draw(edit screen, app) }
+  draw(edit screen, app, overlay)
   cursor_line(screen.text())
 }
 
@@ -43,24 +44,22 @@ test "the line about any cell is drawn with nothing cut, and with all that it mu
   set_time_limit(120s)
   level = each(Level.all)
   season = games.after_careless_play(level, u64(each(0..8)))
-
-  // A view stands in for the hint, which is slow to work out for every cell.
-  var app = App { ..App.new(level), season, lens: :height }
-  (world, forecast) = (season.world, season.forecast())
+  var app = App { ..App.new(level), season, mode: :forecast }
+  (world, forecast) = (season.world, app.overlay())
   for cell in 0..grid.cell_count {
     app.cursor = cell
     whole = describe(world, cell, room: 1000)
     height = world.pipes.get(cell) else (world.valley.ground[cell] + 10 * world.timber.dams[cell])
-    expect_nothing_cut(drawn_line(app, none), whole, height)
+    expect_nothing_cut(drawn_line(app), whole, height)
 
-    dawn = forecast else continue
+    :forecast(dawn) = forecast else continue
     change = match (world.water.is_wet(cell), dawn.water.is_wet(cell)) {
       (false, true) => "Would flood · "
       (true, false) => "Would dry · "
       else => ""
     }
 
-    expect_nothing_cut(drawn_line(app, dawn), change + whole, height)
+    expect_nothing_cut(drawn_line(app, forecast), change + whole, height)
   }
 }
 

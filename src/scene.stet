@@ -5,6 +5,7 @@ import extra/tui { Frame, Style }
 import ./app { App }
 import ./beaver { Beaver }
 import ./grid { Cell, cell_count }
+import ./overlay { Overlay }
 import ./paint { Rgb, Tile, black, rgb, tile_width, white }
 import ./season { Phase, night_ticks }
 import ./sound { Leak }
@@ -13,10 +14,9 @@ import ./water { Change }
 import ./world { Tree, World }
 
 // `beat` counts up with time, and only animates.
-pub fn draw(edit frame: Frame, app: App, beat: Int, palette: ColorSupport) {
-  world = app.shown_forecast() else app.season.world
+pub fn draw(edit frame: Frame, app: App, overlay: Overlay, beat: Int, palette: ColorSupport) {
+  world = if overlay is :forecast(dawn) { dawn } else { app.season.world }
   darkness = darkness_at(app.season.phase)
-  picked = app.lens.map(lens => lens.picks(world, app.cursor))
   loudest = world.loudest_leak()
   for cell in 0..cell_count {
     var tile = with_weather(tile_at(world, cell), world, cell, beat)
@@ -25,11 +25,14 @@ pub fn draw(edit frame: Frame, app: App, beat: Int, palette: ColorSupport) {
       tile = with_beaver(tile, world, beaver)
     }
 
-    if app.season.world.water.change_to(world.water, cell) is some(change) {
-      tile = marked(tile, change, is_bare(tile, world, cell))
+    match overlay {
+      :nothing => {}
+      :veil(_, is_shown) => if not is_shown[cell] { tile = veiled(tile) }
+      :forecast(dawn) => if app.season.world.water.change_to(dawn.water, cell) is some(change) {
+        tile = marked(tile, change, is_bare(tile, dawn, cell))
+      }
     }
 
-    if picked is some(cells) and not cells[cell] { tile = veiled(tile) }
     style = if cell == app.cursor { cursor_style } else { tile.style(palette) }
     frame.put(grid.column(cell) * tile_width, grid.row(cell), tile.glyph, style)
   }

@@ -1,7 +1,7 @@
 import ./fixtures { grove, pile, trough }
 import ./games
-import ./lens { Lens }
 import ./levels { Level }
+import ./overlay { Mode }
 import ./season { Season }
 
 test "a pipe is drawn wherever it's laid" {
@@ -38,7 +38,7 @@ fn without_brightness(color: tui.Color) -> tui.Color {
 fn expect_marks_stand_out(app: App, beat: Int) {
   for palette in [ColorSupport.ansi16, :ansi256, :true_color] {
     var picture = Frame.new((80, 18)), terminal = tui.Pane.new(80, 18, 0)
-    draw(edit picture, app, beat, palette)
+    draw(edit picture, app, app.overlay(), beat, palette)
     var display = tui.Display.new(tui.Modes { palette })
     _ = terminal.push(display.draw(picture))
     for run in terminal.frame(0).runs().join([]) {
@@ -51,9 +51,8 @@ fn expect_marks_stand_out(app: App, beat: Int) {
 // This takes in the day, each shade of dusk, and the beavers at work.
 fn expect_marks_stand_out_all_night(level: Level, take season: Season) {
   var app = App { ..App.new(level), season }
-  views: [Lens?; 4] = [none, :timber, :height, :forecast]
   for beat in 0..24 {
-    app.lens = if beat % 2 == 0 { none } else { views[beat / 2 % 4] }
+    app.mode = if beat % 2 == 0 { :plain } else { Mode.all[beat / 2 % 4] }
     expect_marks_stand_out(app, beat)
     app.season.begin_night()
     for _ in 0..(if beat < 12 { 1 } else { 10 }) { app.season.tick() }

@@ -38,11 +38,12 @@ pub fn show(edit app: App, palette: ColorSupport) {
 }
 
 fn draw_centered(edit frame: Frame, app: App, beat: Int, palette: ColorSupport) {
+  overlay = app.overlay()
   var screen = Frame.new((screen_columns, screen_rows))
-  panels.draw(edit screen, app)
+  panels.draw(edit screen, app, overlay)
 
   var picture = Frame.new((screen_columns, grid.height))
-  scene.draw(edit picture, app, beat, palette)
+  scene.draw(edit picture, app, overlay, beat, palette)
   screen.put_frame(0, panels.header_rows, picture)
 
   left = max(frame.columns - screen_columns, 0) / 2
@@ -59,7 +60,7 @@ fn handle_keys(edit app: App) {
   handle_cursor_keys(edit app)
   handle_tool_keys(edit app)
   handle_time_keys(edit app)
-  if ui.is_pressed(:char('v')) { app.next_lens() }
+  if ui.is_pressed(:char('v')) { app.next_mode() }
   if ui.is_pressed(:char('?')) { app.page = :help(:valley) }
 
   // q is next to w, so one slip mustn't end the game.

@@ -6,26 +6,26 @@ import ./levels { Level }
 import ./panels { drawn_line }
 import ./player { Player, cursor_line, unveiled }
 
-test "the timber lens reaches farther along the stream, and nothing reaches the lane" {
+test "the timber view reaches farther along the stream, and nothing reaches the lane" {
   world = World.new(trough())
-  picked = Lens.timber.picks(world, at(20, 9))
+  picked = within_a_haul(world, at(20, 9))
   expect picked[at(10, 9)] and picked[at(20, 3)] and not picked[at(20, 2)]
-  expect not Lens.timber.picks(world, at(20, 12)).has(true)
+  expect not within_a_haul(world, at(20, 12)).has(true)
 }
 
-test "the height lens picks what a pond up to the cursor could cover" {
-  picked = Lens.height.picks(World.new(trough()), at(20, 8))
+test "the height view picks what a pond up to the cursor could cover" {
+  picked = no_higher_than(World.new(trough()), at(20, 8))
   expect picked[at(15, 9)] and picked[at(20, 10)] and not picked[at(14, 9)]
 }
 
-test "v goes through the lenses, and back to the plain picture" {
+test "v goes through the views, and back to the plain picture" {
   var player = Player.new()
   expect player.press("v").contains("where timber can be hauled")
   screen = player.press("v")
   expect screen.contains("no higher than the cursor") and screen.contains("░░")
   forecast = player.press("v")
   expect forecast.contains("Dawn forecast") and not forecast.contains("░░")
-  expect not player.press("v").contains("░░") and player.app.lens is none
+  expect not player.press("v").contains("░░") and player.app.mode == :plain
 }
 
 test "on a pipe, the height view goes by the pipe's height, and not its dam's" {
@@ -47,7 +47,7 @@ test "on a pipe, the height view goes by the pipe's height, and not its dam's" {
 }
 
 fn given_height(app: App, cursor: Cell) -> Int {
-  figure = drawn_line(App { ..app, cursor }, none).cut_text("height ").1 else panic("no height")
+  figure = drawn_line(App { ..app, cursor }).cut_text("height ").1 else panic("no height")
   figure.trim_suffix(" cm").to_int() else panic("the height is cut")
 }
 
@@ -56,7 +56,7 @@ test "the height view shows just the cells whose height is given as no more than
   level = each(Level.all)
   season = games.after_careless_play(level, u64(each(0..4)))
   var player = Player.new()
-  player.app = App { ..player.app, level, season, lens: :height }
+  player.app = App { ..player.app, level, season, mode: :height }
   heights = all_cells.map(cell => given_height(player.app, cell))
   for cursor, sticks in season.world.timber.dams {
     if sticks == 0 and cursor % 100 != 0 { continue }
