@@ -3,6 +3,7 @@ import extra/term_ui as ui
 import extra/tui { Style }
 import ./aims { good_dawns_to_win, muddy_dawns_to_lose }
 import ./app { App, Page }
+import ./layout
 import ./levels { Level }
 
 const heading = Style { color: :cyan, bold: true }
@@ -75,17 +76,22 @@ const weather_text = """
   """
 
 pub fn help(edit app: App, opened_from: Page) {
-  ui.dialog("help", "How to play", width: :fixed(80), () => {
+  ui.dialog("help", "How to play", width: :fixed(layout.screen_columns), () => {
     help_page(edit app, help_text, "rain, drought and the forecast", opened_from)
     if ui.is_pressed(:char(' ')) { app.page = :weather_help(opened_from) }
   })
 }
 
 pub fn weather_help(edit app: App, opened_from: Page) {
-  ui.dialog("weather", "Rain, drought and the forecast", width: :fixed(80), () => {
-    help_page(edit app, weather_text, "how to play", opened_from)
-    if ui.is_pressed(:char(' ')) { app.page = :help(opened_from) }
-  })
+  ui.dialog(
+    "weather",
+    "Rain, drought and the forecast",
+    width: :fixed(layout.screen_columns),
+    () => {
+      help_page(edit app, weather_text, "how to play", opened_from)
+      if ui.is_pressed(:char(' ')) { app.page = :help(opened_from) }
+    },
+  )
 }
 
 fn help_page(edit app: App, text: Str, other_topic: Str, opened_from: Page) {

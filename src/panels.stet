@@ -4,18 +4,13 @@ import ./advice
 import ./aims { Outcome, Survey }
 import ./app { App }
 import ./grid { Cell }
+import ./layout { line_width, margin }
 import ./overlay { Overlay }
 import ./pipe_state { PipeState }
 import ./season { Season, night_ticks }
 import ./water { Change }
 import ./weather { Weather, always_fair }
 import ./world { Growth, World }
-
-pub const header_rows = 2
-const footer_top = header_rows + grid.height
-
-// A line begins in the second of the screen's 80 columns.
-const line_width = 79
 
 const plain = Style {}
 const strong = Style { bold: true }
@@ -26,7 +21,7 @@ const alarm = Style { color: :red, bold: true }
 const key_style = Style { color: :cyan, bold: true }
 
 pub fn draw(edit frame: Frame, app: App, overlay: Overlay) {
-  frame.put(1, 0, app.level.title, strong)
+  frame.put(margin, layout.title_row, app.level.title, strong)
   frame.append("  {clock(app)}", plain)
   put_score(edit frame, app.season)
   put_aims(edit frame, app.season)
@@ -34,45 +29,74 @@ pub fn draw(edit frame: Frame, app: App, overlay: Overlay) {
   if overlay is :forecast(dawn) {
     put_forecast(edit frame, app, dawn)
   } else {
-    frame.put(1, footer_top, describe(app.season.world, app.cursor), plain)
-    put_message(edit frame, footer_top + 1, app, overlay)
+    frame.put(margin, layout.cursor_row, describe(app.season.world, app.cursor), plain)
+    put_message(edit frame, app, overlay)
   }
 
-  has_weather = app.season.calendar != always_fair
-  if has_weather { put_weather(edit frame, app.season) }
-  if app.season.phase is :over(_) {
-    row = footer_top + if has_weather { 2 } else { 3 }
-    put_keys(edit frame, row, [("q", "menu, to play this valley again or another")])
+  if app.season.calendar == always_fair {
+    put_fair_keys(edit frame, app)
   } else {
-    put_playing_keys(edit frame, app, has_weather)
+    put_keys_and_weather(edit frame, app)
   }
 }
 
-fn put_playing_keys(edit frame: Frame, app: App, has_weather: Bool) {
-  var upper: List<(Str, Text)> = [
-    ("s", "stone×{app.season.world.stones_in_hand()}"),
-    ("w", "willow×{app.season.world.cuttings}"),
-    ("p", "pipe×{app.season.world.pipes_in_hand()}"),
+// A key, and what it does.
+type Key = (Str, Text)
+
+const page_keys: List<Key> = [("?", "help"), ("q", "menu")]
+const game_over_keys: List<Key> = [("q", "menu, to play this valley again or another")]
+
+fn put_fair_keys(edit frame: Frame, app: App) {
+  if app.season.phase is :over(_) {
+    put_keys(edit frame, layout.lower_keys_row, game_over_keys)
+  } else {
+    put_keys(edit frame, layout.upper_keys_row, valley_keys(app.season.world, "next leak"))
+    put_keys(edit frame, layout.lower_keys_row, time_keys(app) + page_keys)
+  }
+}
+
+// The weather takes half of the lower row, so the upper one has more to hold.
+fn put_keys_and_weather(edit frame: Frame, app: App) {
+  put_weather(edit frame, app.season)
+  if app.season.phase is :over(_) {
+    put_keys(edit frame, layout.upper_keys_row, game_over_keys)
+  } else {
+    put_keys(edit frame, layout.upper_keys_row, valley_keys(app.season.world, "leaks") + page_keys)
+    put_keys(edit frame, layout.lower_keys_row, time_keys(app))
+  }
+}
+
+fn valley_keys(world: World, tab_action: Str) -> List<Key> {
+  [
+    ("s", "stone×{world.stones_in_hand()}"),
+    ("w", "willow×{world.cuttings}"),
+    ("p", "pipe×{world.pipes_in_hand()}"),
     ("x", "pick up"),
-    ("Tab", if has_weather { "leaks" } else { "next leak" }),
+    ("Tab", tab_action),
     ("v", "view"),
   ]
-  var lower: List<(Str, Text)> = [
-    ("Space", space_action(app)),
-    ("n", "to dawn"),
-    ("f", if app.is_fast { "slow" } else { "fast" }),
-  ]
+}
 
-  // The weather takes the rest of the lower row.
-  edit roomier = if has_weather { upper } else { lower }
-  roomier.append([("?", "help"), ("q", "menu")])
-  put_keys(edit frame, footer_top + 2, upper)
-  put_keys(edit frame, footer_top + 3, lower)
+fn time_keys(app: App) -> List<Key> {
+  [("Space", space_action(app)), ("n", "to dawn"), ("f", if app.is_fast { "slow" } else { "fast" })]
+}
+
+fn space_action(app: App) -> Text {
+  if app.season.phase is not :night(_) { return "nightfall" }
+  if app.is_paused { "resume" } else { "pause" }
+}
+
+fn put_keys(edit frame: Frame, row: Int, keys: [Key]) {
+  frame.put(margin, row, "", plain)
+  for (key, action) in keys {
+    frame.append(key, key_style)
+    frame.append(" {action}  ", plain)
+  }
 }
 
 fn put_weather(edit frame: Frame, season: Season) {
   now = season.world.water.weather
-  frame.put(39, footer_top + 3, "Now: ", plain)
+  frame.put(layout.weather_column, layout.lower_keys_row, "Now: ", plain)
   frame.append(now.name, weather_style(now))
   for position, weather in season.outlook() {
     frame.append(if position == 0 { "  Next: " } else { ", " }, plain)
@@ -86,15 +110,20 @@ table weather_style(weather: Weather) -> Style {
   :drought => Style { color: :yellow, bold: true, reverse: true }
 }
 
-fn put_message(edit frame: Frame, row: Int, app: App, overlay: Overlay) {
+fn put_message(edit frame: Frame, app: App, overlay: Overlay) {
   if app.season.phase is :over(outcome) {
-    frame.put(1, row, ending(outcome), if outcome is :won { met } else { alarm })
+    frame.put(
+      margin,
+      layout.message_row,
+      ending(outcome),
+      if outcome is :won { met } else { alarm },
+    )
   } else if not app.notice.is_empty() {
-    frame.put(1, row, app.notice, warning)
+    frame.put(margin, layout.message_row, app.notice, warning)
   } else if overlay is :veil(caption, _) {
-    frame.put(1, row, caption, key_style)
+    frame.put(margin, layout.message_row, caption, key_style)
   } else if advice.for_season(app.season) is some(next) {
-    frame.put(1, row, next.text, hint)
+    frame.put(margin, layout.message_row, next.text, hint)
   }
 }
 
@@ -102,14 +131,14 @@ fn put_message(edit frame: Frame, row: Int, app: App, overlay: Overlay) {
 fn put_forecast(edit frame: Frame, app: App, dawn: World) {
   if app.notice.is_empty() {
     change = change_words(app.season.world.water.change_to(dawn.water, app.cursor))
-    frame.put(1, footer_top, change, strong)
+    frame.put(margin, layout.cursor_row, change, strong)
     frame.append(describe(app.season.world, app.cursor, line_width - change.char_count()), plain)
   } else {
-    frame.put(1, footer_top, app.notice, warning)
+    frame.put(margin, layout.cursor_row, app.notice, warning)
   }
 
   survey = Survey.of(dawn)
-  frame.put(1, footer_top + 1, "Dawn forecast, without beavers' work: ", key_style)
+  frame.put(margin, layout.message_row, "Dawn forecast, without beavers' work: ", key_style)
   frame.append("wetland {survey.wetland}, entrance {survey.entrance_depth} cm, ", strong)
   if survey.is_lane_dry {
     frame.append("lane dry", strong)
@@ -131,7 +160,7 @@ table ending(outcome: Outcome) -> Str {
 }
 
 fn put_score(edit frame: Frame, season: Season) {
-  frame.put(44, 0, "Good dawns ", plain)
+  frame.put(layout.score_column, layout.title_row, "Good dawns ", plain)
   frame.append(tally(season.score.good_dawns, aims.good_dawns_to_win), met)
   frame.append("   Muddy dawns ", plain)
   frame.append(tally(season.score.muddy_dawns, aims.muddy_dawns_to_lose), alarm)
@@ -142,20 +171,20 @@ fn tally(count: Int, out_of: Int) -> Text { "■".repeat(count) + "□".repeat(o
 fn put_aims(edit frame: Frame, season: Season) {
   survey = Survey.of(season.world)
   wetland = "Wetland {survey.wetland} of {season.goal.wetland}"
-  put_aim(edit frame, 1, wetland, if survey.is_broad(season.goal) { :done } else { :to_do })
+  put_aim(edit frame, margin, wetland, if survey.is_broad(season.goal) { :done } else { :to_do })
 
   wanted = "{aims.min_entrance_depth}-{aims.max_entrance_depth}"
   entrance = "Entrance {survey.entrance_depth} cm deep, safe at {wanted}"
-  put_aim(edit frame, 24, entrance, match survey.lodge() {
+  put_aim(edit frame, layout.entrance_column, entrance, match survey.lodge() {
     :exposed => :to_do
     :safe => :done
     :flooded => :wrong
   })
 
   if survey.is_lane_dry {
-    put_aim(edit frame, 65, "Lane dry", :done)
+    put_aim(edit frame, layout.lane_column, "Lane dry", :done)
   } else {
-    put_aim(edit frame, 65, "Lane FLOODED", :wrong)
+    put_aim(edit frame, layout.lane_column, "Lane FLOODED", :wrong)
   }
 }
 
@@ -166,7 +195,7 @@ table Progress | mark: Str | style: Style {
 }
 
 fn put_aim(edit frame: Frame, column: Int, text: Str, progress: Progress) {
-  frame.put(column, 1, "{progress.mark} {text}", progress.style)
+  frame.put(column, layout.aims_row, "{progress.mark} {text}", progress.style)
 }
 
 fn clock(app: App) -> Text {
@@ -180,19 +209,6 @@ fn clock(app: App) -> Text {
 }
 
 const clock_width = 10
-
-fn space_action(app: App) -> Text {
-  if app.season.phase is not :night(_) { return "nightfall" }
-  if app.is_paused { "resume" } else { "pause" }
-}
-
-fn put_keys(edit frame: Frame, row: Int, keys: [(Str, Text)]) {
-  frame.put(1, row, "", plain)
-  for (key, action) in keys {
-    frame.append(key, key_style)
-    frame.append(" {action}  ", plain)
-  }
-}
 
 // Says what's under the cursor, in at most `room` columns.
 fn describe(world: World, cell: Cell, room: Int = line_width) -> Text {

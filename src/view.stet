@@ -1,15 +1,13 @@
-// How the screen is laid out, and what each key does.
+// Puts the screen together, and says what each key does.
 import colors { ColorSupport }
 import extra/term_ui as ui
 import extra/tui { Frame }
 import ./app { App }
 import ./grid { Direction }
+import ./layout { screen_columns, screen_rows }
 import ./pages
 import ./panels
 import ./scene
-
-const screen_columns = 80
-const screen_rows = 24
 
 pub const beat_time = 100ms
 
@@ -44,7 +42,7 @@ fn draw_centered(edit frame: Frame, app: App, beat: Int, palette: ColorSupport) 
 
   var picture = Frame.new((screen_columns, grid.height))
   scene.draw(edit picture, app, overlay, beat, palette)
-  screen.put_frame(0, panels.header_rows, picture)
+  screen.put_frame(0, layout.picture_top, picture)
 
   left = max(frame.columns - screen_columns, 0) / 2
   frame.put_frame(left, max(frame.rows - screen_rows, 0) / 2, screen)
