@@ -3,8 +3,7 @@ import ./fixtures { all_cells, trough }
 import ./games { opening }
 import ./grid { at }
 import ./levels { Level }
-import ./panels { drawn_line }
-import ./player { Player, cursor_line, unveiled }
+import ./player { Player, cursor_line, drawn_line, unveiled }
 
 test "the timber view reaches farther along the stream, and nothing reaches the lane" {
   world = World.new(trough())

@@ -1,7 +1,7 @@
+import ./description { describe }
 import ./fixtures { grove, pile, trough, try_each_pipe }
 import ./games { opening }
 import ./grid { at }
-import ./panels { description }
 import ./player { Player, cursor_line, message }
 import ./weather { Weather }
 
@@ -53,7 +53,7 @@ test "a pipe that lets down a pond of rain is in the right place, though no stre
 test "a pipe is described as idle if it does nothing, and not if it works" (seed: u64) {
   set_time_limit(120s)
   try_each_pipe(seed, (world, cell, is_idle) => {
-    line = description(world, cell)
+    line = describe(world, cell)
     expect (line.contains("no water runs") or line.contains("doesn't lower the pond")) == is_idle
   })
 }

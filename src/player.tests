@@ -1,10 +1,13 @@
 // A player for tests, who types at the view with no terminal and reads the screen.
 import extra/term_ui as ui
+import extra/tui { Frame }
 import ./app { App }
 import ./fixtures { all_cells }
 import ./games
 import ./grid { at }
 import ./levels { Level }
+import ./overlay { Overlay }
+import ./panels
 import ./view
 
 pub data Player { app: App, session: ui.Session }
@@ -58,3 +61,11 @@ pub fn glyphs(screen: Str) -> List<(Char, Char)> {
 
 // Whether each cell is shown, rather than veiled.
 pub fn unveiled(screen: Str) -> List<Bool> { glyphs(screen).map(((left, _)) => left != '░') }
+
+// The line about the cursor as it's drawn on 80 columns. An empty veil stands in for the hint,
+// which is slow to work out for every cell.
+pub fn drawn_line(app: App, overlay: Overlay = :veil("", [])) -> Text {
+  var screen = Frame.new((80, 24))
+  panels.draw(edit screen, app, overlay)
+  cursor_line(screen.text())
+}
