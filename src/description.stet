@@ -91,7 +91,6 @@ table growth_words(growth: Growth) -> Str {
   :growing => "growing"
   :too_dry => "too far from water to grow"
   :drowned => "too deep to grow"
-  :buried  => "buried"
 }
 
 fn sticks(count: Int) -> Text { count.with_noun("stick", "sticks") }

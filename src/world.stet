@@ -22,7 +22,7 @@ const root_reach = 2
 const drowning_depth = 30
 
 pub type Tree = aspen | willow
-pub type Growth = growing | too_dry | drowned | buried
+pub type Growth = growing | too_dry | drowned
 
 // How many of something each cell has.
 pub type Counts = List<Size> where it.size == cell_count
@@ -221,15 +221,19 @@ pub fn World.lay_stick(edit self, carrier: Carrier, leak: Cell) {
   @apply(:lay_stick(carrier, leak))
 }
 
-// How a willow on this cell would fare.
+// How the water suits a willow on this cell.
 pub fn World.growth(self, cell: Cell) -> Growth {
-  if @timber.dams[cell] > 0 { return :buried }
   if @water.depth(cell) >= drowning_depth { return :drowned }
   for other in 0..cell_count {
     if @water.is_wet(other) and grid.distance(cell, other) <= root_reach { return :growing }
   }
 
   :too_dry
+}
+
+// One that's under a dam doesn't grow, whatever the water is like.
+fn World.has_growing_willow(self, cell: Cell) -> Bool {
+  @trees[cell] == :willow and @timber.dams[cell] == 0 and @growth(cell) is :growing
 }
 
 pub fn World.begin_night(edit self, weather: Weather) { @apply(:nightfall(weather)) }
@@ -250,7 +254,7 @@ pub fn World.begin_day(edit self) {
   @apply(:dawn)
   @cuttings += 1
   for cell in 0..cell_count {
-    if @trees[cell] == :willow and @growth(cell) is :growing {
+    if @has_growing_willow(cell) {
       @timber.grow(cell, min(willow_growth, willow_sticks - @timber.standing[cell]))
     }
   }
