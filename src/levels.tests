@@ -79,12 +79,6 @@ test "the second valley is won in ten nights, with one muddy dawn" {
   expect Survey.of(season.world) == Survey { wetland: 290, entrance_depth: 47, is_lane_dry: true }
 }
 
-test "games 4 to 6 have the valleys and goals of games 1 to 3" {
-  first = each(0..3)
-  (fair, other) = (Level.all[first], Level.all[first + 3])
-  expect other.title == fair.title and other.map == fair.map and other.goal() == fair.goal()
-}
-
 test "games 4 and 5 are won in eleven nights" {
   (level, expected, muddy_dawns) = each(
     (Level.aspen_bottom_in_weather, "223 45 dry", 0),

@@ -21,7 +21,7 @@ pub fn menu(edit app: App) {
         digit = Char(u8('1') + u8(position))
         ui.row(gap: 2, () => {
           ui.label("{digit}", style: heading)
-          ui.label(level.title, style: Style { bold: true }, width: :fixed(12))
+          ui.label(level.title(), style: Style { bold: true }, width: :fixed(12))
           ui.label(level.blurb())
         })
 
@@ -29,7 +29,7 @@ pub fn menu(edit app: App) {
       }
     })
 
-    ui.label("Enter go to {app.level.title}   ? help   q quit", style: heading)
+    ui.label("Enter go to {app.level.title()}   ? help   q quit", style: heading)
     if ui.is_pressed(:enter) or ui.is_pressed(:escape) { app.page = :valley }
     if ui.is_pressed(:char('?')) { app.page = :help(:menu) }
     if ui.is_pressed(:char('q')) { ui.quit() }

@@ -24,13 +24,14 @@ test "a new game closes the view, and keeps the night's speed" {
   expect player.app.mode == :plain and screen.lines()[23].contains("f slow")
 }
 
-test "keys 1 to 6 in the menu start the six games" {
+test "keys 1 to 6 in the menu start the six games, of which 4 to 6 are in the places of 1 to 3" {
   var player = Player.new()
   position = each(0..6)
   level = Level.all[position]
-  expect player.press("nq").contains("{position + 1}  {level.title.pad_end(12)}  {level.blurb()}")
-  expect player.press("{position + 1}").contains("{level.title}  Day 1 ")
+  expect player.press("nq").contains("{position + 1}  {level.title().pad_end(12)}  {level.blurb()}")
+  expect player.press("{position + 1}").contains("{level.title()}  Day 1 ")
   expect player.app.season.calendar == level.calendar()
+  expect level.place == Level.all[position % 3].place
 }
 
 test "all of the help fits, and its keys do nothing to the valley" {

@@ -7,7 +7,7 @@ import ./description { change_words, describe }
 import ./layout { line_width, margin }
 import ./overlay { Overlay }
 import ./season { Season, night_ticks }
-import ./weather { Weather, always_fair }
+import ./weather { Weather }
 import ./world { World }
 
 const plain = Style {}
@@ -19,7 +19,7 @@ const alarm = Style { color: :red, bold: true }
 const key_style = Style { color: :cyan, bold: true }
 
 pub fn draw(edit frame: Frame, app: App, overlay: Overlay) {
-  frame.put(margin, layout.title_row, app.level.title, strong)
+  frame.put(margin, layout.title_row, app.level.title(), strong)
   frame.append("  {clock(app)}", plain)
   put_score(edit frame, app.season)
   put_aims(edit frame, app.season)
@@ -31,10 +31,10 @@ pub fn draw(edit frame: Frame, app: App, overlay: Overlay) {
     put_message(edit frame, app, overlay)
   }
 
-  if app.season.calendar == always_fair {
-    put_fair_keys(edit frame, app)
-  } else {
+  if app.level.has_weather {
     put_keys_and_weather(edit frame, app)
+  } else {
+    put_fair_keys(edit frame, app)
   }
 }
 

@@ -279,7 +279,7 @@ test "the rules hold through late nights and dawns, and nothing is lost" (seed: 
   // A level's own weather begins too late for three nights.
   (rain, drought) = if seed % 2 == 0 { (2, 3) } else { (3, 2) }
   early = Calendar { rain: [rain], drought: [drought] }
-  calendar = if level.calendar() == always_fair { always_fair } else { early }
+  calendar = if level.has_weather { early } else { always_fair }
   var referee = Referee.new(short_season(level, 3, calendar))
   referee.play_to_the_end(seed)
 }

@@ -50,7 +50,7 @@ test "no keys upset the screen, at any size" (choices: List<u8>, columns: u8, ro
   for choice in choices.first_items(30) {
     events = player.session.active_events()
     player.session.send_event(events[choice % events.size])
-    expect player.wait(1).contains(player.app.level.title) or player.session.has_quit()
+    expect player.wait(1).contains(player.app.level.title()) or player.session.has_quit()
     if player.session.has_quit() { return }
   }
 
