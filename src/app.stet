@@ -6,7 +6,8 @@ import ./pipe_state
 import ./season { Season }
 import ./world { Deed, Tool, World }
 
-pub type Page = menu | help(opened_from: Page) | weather_help(opened_from: Page) | valley
+pub type Page = menu | help(Topic, opened_from: Page) | valley
+pub type Topic = playing | weather
 
 pub data App {
   page: Page = :menu,

@@ -2,7 +2,7 @@
 import extra/term_ui as ui
 import extra/tui { Style }
 import ./aims { good_dawns_to_win, muddy_dawns_to_lose }
-import ./app { App, Page }
+import ./app { App, Page, Topic }
 import ./layout
 import ./levels { Level }
 
@@ -31,12 +31,31 @@ pub fn menu(edit app: App) {
 
     ui.label("Enter go to {app.level.title()}   ? help   q quit", style: heading)
     if ui.is_pressed(:enter) or ui.is_pressed(:escape) { app.page = :valley }
-    if ui.is_pressed(:char('?')) { app.page = :help(:menu) }
+    if ui.is_pressed(:char('?')) { app.page = :help(:playing, :menu) }
     if ui.is_pressed(:char('q')) { ui.quit() }
   })
 }
 
-const help_text = """
+// Each topic's title and text, and the topic that Space turns to.
+table help_on(topic: Topic) -> (Str, Str, Topic) {
+  :playing => ("How to play", playing_text, :weather)
+  :weather => ("Rain, drought and the forecast", weather_text, :playing)
+}
+
+pub fn help(edit app: App, topic: Topic, opened_from: Page) {
+  (title, text, next) = help_on(topic)
+  (next_title, _, _) = help_on(next)
+  ui.dialog(topic.name, title, width: :fixed(layout.screen_columns), () => {
+    for line in text.lines() { ui.label(line) }
+    ui.label("Space {next_title.lower_ascii()}   Esc back", style: heading, align: :right)
+    if ui.is_pressed(:char(' ')) { app.page = :help(next, opened_from) }
+    for key in [tui.Key.escape, :enter, :char('?'), :char('q')] {
+      if ui.is_pressed(key) { app.page = opened_from }
+    }
+  })
+}
+
+const playing_text = """
   Meet all three aims at {good_dawns_to_win} dawns in a row. {muddy_dawns_to_lose} with a wet lane, and you lose.
   Beavers take each stick to the loudest leak that they can hear and reach.
   They drag timber 6 cells over land, but float it 42 across deep water.
@@ -74,30 +93,3 @@ const weather_text = """
 
   ▲▲ would flood   ▼▼ would dry   ¦ rain   ∴ parched ground   .. dry bed
   """
-
-pub fn help(edit app: App, opened_from: Page) {
-  ui.dialog("help", "How to play", width: :fixed(layout.screen_columns), () => {
-    help_page(edit app, help_text, "rain, drought and the forecast", opened_from)
-    if ui.is_pressed(:char(' ')) { app.page = :weather_help(opened_from) }
-  })
-}
-
-pub fn weather_help(edit app: App, opened_from: Page) {
-  ui.dialog(
-    "weather",
-    "Rain, drought and the forecast",
-    width: :fixed(layout.screen_columns),
-    () => {
-      help_page(edit app, weather_text, "how to play", opened_from)
-      if ui.is_pressed(:char(' ')) { app.page = :help(opened_from) }
-    },
-  )
-}
-
-fn help_page(edit app: App, text: Str, other_topic: Str, opened_from: Page) {
-  for line in text.lines() { ui.label(line) }
-  ui.label("Space {other_topic}   Esc back", style: heading, align: :right)
-  for key in [tui.Key.escape, :enter, :char('?'), :char('q')] {
-    if ui.is_pressed(key) { app.page = opened_from }
-  }
-}

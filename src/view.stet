@@ -27,8 +27,7 @@ pub fn show(edit app: App, palette: ColorSupport) {
       ui.canvas((edit frame) => draw_centered(edit frame, app, beat, palette))
       match app.page {
         :menu => pages.menu(edit app)
-        :help(opened_from) => pages.help(edit app, opened_from)
-        :weather_help(opened_from) => pages.weather_help(edit app, opened_from)
+        :help(topic, opened_from) => pages.help(edit app, topic, opened_from)
         :valley => handle_keys(edit app)
       }
     }
@@ -59,7 +58,7 @@ fn handle_keys(edit app: App) {
   handle_tool_keys(edit app)
   handle_time_keys(edit app)
   if ui.is_pressed(:char('v')) { app.next_mode() }
-  if ui.is_pressed(:char('?')) { app.page = :help(:valley) }
+  if ui.is_pressed(:char('?')) { app.page = :help(:playing, :valley) }
 
   // q is next to w, so one slip mustn't end the game.
   if ui.is_pressed(:char('q')) or ui.is_pressed(:escape) { app.page = :menu }
