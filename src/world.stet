@@ -157,7 +157,14 @@ pub fn World.loudness(self, cell: Cell) -> Int {
 pub fn World.leaks_loudest_first(self) -> List<Leak> { @leaks.sorted_by(leak => -leak.loudness) }
 
 // The valley's loudest leak, whether or not a beaver can hear it.
-pub fn World.loudest_leak(self) -> Leak? { @leaks_loudest_first().first() }
+pub fn World.loudest_leak(self) -> Leak? {
+  claim (result is none) == @leaks.is_empty()
+  claim if result is some(loudest) {
+    @leaks.has(loudest) and every leak in @leaks { leak.loudness <= loudest.loudness }
+  }
+
+  @leaks_loudest_first().first()
+}
 
 // Beavers are never drawn to a pipe, a pond or dry land.
 pub proof fn only_open_running_water_is_heard(world: World) {
