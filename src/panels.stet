@@ -109,19 +109,15 @@ table weather_style(weather: Weather) -> Style {
 }
 
 fn put_message(edit frame: Frame, app: App, overlay: Overlay) {
+  frame.put(margin, layout.message_row, "", plain)
   if app.season.phase is :over(outcome) {
-    frame.put(
-      margin,
-      layout.message_row,
-      ending(outcome),
-      if outcome is :won { met } else { alarm },
-    )
+    frame.append(ending(outcome), if outcome is :won { met } else { alarm })
   } else if not app.notice.is_empty() {
-    frame.put(margin, layout.message_row, app.notice, warning)
+    frame.append(app.notice, warning)
   } else if overlay is :veil(caption, _) {
-    frame.put(margin, layout.message_row, caption, key_style)
+    frame.append(caption, key_style)
   } else if advice.for_season(app.season) is some(next) {
-    frame.put(margin, layout.message_row, next.text, hint)
+    frame.append(next.text, hint)
   }
 }
 

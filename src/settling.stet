@@ -38,11 +38,6 @@ fn World.apply(edit self, event: Event) {
   @leaks = listen(@valley, @water, @stones, @pipes)
 }
 
-// Where the water would lie if this weather came now.
-pub fn World.water_in(self, weather: Weather) -> Water {
-  settle(@valley, @timber, @pipes, weather, @water.levels())
-}
-
 // What a caller has to see to, for the claims on World to hold afterward.
 spec fn World.allows(self, event: Event) -> Bool {
   match event {
@@ -54,6 +49,11 @@ spec fn World.allows(self, event: Event) -> Bool {
     :recover_stick(_, dam) => not @pipes.has(dam)
     :set_pipe(_, none) | :nightfall(_) | :dawn => true
   }
+}
+
+// Where the water would lie if this weather came now.
+pub fn World.water_in(self, weather: Weather) -> Water {
+  settle(@valley, @timber, @pipes, weather, @water.levels())
 }
 
 // The rest take the parts of a World, which isn't whole until it has settled and been listened to.
