@@ -11,7 +11,7 @@ A line that's indented below a rule gives its details, which rank with the other
 6. I only win with a broad wetland, a safe lodge entrance and a dry lane, and all six games can be won, but none by doing nothing.
 7. I never lose a stone or a pipe, and a move that's refused costs me nothing.
 8. No hollow beside running water is dry.
-   - It's full to its lowest rim, even if the stream goes on another way. Such a side pool is a still pond, which doesn't change the stream's course and adds no spill or loudness anywhere. Any other hollow off the stream holds only rain or kept water.
+   - It's full to its lowest rim, even if the stream goes on another way. Such a side pool is a still pond, which doesn't change the stream's course and adds no spill or loudness anywhere. Rain fills every hollow in the same way. Otherwise one that no running water touches is dry, unless it has kept water in it.
 9. A beaver never opens a leak or lowers a pond by taking a stick from a dam.
    - It recovers a dam's top stick if that's under a pond or clear of the water, no pipe runs through that cell, and without it the same cells would be running, the same cells under ponds and each pond at the same level. That has to be true at the moment when it's taken. The hint about timber goes by the same rule.
 10. If no dam changes and I use no tool, the dawn is exactly as forecast, in every cell. Looking at the forecast changes nothing.
