@@ -1,4 +1,5 @@
-// The rules of NOTES.md, written slowly and plainly, for tests to compare the game with.
+// The rules of NOTES.md and README.md, written slowly and plainly, for tests to compare the game
+// with.
 //
 // Keep this apart from the code that it checks. It borrows `drainage` and `grid`, and apart from
 // `leaks` and `ponds` it takes the water as it lies, which `expect_water` checks.

@@ -19,7 +19,7 @@ const rain_loudness = 2
 // How many cells a sound carries for each unit of loudness.
 const carry = 4
 
-// The rule for loudness, in the numbers that NOTES.md gives.
+// The rule for loudness, in the numbers that NOTES.md and README.md give.
 pub spec fn noise(wetness: Wetness, stones: Int, weather: Weather) -> Int {
   :stream(run) = wetness else return 0
   alone = 4 * stones + max(run.fall / 6, if run.head is some(head) { 4 + head / 10 } else { 0 })

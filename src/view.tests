@@ -15,6 +15,15 @@ test "the cursor moves by arrows or letters, and stops at the edge" {
   expect player.app.cursor == grid.at(6, 1)
 }
 
+test "the first pond in README.md is made just as it says" {
+  var player = Player.new()
+  screen = player.press("q1" + "\x1b[C".repeat(7) + "\x1b[B".repeat(2) + "snnnn")
+  expect screen.contains("✓ Entrance 51 cm deep")
+  piped = player.press("p")
+  expect piped.contains("✓ Entrance 46 cm deep") and piped.contains("· Wetland")
+  expect player.app.season.world.loudness(player.app.cursor) == 0
+}
+
 test "a small terminal is told so, and q still quits" {
   var player = Player.new(each((79, 24), (80, 23)))
   expect player.press("").contains("80 by 24")
